@@ -1,0 +1,15 @@
+# Notes
+
+## Open questions about the spec
+- **Does declaring a result cover the blocks that it points to?** We say no. The heap can't tell a pointer from a number, and a wrong guess would hide a leak. Each block is declared by itself, by the operation or by the check.
+- **Is "once or permanently" the caller's choice, or are both tried?** Both, unless the caller picks one. So a run is named by its failure number together with its mode.
+- **What does the limit count?** Allocations, from the first, and not runs. A limit of 10 with both modes makes 20 runs and the clean one.
+- **Is a resized block the same block?** For leaks, yes: if it existed beforehand or was declared, it's still not a leak at its new address.
+
+## Rules that must always hold
+1. Every allocation that my operation reaches in the clean run gets its turn to fail, unless I set a limit. If one didn't, the report says so.
+2. Every run starts from the heap that I passed in, whatever the runs before it did.
+3. A block that existed beforehand, or that I declared as a result, is never called a leak.
+4. No leak, bad free or failed check goes unreported, even if my code catches every failure.
+5. If my operation is deterministic, a finding's failure number gives me that finding again.
+6. The heap never damages my data: a block holds what I last stored in it until I free it.
