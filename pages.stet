@@ -1,0 +1,72 @@
+// Bytes that can be put back as they were at a checkpoint, at a cost that depends on how many pages
+// were written since then, and not on how many there are.
+
+// Drilled code mostly writes a few scattered words, so small pages mean less to copy back.
+const page_size = 256
+
+internal type Pages {
+  internal readonly bytes: List<u8> = [],
+
+  // The bytes at the checkpoint. Those that were added since lie past its end, and need no
+  // tracking, since a restore just drops them.
+  internal readonly saved: List<u8> = [],
+
+  // The saved pages that have been written, as a flag for each page and as a list.
+  is_touched: List<Bool> = [],
+  touched: List<Size> = [],
+}
+
+internal fn Pages.new() -> Pages { Pages {} }
+
+// Makes the current bytes the ones that `restore` goes back to.
+internal fn Pages.checkpoint(edit self) {
+  self = Pages {
+    bytes: @bytes,
+    saved: @bytes,
+    is_touched: List.filled(@bytes.size.ceil_div(page_size), false),
+  }
+}
+
+// Goes back to the checkpoint, and returns how many pages it had to copy.
+internal fn Pages.restore(edit self) -> Size {
+  @bytes.truncate(@saved.size)
+  for page in @touched {
+    start = page * page_size
+    end = min(start + page_size, @saved.size)
+    @bytes[start..end].copy_from(@saved[start..end])
+    @is_touched[page] = false
+  }
+
+  copied = @touched.size
+  @touched.clear()
+  copied
+}
+
+internal fn Pages.grow_by(edit self, count: Size, byte: u8) { @bytes.grow_by(count, byte) }
+
+// Lets `change` write the `count` bytes at `start`.
+internal inline fn Pages.write(edit self, start: Size, count: Size, change: fn(edit [u8])) {
+  require start + count <= @bytes.size
+
+  @touch(start, count)
+  change(edit @bytes[start..start + count])
+}
+
+// Copies bytes from one place to another. The two may overlap.
+internal fn Pages.move_bytes(edit self, source: Size, target: Size, count: Size) {
+  require source + count <= @bytes.size, target + count <= @bytes.size
+
+  @touch(target, count)
+  @bytes.copy_items(source, target, count)
+}
+
+inline fn Pages.touch(edit self, start: Size, count: Size) {
+  end = min(start + count, @saved.size)
+  if start >= end { return }
+  for page in start / page_size..(end - 1) / page_size + 1 {
+    if not @is_touched[page] {
+      @is_touched[page] = true
+      @touched.push(page)
+    }
+  }
+}
