@@ -1,0 +1,125 @@
+// The test allocator.
+//
+// An address isn't a position in the heap's bytes. Its high half is a block's number, and its low
+// half is an offset from that block's start. No number is used twice, so a stale or stray address
+// never lands in a neighbor, and each mistake can be pinned on the block that it was meant for.
+
+import ./pages { Pages }
+import ./problem { Kind, Problem, Tally }
+
+// Add to an address to reach a block's later bytes. It takes 8 bytes to store one.
+pub type Address = Int
+
+pub const null: Address = 0
+
+// An offset is a signed 32-bit number. This limit leaves a gigabyte of addresses after any block.
+pub type Capacity = Int where 0 <= it <= 1 << 30
+
+// New blocks are full of this byte. Eight of them make an address that's in no block.
+pub const junk: u8 = 0xa5
+
+const addresses_per_block = 1 << 32
+
+pub data OutOfMemory {}
+
+OutOfMemory is Shown {
+  fn text(self) -> Text { "out of memory" }
+}
+
+// `start` is a position in the heap's bytes, and `label` is one in its list of labels.
+type Block { start: Size, size: u32, label: u32, is_live: Bool }
+
+pub type TestHeap {
+  // How many bytes the live blocks may hold in all, and how many they do.
+  pub readonly capacity: Capacity,
+  pub readonly used: Size = 0,
+
+  pages: Pages = Pages.new(),
+
+  // The block at index i has the number i + 1, since null has the number 0. Freed blocks stay here.
+  blocks: List<Block> = [],
+
+  labels: List<Text> = [],
+  label_indexes: Map<Text, u32> = Map(),
+  tally: Tally = Tally.new(),
+}
+
+pub fn TestHeap.new(capacity: Capacity) -> TestHeap { TestHeap { capacity } }
+
+// Returns what has gone wrong on this heap so far.
+pub fn TestHeap.problems(self) -> List<Problem> { @tally.list() }
+
+// Returns a new block of `size` bytes of junk. The label names it in reports.
+pub fn TestHeap.allocate(edit self, size: Size, label: Str) -> Address fails OutOfMemory {
+  if size > @capacity - @used {
+    @tally.add(:heap_full, label, "asked for {size} bytes, with {@used} of {@capacity} in use")
+    fail OutOfMemory {}
+  }
+
+  label_index = @intern(label)
+  @blocks.push(Block {
+    start: @pages.bytes.size,
+    size: u32(size),
+    label: label_index,
+    is_live: true,
+  })
+
+  @pages.grow_by(size, junk)
+  @used += size
+  address_of(@blocks.size - 1)
+}
+
+// Frees a block, and does nothing for null. A bad free is recorded and frees nothing. It doesn't
+// fail, so that the rest of the caller's cleanup still runs.
+pub fn TestHeap.free(edit self, address: Address) {
+  if address == null { return }
+  index = @index_to_free(address) else return
+  @blocks[index].is_live = false
+  @used -= @blocks[index].size
+}
+
+// Returns the index of the live block that starts at `address`, or else records a bad free.
+fn TestHeap.index_to_free(edit self, address: Address) -> Size? {
+  index = @index_near(address) else {
+    @tally.add(:wild_free, none, "freed {describe_wild(address)}")
+    return none
+  }
+
+  block = @blocks[index]
+  offset = address - address_of(index)
+  if offset == 0 and block.is_live { return index }
+
+  if offset == 0 {
+    @record(:double_free, block, "freed a block of {block.size} bytes again")
+  } else {
+    @record(:interior_free, block, "freed offset {offset} of a block of {block.size} bytes")
+  }
+
+  none
+}
+
+fn address_of(index: Size) -> Address { (index + 1) * addresses_per_block }
+
+// Returns the index of the block, live or freed, whose start is within 2 GiB of `address`.
+inline fn TestHeap.index_near(self, address: Address) -> Size? {
+  index = ((address >> 31) - 1) >> 1
+  if 0 <= index < @blocks.size { index } else { none }
+}
+
+fn describe_wild(address: Address) -> Text {
+  if address == null { return "null" }
+  if -4096 < address < 4096 { return "null + {address}" }
+  "address 0x{u64.wrap(address).hex(16)}"
+}
+
+fn TestHeap.record(edit self, kind: Kind, block: Block, take detail: Text) {
+  @tally.add(kind, @labels[block.label], detail)
+}
+
+fn TestHeap.intern(edit self, label: Str) -> u32 {
+  if @label_indexes.get(label) is some(index) { return index }
+  index = u32(@labels.size)
+  @labels.push(label)
+  @label_indexes[label] = index
+  index
+}
