@@ -4,6 +4,8 @@
 // half is an offset from that block's start. No number is used twice, so a stale or stray address
 // never lands in a neighbor, and each mistake can be pinned on the block that it was meant for.
 
+part access
+
 import ./pages { Pages }
 import ./problem { Kind, Problem, Tally }
 
@@ -26,8 +28,18 @@ OutOfMemory is Shown {
   fn text(self) -> Text { "out of memory" }
 }
 
+// Stops code at a bad read or write, where a real machine might have crashed. The heap has recorded
+// the problem already, so catching this doesn't hide it.
+pub data BadAccess { kind: Kind }
+
+BadAccess is Shown {
+  fn text(self) -> Text { @kind.title }
+}
+
 // `start` is a position in the heap's bytes, and `label` is one in its list of labels.
 type Block { start: Size, size: u32, label: u32, is_live: Bool }
+
+fn Block.describe(self) -> Text { "a block of size {@size}" }
 
 pub type TestHeap {
   // How many bytes the live blocks may hold in all, and how many they do.
@@ -90,9 +102,9 @@ fn TestHeap.index_to_free(edit self, address: Address) -> Size? {
   if offset == 0 and block.is_live { return index }
 
   if offset == 0 {
-    @record(:double_free, block, "freed a block of {block.size} bytes again")
+    @record(:double_free, block, "freed {block.describe()} again")
   } else {
-    @record(:interior_free, block, "freed offset {offset} of a block of {block.size} bytes")
+    @record(:interior_free, block, "freed offset {offset} of {block.describe()}")
   }
 
   none

@@ -10,6 +10,7 @@ pub type TestHeap = heap.TestHeap
 pub type Address = heap.Address
 pub type Capacity = heap.Capacity
 pub type OutOfMemory = heap.OutOfMemory
+pub type BadAccess = heap.BadAccess
 pub type Kind = problem.Kind
 pub type Problem = problem.Problem
 

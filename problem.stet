@@ -1,10 +1,13 @@
 // What can go wrong in a run.
 
-pub table Kind  | title: Str {
-  double_free   | "double free"
-  interior_free | "free of an address that isn't a block's start"
-  wild_free     | "free of an address in no block"
-  heap_full     | "heap too small"
+pub table Kind   | title: Str {
+  double_free    | "double free"
+  interior_free  | "free of an address that isn't a block's start"
+  wild_free      | "free of an address in no block"
+  use_after_free | "use after free"
+  out_of_bounds  | "access outside a block"
+  wild_access    | "access to an address in no block"
+  heap_full      | "heap too small"
 }
 
 // All that went wrong in one way, with blocks of one label.

@@ -1,0 +1,119 @@
+// Reads and writes. Each has to lie wholly inside one live block, and needs no alignment. Numbers
+// are little-endian. Reads take `edit self` because a bad one is recorded.
+
+part of heap
+
+import hint
+
+pub fn TestHeap.load8(edit self, address: Address) -> u8 fails BadAccess {
+  start = @locate(address, 1, :load)
+  @pages.bytes[start]
+}
+
+pub fn TestHeap.load16(edit self, address: Address) -> u16 fails BadAccess {
+  start = @locate(address, 2, :load)
+  @pages.bytes.load_le16(start)
+}
+
+pub fn TestHeap.load32(edit self, address: Address) -> u32 fails BadAccess {
+  start = @locate(address, 4, :load)
+  @pages.bytes.load_le32(start)
+}
+
+pub fn TestHeap.load64(edit self, address: Address) -> u64 fails BadAccess {
+  start = @locate(address, 8, :load)
+  @pages.bytes.load_le64(start)
+}
+
+// Reads 8 bytes as an Int, such as an address or a size.
+pub fn TestHeap.load_int(edit self, address: Address) -> Int fails BadAccess {
+  Int.wrap(@load64(address))
+}
+
+// Returns a copy of `count` bytes. As in the other calls on many bytes, a count of 0 is fine at any
+// address, since an empty buffer is often null.
+pub fn TestHeap.load_bytes(edit self, address: Address, count: Int) -> List<u8> fails BadAccess {
+  if count == 0 { return [] }
+  start = @locate(address, count, :load)
+  copy @pages.bytes[start..start + count]
+}
+
+pub fn TestHeap.store8(edit self, address: Address, value: u8) fails BadAccess {
+  start = @locate(address, 1, :store)
+  @pages.write(start, 1, (edit bytes) => { bytes[0] = value })
+}
+
+pub fn TestHeap.store16(edit self, address: Address, value: u16) fails BadAccess {
+  start = @locate(address, 2, :store)
+  @pages.write(start, 2, (edit bytes) => bytes.store_le16(0, value))
+}
+
+pub fn TestHeap.store32(edit self, address: Address, value: u32) fails BadAccess {
+  start = @locate(address, 4, :store)
+  @pages.write(start, 4, (edit bytes) => bytes.store_le32(0, value))
+}
+
+pub fn TestHeap.store64(edit self, address: Address, value: u64) fails BadAccess {
+  start = @locate(address, 8, :store)
+  @pages.write(start, 8, (edit bytes) => bytes.store_le64(0, value))
+}
+
+// Writes an Int, such as an address or a size, as 8 bytes.
+pub fn TestHeap.store_int(edit self, address: Address, value: Int) fails BadAccess {
+  @store64(address, u64.wrap(value))
+}
+
+pub fn TestHeap.store_bytes(edit self, address: Address, values: [u8]) fails BadAccess {
+  if values.is_empty() { return }
+  start = @locate(address, values.size, :store)
+  @pages.write(start, values.size, (edit bytes) => bytes.copy_from(values))
+}
+
+pub fn TestHeap.fill(edit self, address: Address, count: Int, value: u8) fails BadAccess {
+  if count == 0 { return }
+  start = @locate(address, count, :store)
+  @pages.write(start, count, (edit bytes) => bytes.fill(value))
+}
+
+// Copies `count` bytes. The source and the target may overlap.
+pub fn TestHeap.move_bytes(edit self, source: Address, target: Address, count: Int)
+    fails BadAccess {
+  if count == 0 { return }
+  source_start = @locate(source, count, :load)
+  target_start = @locate(target, count, :store)
+  @pages.move_bytes(source_start, target_start, count)
+}
+
+table Access | verb: Str {
+  load       | "read"
+  store      | "wrote"
+}
+
+// Returns where the `count` bytes at `address` are in the heap's bytes. A count may have been read
+// from damaged data, so a negative one is a bad access too.
+inline fn TestHeap.locate(edit self, address: Address, count: Int, access: Access) -> Size {
+  if @index_near(address) is some(index) {
+    block = @blocks[index]
+    offset = address - address_of(index)
+    if block.is_live and 0 <= offset and 0 <= count <= Int(block.size) - offset {
+      return block.start + offset
+    }
+  }
+
+  fail BadAccess { kind: @record_bad_access(address, count, access) }
+}
+
+fn TestHeap.record_bad_access(edit self, address: Address, count: Int, access: Access) -> Kind {
+  hint.no_inline()
+
+  action = "{access.verb} {count.with_noun("byte", "bytes")} at"
+  index = @index_near(address) else {
+    @tally.add(:wild_access, none, "{action} {describe_wild(address)}")
+    return :wild_access
+  }
+
+  block = @blocks[index]
+  kind: Kind = if block.is_live { :out_of_bounds } else { :use_after_free }
+  @record(kind, block, "{action} offset {address - address_of(index)} of {block.describe()}")
+  kind
+}
