@@ -28,8 +28,8 @@ OutOfMemory is Shown {
   fn text(self) -> Text { "out of memory" }
 }
 
-// Stops code at a bad read or write, where a real machine might have crashed. The heap has recorded
-// the problem already, so catching this doesn't hide it.
+// Stops code at a bad read, write or resize, where a real machine might have crashed. The heap has
+// recorded the problem already, so catching this doesn't hide it.
 pub data BadAccess { kind: Kind }
 
 BadAccess is Shown {
@@ -51,6 +51,9 @@ pub type TestHeap {
   // The block at index i has the number i + 1, since null has the number 0. Freed blocks stay here.
   blocks: List<Block> = [],
 
+  // How many bytes of freed blocks `compact` would get back.
+  garbage: Size = 0,
+
   labels: List<Text> = [],
   label_indexes: Map<Text, u32> = Map(),
   tally: Tally = Tally.new(),
@@ -68,6 +71,7 @@ pub fn TestHeap.allocate(edit self, size: Size, label: Str) -> Address fails Out
     fail OutOfMemory {}
   }
 
+  if @should_compact() { @compact() }
   label_index = @intern(label)
   @blocks.push(Block {
     start: @pages.bytes.size,
@@ -85,29 +89,68 @@ pub fn TestHeap.allocate(edit self, size: Size, label: Str) -> Address fails Out
 // fail, so that the rest of the caller's cleanup still runs.
 pub fn TestHeap.free(edit self, address: Address) {
   if address == null { return }
-  index = @index_to_free(address) else return
-  @blocks[index].is_live = false
-  @used -= @blocks[index].size
+  if @index_at(address) is some(index) { @release(index) } else { _ = @record_bad_free(address) }
 }
 
-// Returns the index of the live block that starts at `address`, or else records a bad free.
-fn TestHeap.index_to_free(edit self, address: Address) -> Size? {
+// Moves a block's contents to a new block of another size, and frees the old one. This counts as an
+// allocation, so both have to fit, and if it fails the old block stays as it was. The address
+// always changes, to expose code that keeps the old one. With null, this is `allocate`.
+pub fn TestHeap.resize(edit self, address: Address, size: Size, label: Str) -> Address
+    fails OutOfMemory | BadAccess {
+  if address == null { return @allocate(size, label) }
+  index = @index_at(address) else fail BadAccess { kind: @record_bad_free(address) }
+  moved = @allocate(size, label)
+  @move_bytes(address, moved, min(size, @blocks[index].size))
+  @release(index)
+  moved
+}
+
+fn TestHeap.release(edit self, index: Size) {
+  size = @blocks[index].size
+  @blocks[index].is_live = false
+  @used -= size
+  @garbage += size
+}
+
+// Compacting looks at every block and may move every live byte, so it waits until there's enough
+// garbage to pay for that.
+fn TestHeap.should_compact(self) -> Bool { @garbage > @used + 32 * @blocks.size + 4096 }
+
+// Slides the live blocks down over the freed ones. Their addresses don't change.
+fn TestHeap.compact(edit self) {
+  var end: Size = 0
+  for edit block in @blocks {
+    if not block.is_live { continue }
+    @pages.move_bytes(block.start, end, block.size)
+    block.start = end
+    end += block.size
+  }
+
+  @pages.truncate(end)
+  @garbage = 0
+}
+
+// Returns the index of the live block that starts at `address`, if there is one.
+inline fn TestHeap.index_at(self, address: Address) -> Size? {
+  index = try @index_near(address)
+  if address == address_of(index) and @blocks[index].is_live { index } else { none }
+}
+
+fn TestHeap.record_bad_free(edit self, address: Address) -> Kind {
   index = @index_near(address) else {
     @tally.add(:wild_free, none, "freed {describe_wild(address)}")
-    return none
+    return :wild_free
   }
 
   block = @blocks[index]
   offset = address - address_of(index)
-  if offset == 0 and block.is_live { return index }
-
   if offset == 0 {
     @record(:double_free, block, "freed {block.describe()} again")
-  } else {
-    @record(:interior_free, block, "freed offset {offset} of {block.describe()}")
+    return :double_free
   }
 
-  none
+  @record(:interior_free, block, "freed offset {offset} of {block.describe()}")
+  :interior_free
 }
 
 fn address_of(index: Size) -> Address { (index + 1) * addresses_per_block }

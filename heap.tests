@@ -113,3 +113,97 @@ test "an empty buffer may be null" {
   heap.move_bytes(null, null, 0)
   expect heap.load_bytes(null, 0) == [] and heap.summary() == []
 }
+
+test "a resize keeps what fits, and retires the old address" {
+  var heap = TestHeap.new(64)
+  small = heap.resize(null, 2, "text")
+  heap.store_bytes(small, "ab")
+  large = heap.resize(small, 3, "text")
+  expect heap.load_bytes(large, 3) == ['a', 'b', junk]
+  expect heap.load_bytes(heap.resize(large, 1, "text"), 1) == ['a'] and heap.used == 1
+  expect heap.resize(small, 9, "text") fails BadAccess { kind: :double_free }
+}
+
+test "a resize that fails leaves the old block" {
+  var heap = TestHeap.new(8)
+  block = heap.allocate(4, "text")
+  heap.store_bytes(block, "abcd")
+  expect heap.resize(block, 5, "text") fails OutOfMemory {}
+  expect heap.load_bytes(block, 4) == "abcd".bytes
+}
+
+test "a steady turnover of blocks doesn't need more and more bytes" {
+  var heap = TestHeap.new(30_000), previous = null
+  for round in 0..200 {
+    block = heap.allocate(10_000, "buffer")
+    heap.store_int(block + 9000, round)
+    if previous != null { expect heap.load_int(previous + 9000) == round - 1 }
+    heap.free(previous)
+    previous = block
+    expect heap.pages.bytes.size <= 60_000
+  }
+}
+
+// A pick chooses among all the blocks so far, freed or not. The sizes are large enough to fill the
+// heap, and to make it compact.
+type Length = Int where 0 <= it <= 40
+type Step = allocate(Length) | resize(u8, Length) | free(u8) | fill(u8, Length, Length, u8)
+
+const unit = 250
+const model_capacity = 100 * unit
+
+// The plain version of a heap: each block has its own list, which is none once it's freed.
+data PlainBlock { address: Address, bytes: List<u8>? }
+
+fn plain_used(blocks: [PlainBlock]) -> Int { blocks.sum(block => block.bytes?.size else 0) }
+
+fn take_step(edit heap: TestHeap, edit blocks: List<PlainBlock>, step: Step) {
+  room = model_capacity - plain_used(blocks)
+  match step {
+    :allocate(length) => {
+      address = heap.allocate(length * unit, "block") catch _ { null }
+      expect (address != null) == (length * unit <= room)
+      if address != null {
+        blocks.push(PlainBlock { address, bytes: List.filled(length * unit, junk) })
+      }
+    }
+    :resize(pick, length) => {
+      edit block = blocks[Int(pick) % blocks.size]
+      address = heap.resize(block.address, length * unit, "block") catch _ { null }
+      expect (address != null) == (block.bytes is not none and length * unit <= room)
+      if address != null and block.bytes.take() is some(bytes) {
+        blocks.push(PlainBlock {
+          address,
+          bytes: List.filled_by(length * unit, i => bytes.get(i) else junk),
+        })
+      }
+    }
+    :free(pick) => {
+      edit block = blocks[Int(pick) % blocks.size]
+      heap.free(block.address)
+      block.bytes = none
+    }
+    :fill(pick, offset, length, value) => {
+      edit block = blocks[Int(pick) % blocks.size]
+      (start, end) = (offset * 25, offset * 25 + length * 25 + 1)
+      if edit block.bytes is some(bytes) and end <= bytes.size {
+        heap.fill(block.address + start, end - start, value)
+        bytes[start..end].fill(value)
+      } else {
+        expect heap.fill(block.address + start, end - start, value) fails BadAccess { .. }
+      }
+    }
+  }
+}
+
+test "the heap agrees with a list for each block" (steps: List<Step>) {
+  var heap = TestHeap.new(model_capacity), blocks = List<PlainBlock>()
+  take_step(edit heap, edit blocks, :allocate(20))
+  for step in steps {
+    take_step(edit heap, edit blocks, step)
+    expect heap.used == plain_used(blocks)
+    for block in blocks {
+      if block.bytes is some(bytes) { expect heap.load_bytes(block.address, bytes.size) == bytes }
+    }
+  }
+}

@@ -44,6 +44,13 @@ internal fn Pages.restore(edit self) -> Size {
 
 internal fn Pages.grow_by(edit self, count: Size, byte: u8) { @bytes.grow_by(count, byte) }
 
+// Drops the bytes from `size` on. Those that the checkpoint has can't be dropped.
+internal fn Pages.truncate(edit self, size: Size) {
+  require size >= @saved.size
+
+  @bytes.truncate(size)
+}
+
 // Lets `change` write the `count` bytes at `start`.
 internal inline fn Pages.write(edit self, start: Size, count: Size, change: fn(edit [u8])) {
   require start + count <= @bytes.size
