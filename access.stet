@@ -100,20 +100,20 @@ inline fn TestHeap.locate(edit self, address: Address, count: Int, access: Acces
     }
   }
 
-  fail BadAccess { kind: @record_bad_access(address, count, access) }
+  fail BadAccess { kind: @report_bad_access(address, count, access) }
 }
 
-fn TestHeap.record_bad_access(edit self, address: Address, count: Int, access: Access) -> Kind {
+fn TestHeap.report_bad_access(edit self, address: Address, count: Int, access: Access) -> Kind {
   hint.no_inline()
 
   action = "{access.verb} {count.with_noun("byte", "bytes")} at"
   index = @index_near(address) else {
-    @tally.add(:wild_access, none, "{action} {describe_wild(address)}")
+    @report(:wild_access, none, "{action} {describe_wild(address)}")
     return :wild_access
   }
 
   block = @blocks[index]
   kind: Kind = if block.is_live { :out_of_bounds } else { :use_after_free }
-  @record(kind, block, "{action} offset {address - address_of(index)} of {block.describe()}")
+  @report_block(kind, block, "{action} offset {address - address_of(index)} of {block.describe()}")
   kind
 }

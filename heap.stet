@@ -4,10 +4,11 @@
 // half is an offset from that block's start. No number is used twice, so a stale or stray address
 // never lands in a neighbor, and each mistake can be pinned on the block that it was meant for.
 
-part access
+part access, runs
 
+import ./fault { Fault }
 import ./pages { Pages }
-import ./problem { Kind, Problem, Tally }
+import ./problem { Kind, Problem, Stage, Tally }
 
 // Add to an address to reach a block's later bytes. It takes 8 bytes to store one.
 pub type Address = Int
@@ -36,15 +37,25 @@ BadAccess is Shown {
   fn text(self) -> Text { @kind.title }
 }
 
-// `start` is a position in the heap's bytes, and `label` is one in its list of labels.
-type Block { start: Size, size: u32, label: u32, is_live: Bool }
+// `start` is a position in the heap's bytes, and `label` is one in its list of labels. A block
+// that's kept may outlive the operation.
+type Block { start: Size, size: u32, label: u32, is_live: Bool, is_kept: Bool }
 
-fn Block.describe(self) -> Text { "a block of size {@size}" }
+fn Block.describe(self) -> Text {
+  if @is_live { "a block of size {@size}" } else { "a freed block of size {@size}" }
+}
 
 pub type TestHeap {
   // How many bytes the live blocks may hold in all, and how many they do.
   pub readonly capacity: Capacity,
   pub readonly used: Size = 0,
+
+  // The run that's under way. An operation that panics can log this to say which run it was in.
+  pub readonly fault: Fault = :clean,
+  stage: Stage = :setup,
+
+  // The label of each allocation that the operation has asked for, granted or not.
+  requests: List<u32> = [],
 
   pages: Pages = Pages.new(),
 
@@ -66,18 +77,24 @@ pub fn TestHeap.problems(self) -> List<Problem> { @tally.list() }
 
 // Returns a new block of `size` bytes of junk. The label names it in reports.
 pub fn TestHeap.allocate(edit self, size: Size, label: Str) -> Address fails OutOfMemory {
+  label_index = @intern(label)
+  if @stage is :operation {
+    @requests.push(label_index)
+    if @fault.refuses(@requests.size) { fail OutOfMemory {} }
+  }
+
   if size > @capacity - @used {
-    @tally.add(:heap_full, label, "asked for {size} bytes, with {@used} of {@capacity} in use")
+    @report(:heap_full, label, "asked for {size} bytes, with {@used} of {@capacity} in use")
     fail OutOfMemory {}
   }
 
   if @should_compact() { @compact() }
-  label_index = @intern(label)
   @blocks.push(Block {
     start: @pages.bytes.size,
     size: u32(size),
     label: label_index,
     is_live: true,
+    is_kept: @stage is not :operation,
   })
 
   @pages.grow_by(size, junk)
@@ -89,7 +106,7 @@ pub fn TestHeap.allocate(edit self, size: Size, label: Str) -> Address fails Out
 // fail, so that the rest of the caller's cleanup still runs.
 pub fn TestHeap.free(edit self, address: Address) {
   if address == null { return }
-  if @index_at(address) is some(index) { @release(index) } else { _ = @record_bad_free(address) }
+  if @index_at(address) is some(index) { @release(index) } else { _ = @report_bad_free(address) }
 }
 
 // Moves a block's contents to a new block of another size, and frees the old one. This counts as an
@@ -98,9 +115,12 @@ pub fn TestHeap.free(edit self, address: Address) {
 pub fn TestHeap.resize(edit self, address: Address, size: Size, label: Str) -> Address
     fails OutOfMemory | BadAccess {
   if address == null { return @allocate(size, label) }
-  index = @index_at(address) else fail BadAccess { kind: @record_bad_free(address) }
+  index = @index_at(address) else fail BadAccess { kind: @report_bad_free(address) }
   moved = @allocate(size, label)
   @move_bytes(address, moved, min(size, @blocks[index].size))
+
+  // It's still the same block to its owner, so moving it neither makes a leak nor excuses one.
+  @blocks[@blocks.size - 1].is_kept = @blocks[index].is_kept
   @release(index)
   moved
 }
@@ -136,20 +156,20 @@ inline fn TestHeap.index_at(self, address: Address) -> Size? {
   if address == address_of(index) and @blocks[index].is_live { index } else { none }
 }
 
-fn TestHeap.record_bad_free(edit self, address: Address) -> Kind {
+fn TestHeap.report_bad_free(edit self, address: Address) -> Kind {
   index = @index_near(address) else {
-    @tally.add(:wild_free, none, "freed {describe_wild(address)}")
+    @report(:wild_free, none, "freed {describe_wild(address)}")
     return :wild_free
   }
 
   block = @blocks[index]
   offset = address - address_of(index)
   if offset == 0 {
-    @record(:double_free, block, "freed {block.describe()} again")
+    @report_block(:double_free, block, "freed a block of size {block.size} again")
     return :double_free
   }
 
-  @record(:interior_free, block, "freed offset {offset} of {block.describe()}")
+  @report_block(:interior_free, block, "freed offset {offset} of {block.describe()}")
   :interior_free
 }
 
@@ -167,8 +187,12 @@ fn describe_wild(address: Address) -> Text {
   "address 0x{u64.wrap(address).hex(16)}"
 }
 
-fn TestHeap.record(edit self, kind: Kind, block: Block, take detail: Text) {
-  @tally.add(kind, @labels[block.label], detail)
+internal fn TestHeap.report(edit self, kind: Kind, take label: Text?, take detail: Text) {
+  @tally.add(Problem { kind, label, stage: @stage, count: 1, detail })
+}
+
+fn TestHeap.report_block(edit self, kind: Kind, block: Block, take detail: Text) {
+  @report(kind, @labels[block.label], detail)
 }
 
 fn TestHeap.intern(edit self, label: Str) -> u32 {

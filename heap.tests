@@ -96,7 +96,7 @@ test "a freed block can't be read, even once its memory is in use again" {
   heap.free(stale)
   fresh = heap.allocate(8, "new")
   expect heap.move_bytes(stale + 4, fresh, 4) fails BadAccess { kind: :use_after_free }
-  expect heap.problems()[0].detail == "read 4 bytes at offset 4 of a block of size 8"
+  expect heap.problems()[0].detail == "read 4 bytes at offset 4 of a freed block of size 8"
 }
 
 test "following null, or a pointer that was never set, is a wild access" {

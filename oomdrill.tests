@@ -1,0 +1,122 @@
+fn summary(findings: [Finding]) -> List<Text> {
+  findings.map(finding => {
+    problem = finding.problem
+    "{finding.fault} {finding.failed_label else "-"}: {problem.kind} {problem.label else "-"}"
+  })
+}
+
+// Frees nothing if the second allocation fails.
+fn leaky_pair(edit heap: TestHeap) {
+  first = heap.allocate(8, "first")
+  second = heap.allocate(16, "second")
+  heap.declare_result(first)
+  heap.declare_result(second)
+}
+
+fn accept<R>(edit _heap: TestHeap, _result: R?) -> Bool { true }
+
+test "a fault fails just one allocation, or all from there on" {
+  (fault, expected) =
+    each((Fault.clean, "++++"), (Fault.once(2), "+-++"), (Fault.permanent(2), "+---"))
+
+  var seen = ""
+  _ = replay(TestHeap.new(64), fault, (edit heap) => {
+    for _ in 0..4 {
+      address = heap.allocate(1, "byte") catch _ { null }
+      seen.add(if address == null { "-" } else { "+" })
+    }
+  }, accept)
+
+  expect seen == expected
+}
+
+test "a leak names its block and the allocation that failed" {
+  found = replay(TestHeap.new(64), :once(2), leaky_pair, accept)
+  expect summary(found.findings) == ["once(2) second: leak first"]
+  expect found.findings[0].problem.detail == "lost 8 bytes in 1 block" and found.heap.used == 8
+}
+
+test "earlier blocks and declared results aren't leaks, even if they're resized" {
+  var start = TestHeap.new(256)
+  _ = start.allocate(8, "untouched")
+  earlier = start.allocate(8, "earlier")
+  found = replay(start, each(Fault.clean, :once(1), :once(2), :once(3)), (edit heap) => {
+    _ = heap.resize(earlier, 16, "earlier")
+    result = heap.allocate(8, "result")
+    heap.declare_result(result)
+    _ = heap.resize(result, 16, "result")
+  }, accept)
+
+  expect found.findings == []
+}
+
+test "resizing doesn't excuse a leak" {
+  found = replay(
+    TestHeap.new(64),
+    :clean,
+    (edit heap) => heap.allocate(8, "small"),
+    (edit heap, result) => { heap.resize(result else null, 16, "large") != null },
+  )
+
+  expect summary(found.findings) == ["clean -: leak large"]
+}
+
+test "the check may declare a result or free it" {
+  should_free = each(false, true)
+  found = replay(
+    TestHeap.new(64),
+    :clean,
+    (edit heap) => heap.allocate(8, "result"),
+    (edit heap, result) => {
+      address = result else return false
+      if should_free { heap.free(address) } else { heap.declare_result(address) }
+      true
+    },
+  )
+
+  expect found.findings == []
+}
+
+test "the check's own allocations don't fail, and aren't leaks" {
+  found = replay(TestHeap.new(64), :permanent(1), leaky_pair, (edit heap, _) => {
+    heap.allocate(8, "scratch") != null
+  })
+
+  expect found.findings == []
+}
+
+test "a result has to be a live block" {
+  found = replay(TestHeap.new(64), :clean, (edit heap) => {
+    address = heap.allocate(8, "result")
+    heap.free(address)
+    for declared in [address, null, 12_345] { heap.declare_result(declared) }
+  }, accept)
+
+  expect summary(found.findings) == ["clean -: bad_result result", "clean -: bad_result -"]
+}
+
+data Unsorted { position: Int }
+
+test "a check objects by returning false, or by failing" {
+  start = TestHeap.new(64)
+  refused = replay(start, :once(1), leaky_pair, (edit _, result) => result is not none)
+  expect summary(refused.findings) == ["once(1) first: broken_data -"]
+  expect refused.findings[0].problem.detail == "the operation failed, and the check returned false"
+
+  failed = replay(start, :clean, leaky_pair, (edit _, _) => fail Unsorted { position: 3 })
+  expect failed.findings[0].problem.detail
+    == "the operation succeeded, and the check failed with: Unsorted \{ position: 3 }"
+}
+
+test "catching a bad access doesn't hide it" {
+  found = replay(TestHeap.new(64), :clean, (edit heap) => heap.load8(null) catch _ { 0 }, accept)
+  expect summary(found.findings) == ["clean -: wild_access -"]
+}
+
+test "a mistake in the setup is reported with the clean run" {
+  var start = TestHeap.new(64)
+  start.free(1)
+  findings = replay(start, :clean, leaky_pair, accept).findings
+  expect findings.map(finding => finding.problem.stage) == [:setup]
+  expect replay(start, :once(1), leaky_pair, accept).findings == []
+}

@@ -1,0 +1,56 @@
+// What a drill does to the heap before, during and after a run.
+
+part of heap
+
+// Says that a block is meant to outlive the operation, so it isn't a leak. Call this in the
+// operation or in the check, for each such block. It does nothing for null.
+pub fn TestHeap.declare_result(edit self, address: Address) {
+  if address == null { return }
+  if @index_at(address) is some(index) {
+    @blocks[index].is_kept = true
+  } else if @index_near(address) is some(index) {
+    block = @blocks[index]
+    offset = address - address_of(index)
+    @report_block(:bad_result, block, "declared offset {offset} of {block.describe()}")
+  } else {
+    @report(:bad_result, none, "declared {describe_wild(address)}")
+  }
+}
+
+// Makes this the state that runs start from.
+internal fn TestHeap.checkpoint(edit self) {
+  for edit block in @blocks { block.is_kept = true }
+}
+
+internal fn TestHeap.begin_operation(edit self, fault: Fault) {
+  // Problems of the setup belong to the clean run, so that they're reported just once.
+  if fault is not :clean { @tally = Tally.new() }
+  @fault = fault
+  @requests.clear()
+  @stage = :operation
+}
+
+internal fn TestHeap.begin_check(edit self) {
+  if @stage is not :operation { panic("the operation replaced its heap with another") }
+  @stage = :check
+}
+
+// The label of the first allocation that the fault refused, if the operation got that far.
+internal fn TestHeap.failed_label(self) -> Text? {
+  @labels[try @requests.get(try @fault.number() - 1)]
+}
+
+// Records a problem for each label whose blocks have leaked.
+internal fn TestHeap.report_leaks(edit self) {
+  var leaks = Map<u32, (Int, Int)>()
+  for block in @blocks {
+    if not block.is_live or block.is_kept { continue }
+    edit leak = leaks.get_or_insert(block.label, (0, 0))
+    leak = (leak.0 + 1, leak.1 + block.size)
+  }
+
+  for label, (count, bytes) in leaks {
+    detail = "lost {bytes.with_noun("byte", "bytes")} in {count.with_noun("block", "blocks")}"
+    @tally.add(Problem { kind: :leak, label: @labels[label], stage: :operation, count, detail })
+  }
+}
