@@ -21,3 +21,24 @@ internal fn Fault.refuses(self, number: Int) -> Bool {
     :permanent(first) => number >= first
   }
 }
+
+pub type Modes = once | permanent | both
+
+// `limit` is how many allocations to fail, counting from the first. With none, all of them are.
+pub data Options { modes: Modes = :both, limit: Size? = none }
+
+// Lists the runs for an operation whose clean run made this many allocations.
+internal fn schedule(allocations: Size, options: Options) -> List<Fault> {
+  var faults = List<Fault>()
+  for earlier in 0..options.reach(allocations) {
+    if options.modes is not :permanent { faults.push(:once(earlier + 1)) }
+    if options.modes is not :once { faults.push(:permanent(earlier + 1)) }
+  }
+
+  faults
+}
+
+// How many of these allocations are to be failed.
+internal fn Options.reach(self, allocations: Size) -> Size {
+  min(allocations, @limit else allocations)
+}

@@ -45,6 +45,9 @@ fn Block.describe(self) -> Text {
   if @is_live { "a block of size {@size}" } else { "a freed block of size {@size}" }
 }
 
+// What a restore needs apart from the bytes.
+type Checkpoint { block_count: Size = 0, used: Size = 0 }
+
 pub type TestHeap {
   // How many bytes the live blocks may hold in all, and how many they do.
   pub readonly capacity: Capacity,
@@ -55,12 +58,17 @@ pub type TestHeap {
   stage: Stage = :setup,
 
   // The label of each allocation that the operation has asked for, granted or not.
-  requests: List<u32> = [],
+  internal readonly requests: List<u32> = [],
 
   pages: Pages = Pages.new(),
 
   // The block at index i has the number i + 1, since null has the number 0. Freed blocks stay here.
   blocks: List<Block> = [],
+
+  saved: Checkpoint = Checkpoint {},
+
+  // The checkpoint's blocks that have been freed since.
+  released: List<Size> = [],
 
   // How many bytes of freed blocks `compact` would get back.
   garbage: Size = 0,
@@ -129,17 +137,20 @@ fn TestHeap.release(edit self, index: Size) {
   size = @blocks[index].size
   @blocks[index].is_live = false
   @used -= size
-  @garbage += size
+  if index < @saved.block_count { @released.push(index) } else { @garbage += size }
 }
 
-// Compacting looks at every block and may move every live byte, so it waits until there's enough
-// garbage to pay for that.
-fn TestHeap.should_compact(self) -> Bool { @garbage > @used + 32 * @blocks.size + 4096 }
+// Compacting looks at every new block and may move every live byte, so it waits until there's
+// enough garbage to pay for that.
+fn TestHeap.should_compact(self) -> Bool {
+  @garbage > @used + 32 * (@blocks.size - @saved.block_count) + 4096
+}
 
-// Slides the live blocks down over the freed ones. Their addresses don't change.
+// Slides the live blocks down over the freed ones. Their addresses don't change. The checkpoint's
+// blocks stay where they are, so this touches no page that would have to be restored.
 fn TestHeap.compact(edit self) {
-  var end: Size = 0
-  for edit block in @blocks {
+  var end: Size = @pages.saved.size
+  for edit block in @blocks[@saved.block_count..] {
     if not block.is_live { continue }
     @pages.move_bytes(block.start, end, block.size)
     block.start = end

@@ -120,3 +120,96 @@ test "a mistake in the setup is reported with the clean run" {
   expect findings.map(finding => finding.problem.stage) == [:setup]
   expect replay(start, :once(1), leaky_pair, accept).findings == []
 }
+
+// Returns the fault of each run, as the operation saw it.
+fn faults_tried(allocations: Size, options: Options) -> List<Fault> {
+  var faults = List<Fault>()
+  report = drill(TestHeap.new(64), (edit heap) => {
+    faults.push(heap.fault)
+    for _ in 0..allocations { heap.free(heap.allocate(8, "scratch")) }
+  }, accept, options)
+
+  expect report.is_clean() and report.allocations == allocations and report.runs == faults.size
+  faults
+}
+
+test faults_tried {
+  0, Options {}                    => [:clean]
+  2, Options {}                    => [:clean, :once(1), :permanent(1), :once(2), :permanent(2)]
+  2, Options { modes: :once }      => [:clean, :once(1), :once(2)]
+  2, Options { modes: :permanent } => [:clean, :permanent(1), :permanent(2)]
+  2, Options { limit: 1 }          => [:clean, :once(1), :permanent(1)]
+  2, Options { limit: 0 }          => [:clean]
+  1, Options { limit: 9 }          => [:clean, :once(1), :permanent(1)]
+}
+
+test "only a permanent failure reaches a fallback's own recovery path" {
+  report = drill(TestHeap.new(64), (edit heap) => {
+    lock = heap.allocate(1, "lock")
+    buffer = heap.allocate(32, "large") catch _ { heap.allocate(4, "small") }
+    heap.free(buffer)
+    heap.free(lock)
+  }, accept)
+
+  expect summary(report.findings) == ["permanent(2) large: leak lock"]
+}
+
+test "each run starts with the bytes and the blocks that were passed in" {
+  var start = TestHeap.new(1 << 20)
+  large = start.allocate(500_000, "large")
+  doomed = start.allocate(8, "doomed")
+  start.store_int(large + 300_000, 7)
+  report = drill(start, (edit heap) => {
+    expect heap.used == 500_008 and heap.load_int(large + 300_000) == 7
+    heap.store_int(large + 300_000, 8)
+    heap.free(doomed)
+    for _ in 0..50 { heap.free(heap.allocate(20_000, "scratch")) }
+  }, accept)
+
+  expect report.is_clean() and report.runs == 101 and report.pages_restored == 100
+}
+
+test "a heap that's too small for the clean run doesn't pass quietly" {
+  report = drill(TestHeap.new(4), leaky_pair, accept)
+  expect summary(report.findings) == ["clean -: heap_full first"]
+}
+
+test "an operation that stops allocating after its first run is reported" {
+  var is_cached = false
+  report = drill(
+    TestHeap.new(64),
+    (edit heap) => {
+      if not is_cached { heap.free(heap.allocate(8, "entry")) }
+      is_cached = true
+    },
+    accept,
+    Options { modes: :once },
+  )
+
+  expect summary(report.findings) == ["once(1) -: not_repeatable -"]
+}
+
+test "so is one that allocates something else" {
+  var label = "cold"
+  report = drill(
+    TestHeap.new(64),
+    (edit heap) => {
+      heap.free(heap.allocate(8, label))
+      label = "warm"
+    },
+    accept,
+    Options { modes: :once },
+  )
+
+  expect summary(report.findings) == ["once(1) warm: not_repeatable -"]
+}
+
+test "a replay's leaks count as earlier blocks in a drill of its heap" {
+  var heap = replay(TestHeap.new(64), :once(2), (edit heap) => {
+    leaked = heap.allocate(8, "leaked")
+    _ = heap.allocate(8, "refused") catch _ { null }
+    leaked
+  }, accept).heap
+
+  expect drill(heap, (edit _) => {}, accept).is_clean()
+}

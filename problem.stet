@@ -11,6 +11,7 @@ pub table Kind   | title: Str {
   wild_access    | "access to an address in no block"
   bad_result     | "result that isn't a live block"
   heap_full      | "heap too small"
+  not_repeatable | "operation that didn't repeat"
 }
 
 // Whose code was running. The setup is whatever used the heap before the drill.
@@ -31,6 +32,10 @@ internal fn Tally.new() -> Tally { Tally {} }
 internal fn Tally.add(edit self, problem: Problem) {
   key = (problem.kind, problem.label, problem.stage)
   @problems.get_or_insert(key, Problem { ..problem, count: 0 }).count += problem.count
+}
+
+internal fn Tally.retain(edit self, keep: fn(Problem) -> Bool) {
+  @problems.retain((_, problem) => keep(problem))
 }
 
 // Returns the problems in the order that they first happened.

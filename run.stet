@@ -8,16 +8,21 @@ import ./problem { Problem }
 // the label of the first allocation that was made to fail, or none if none was.
 pub data Finding { fault: Fault, failed_label: Text?, problem: Problem }
 
-// Expects a heap that's at its checkpoint, and leaves the problems recorded on it.
+// Expects a heap that's at its checkpoint, and leaves the problems recorded on it. `clean_requests`
+// is what the clean run asked for, if that's known.
 internal fn run<R: Owned, E: Shown>(
   edit heap: TestHeap,
   fault: Fault,
+  clean_requests: [u32]?,
   operation: fn(edit TestHeap) -> R fails E,
   check: fn(edit TestHeap, R?) -> Bool fails E,
 ) {
   heap.begin_operation(fault)
   result: R? = some(operation(edit heap)) catch _ { none }
   heap.begin_check()
+  if deviation(fault, heap.requests, clean_requests) is some(how) {
+    heap.report(:not_repeatable, none, how)
+  }
 
   outcome = if result is none { "failed" } else { "succeeded" }
   objection: Text? = (if check(edit heap, result) { none } else { "returned false" }) catch e {
@@ -28,11 +33,20 @@ internal fn run<R: Owned, E: Shown>(
     heap.report(:broken_data, none, "the operation {outcome}, and the check {why}")
   }
 
-  // This comes last, since the check may declare results or free them.
-  heap.report_leaks()
+  // Leaks are looked for last, since the check may declare results or free them.
+  heap.end_run()
 }
 
 internal fn findings_of(heap: TestHeap) -> List<Finding> {
   failed_label = heap.failed_label()
   heap.problems().map(problem => Finding { fault: heap.fault, failed_label, problem })
+}
+
+// Up to its first failure, a deterministic operation does just what it did in the clean run. If it
+// doesn't, the allocation that this run was meant to fail has missed its turn.
+fn deviation(fault: Fault, requests: [u32], clean_requests: [u32]?) -> Text? {
+  number = try fault.number()
+  if requests.size < number { return "it never reached allocation {number}" }
+  if requests[..number] == (try clean_requests)[..number] { return none }
+  "by allocation {number}, its labels weren't those of the clean run"
 }
