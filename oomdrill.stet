@@ -19,6 +19,7 @@ pub type FailureNumber = fault.FailureNumber
 pub type Modes = fault.Modes
 pub type Options = fault.Options
 pub type Report = report.Report
+pub type Group = report.Group
 pub type Finding = run.Finding
 pub type Stage = problem.Stage
 pub type Kind = problem.Kind

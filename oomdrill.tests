@@ -101,11 +101,11 @@ test "a check objects by returning false, or by failing" {
   start = TestHeap.new(64)
   refused = replay(start, :once(1), leaky_pair, (edit _, result) => result is not none)
   expect summary(refused.findings) == ["once(1) first: broken_data -"]
-  expect refused.findings[0].problem.detail == "the operation failed, and the check returned false"
+  expect refused.findings[0].problem.detail == "it returned false, after the operation failed"
 
   failed = replay(start, :clean, leaky_pair, (edit _, _) => fail Unsorted { position: 3 })
   expect failed.findings[0].problem.detail
-    == "the operation succeeded, and the check failed with: Unsorted \{ position: 3 }"
+    == "it failed (Unsorted \{ position: 3 }), after the operation succeeded"
 }
 
 test "catching a bad access doesn't hide it" {
@@ -212,4 +212,60 @@ test "a replay's leaks count as earlier blocks in a drill of its heap" {
   }, accept).heap
 
   expect drill(heap, (edit _) => {}, accept).is_clean()
+}
+
+test "the report groups problems by the labels involved" {
+  report = drill(
+    TestHeap.new(256),
+    (edit heap) => {
+      heap.declare_result(heap.allocate(8, "header"))
+      for _ in 0..3 {
+        name = heap.allocate(5, "name")
+        entry = heap.allocate(8, "entry")
+        heap.declare_result(name)
+        heap.declare_result(entry)
+      }
+    },
+    (edit heap, result) => {
+      if heap.used == 0 and result is none {
+        for _ in 0..2 { heap.free(16) }
+      }
+
+      true
+    },
+  )
+
+  expect report.groups().map(group => group.faults) == [
+    [:once(1), :permanent(1)],
+    [:once(3), :permanent(3), :once(5), :permanent(5), :once(7), :permanent(7)],
+  ]
+
+  expect "{report}" == """
+    Drilled 7 of 7 allocations in 15 runs: 2 problems.
+
+    wild free, when "header" fails
+      in the check: freed null + 16 (first of 2 times)
+      replay :once(1) (first of 2 runs)
+
+    leak: "name", when "entry" fails
+      lost 5 bytes in 1 block
+      replay :once(3) (first of 6 runs)
+    """
+}
+
+test "leaks of one label are kept apart if different allocations cause them" {
+  report = drill(TestHeap.new(64), (edit heap) => {
+    _ = heap.allocate(8, "lock")
+    heap.free(heap.allocate(8, "key"))
+    heap.free(heap.allocate(8, "value"))
+  }, accept)
+
+  expect report.groups().map(group => group.first.failed_label) == [none, "key", "value"]
+  expect "{report.groups()[0]}"
+    == "leak: \"lock\", with no failure\n  lost 8 bytes in 1 block\n  replay :clean"
+}
+
+test "the report says how much a limit left out" {
+  report = drill(TestHeap.new(64), leaky_pair, accept, Options { limit: 1 })
+  expect "{report}" == "Drilled 1 of 2 allocations in 3 runs: no problems."
 }

@@ -4,14 +4,14 @@ pub table Kind   | title: Str {
   leak           | "leak"
   broken_data    | "half-finished change"
   double_free    | "double free"
-  interior_free  | "free of an address that isn't a block's start"
-  wild_free      | "free of an address in no block"
+  interior_free  | "free at the wrong offset"
+  wild_free      | "wild free"
   use_after_free | "use after free"
-  out_of_bounds  | "access outside a block"
-  wild_access    | "access to an address in no block"
-  bad_result     | "result that isn't a live block"
-  heap_full      | "heap too small"
-  not_repeatable | "operation that didn't repeat"
+  out_of_bounds  | "access out of bounds"
+  wild_access    | "wild access"
+  bad_result     | "bad result"
+  heap_full      | "heap full"
+  not_repeatable | "not repeatable"
 }
 
 // Whose code was running. The setup is whatever used the heap before the drill.
@@ -23,6 +23,12 @@ pub type Stage = setup | operation | check
 // - `count`: how many times it happened.
 // - `detail`: a description for people. If it happened several times, this is about the first.
 pub data Problem { kind: Kind, label: Text?, stage: Stage, count: Int, detail: Text }
+
+internal fn Problem.describe(self) -> Text {
+  // A leak's detail has its count already.
+  repeats = if @count > 1 and @kind is not :leak { " (first of {@count} times)" } else { "" }
+  if @stage is :operation { "{@detail}{repeats}" } else { "in the {@stage}: {@detail}{repeats}" }
+}
 
 // Collects problems, and counts the repeats, so that a bug in a loop is still one problem.
 internal type Tally { problems: Map<(Kind, Text?, Stage), Problem> = Map() }

@@ -19,18 +19,19 @@ internal fn run<R: Owned, E: Shown>(
 ) {
   heap.begin_operation(fault)
   result: R? = some(operation(edit heap)) catch _ { none }
-  heap.begin_check()
   if deviation(fault, heap.requests, clean_requests) is some(how) {
     heap.report(:not_repeatable, none, how)
   }
 
+  heap.begin_check()
+
   outcome = if result is none { "failed" } else { "succeeded" }
-  objection: Text? = (if check(edit heap, result) { none } else { "returned false" }) catch e {
-    "failed with: {e}"
+  objection: Text? = (if check(edit heap, result) { none } else { "it returned false" }) catch e {
+    "it failed ({e})"
   }
 
   if objection is some(why) {
-    heap.report(:broken_data, none, "the operation {outcome}, and the check {why}")
+    heap.report(:broken_data, none, "{why}, after the operation {outcome}")
   }
 
   // Leaks are looked for last, since the check may declare results or free them.
