@@ -20,11 +20,9 @@ internal fn Pages.new() -> Pages { Pages {} }
 
 // Makes the current bytes the ones that `restore` goes back to.
 internal fn Pages.checkpoint(edit self) {
-  self = Pages {
-    bytes: @bytes,
-    saved: @bytes,
-    is_touched: List.filled(@bytes.size.ceil_div(page_size), false),
-  }
+  @saved = @bytes
+  @is_touched = List.filled(@bytes.size.ceil_div(page_size), false)
+  @touched.clear()
 }
 
 // Goes back to the checkpoint, and returns how many pages it had to copy.
