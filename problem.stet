@@ -26,7 +26,12 @@ pub data Problem { kind: Kind, label: Text?, stage: Stage, count: Int, detail: T
 
 internal fn Problem.describe(self) -> Text {
   // A leak's detail has its count already.
-  repeats = if @count > 1 and @kind is not :leak { " (first of {@count} times)" } else { "" }
+  repeats = if @count > 1 and @kind is not :leak {
+    " (first of {@count.with_commas()} times)"
+  } else {
+    ""
+  }
+
   if @stage is :operation { "{@detail}{repeats}" } else { "in the {@stage}: {@detail}{repeats}" }
 }
 

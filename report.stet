@@ -44,7 +44,7 @@ pub fn Report.groups(self) -> List<Group> {
 pub Report is Shown {
   fn text(self) -> Text {
     groups = @groups()
-    reach = "{@drilled} of {@allocations.with_noun("allocation", "allocations")}"
+    reach = "{@drilled.with_commas()} of {@allocations.with_noun("allocation", "allocations")}"
     verdict = if groups.is_empty() {
       "no problems"
     } else {
@@ -67,7 +67,7 @@ pub Group is Shown {
       "with no failure"
     }
 
-    runs = if @faults.size > 1 { " (first of {@faults.size} runs)" } else { "" }
+    runs = if @faults.size > 1 { " (first of {@faults.size.with_commas()} runs)" } else { "" }
     "{problem.kind.title}{subject}, {cause}\n  {problem.describe()}\n  replay :{@first.fault}{runs}"
   }
 }
