@@ -3,8 +3,6 @@
 
 part of heap
 
-import hint
-
 pub fn TestHeap.load8(edit self, address: Address) -> u8 fails BadAccess {
   start = @locate(address, 1, :load)
   @pages.bytes[start]
@@ -104,8 +102,6 @@ inline fn TestHeap.locate(edit self, address: Address, count: Int, access: Acces
 }
 
 fn TestHeap.report_bad_access(edit self, address: Address, count: Int, access: Access) -> Kind {
-  hint.no_inline()
-
   action = "{access.verb} {count.with_noun("byte", "bytes")} at"
   index = @index_near(address) else {
     @report(:wild_access, none, "{action} {describe_wild(address)}")
