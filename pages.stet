@@ -15,11 +15,22 @@ internal type Pages {
   is_touched: List<Bool> = [],
   touched: List<Size> = [],
 }
+  claim @saved.size <= @bytes.size and @is_touched.size == @saved.size.ceil_div(page_size)
+  claim every page in @touched { page < @is_touched.size }
+  claim every page in 0..@is_touched.size {
+    if @is_touched[page] { @touched.has(page) }
+  }
+
+  // No write goes unnoticed.
+  claim every at in 0..@saved.size { @is_touched[at / page_size] or @bytes[at] == @saved[at] }
+  claim every method except [checkpoint] { @saved == old @saved }
 
 internal fn Pages.new() -> Pages { Pages {} }
 
 // Makes the current bytes the ones that `restore` goes back to.
 internal fn Pages.checkpoint(edit self) {
+  claim @saved == old @bytes and @bytes == old @bytes
+
   @saved = @bytes
   @is_touched = List.filled(@bytes.size.ceil_div(page_size), false)
   @touched.clear()
@@ -27,8 +38,16 @@ internal fn Pages.checkpoint(edit self) {
 
 // Goes back to the checkpoint, and returns how many pages it had to copy.
 internal fn Pages.restore(edit self) -> Size {
+  claim @bytes == old @saved
+
   @bytes.truncate(@saved.size)
-  for page in @touched {
+  for done, page in @touched {
+    invariant @bytes.size == @saved.size and @is_touched.size == old @is_touched.size
+    invariant every at in 0..@saved.size { @is_touched[at / page_size] or @bytes[at] == @saved[at] }
+    invariant every other in 0..@is_touched.size {
+      if @is_touched[other] { @touched[done..].has(other) }
+    }
+
     start = page * page_size
     end = min(start + page_size, @saved.size)
     @bytes[start..end].copy_from(@saved[start..end])
@@ -66,6 +85,9 @@ internal fn Pages.move_bytes(edit self, source: Size, target: Size, count: Size)
 }
 
 inline fn Pages.touch(edit self, start: Size, count: Size) {
+  claim @bytes == old @bytes
+  claim every at in start..min(start + count, @saved.size) { @is_touched[at / page_size] }
+
   end = min(start + count, @saved.size)
   if start >= end { return }
   for page in start / page_size..(end - 1) / page_size + 1 {
