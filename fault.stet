@@ -15,6 +15,11 @@ pub fn Fault.number(self) -> FailureNumber? {
 }
 
 internal fn Fault.refuses(self, number: Int) -> Bool {
+  // Nothing fails ahead of its turn, so a run follows the clean one as far as its own number.
+  claim if result { @number() is some(first) and number >= first }
+  claim if @number() == some(number) { result }
+  claim if @number() is some(first) and number > first { result == (self is :permanent(_)) }
+
   match self {
     :clean => false
     :once(only) => number == only
@@ -29,8 +34,23 @@ pub data Options { modes: Modes = :both, limit: Size? = none }
 
 // Lists the runs for an operation whose clean run made this many allocations.
 internal fn schedule(allocations: Size, options: Options) -> List<Fault> {
+  spec last = if options.limit is some(limit) and limit < allocations { limit } else { allocations }
+
+  // Each allocation within the limit has one run in each chosen mode, and there are no other runs.
+  claim every number: FailureNumber {
+    result.has(:once(number)) == (number <= last and options.modes is :once | :both)
+  }
+
+  claim every number: FailureNumber {
+    result.has(:permanent(number)) == (number <= last and options.modes is :permanent | :both)
+  }
+
+  claim result.size == if options.modes is :both { 2 * last } else { last }
+
   var faults = List<Fault>()
   for earlier in 0..options.reach(allocations) {
+    invariant faults.size == if options.modes is :both { 2 * earlier } else { earlier }
+
     if options.modes is not :permanent { faults.push(:once(earlier + 1)) }
     if options.modes is not :once { faults.push(:permanent(earlier + 1)) }
   }
