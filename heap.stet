@@ -57,7 +57,9 @@ pub type TestHeap {
   pub readonly fault: Fault = :clean,
   stage: Stage = :setup,
 
-  // The label of each allocation that the operation has asked for, granted or not.
+  // How many allocations the operation has asked for, granted or not, and their labels. The labels
+  // stop at the first that's made to fail, or else a loop that retries would fill real memory.
+  request_count: Int = 0,
   internal readonly requests: List<u32> = [],
 
   pages: Pages = Pages.new(),
@@ -87,8 +89,9 @@ pub fn TestHeap.problems(self) -> List<Problem> { @tally.list() }
 pub fn TestHeap.allocate(edit self, size: Size, label: Str) -> Address fails OutOfMemory {
   label_index = @intern(label)
   if @stage is :operation {
-    @requests.push(label_index)
-    if @fault.refuses(@requests.size) { fail OutOfMemory {} }
+    @request_count += 1
+    if @fault.number() != some(@requests.size) { @requests.push(label_index) }
+    if @fault.refuses(@request_count) { fail OutOfMemory {} }
   }
 
   if size > @capacity - @used {

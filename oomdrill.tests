@@ -269,3 +269,13 @@ test "the report says how much a limit left out" {
   report = drill(TestHeap.new(64), leaky_pair, accept, Options { limit: 1 })
   expect "{report}" == "Drilled 1 of 2 allocations in 3 runs: no problems."
 }
+
+test "retrying a refused allocation doesn't make the heap's records grow" {
+  found = replay(TestHeap.new(64), :permanent(1), (edit heap) => {
+    for _ in 0..1000 {
+      _ = heap.allocate(8, "retry") catch _ { null }
+    }
+  }, accept)
+
+  expect found.heap.requests.size == 1 and found.heap.used == 0
+}

@@ -42,6 +42,7 @@ internal fn TestHeap.begin_operation(edit self, fault: Fault) {
   // earlier run have been reported already.
   @tally.retain(problem => problem.stage is :setup and fault is :clean)
   @fault = fault
+  @request_count = 0
   @requests.clear()
   @stage = :operation
 }
@@ -53,6 +54,7 @@ internal fn TestHeap.begin_check(edit self) {
 
 // Whatever uses the heap next is the setup for another run.
 internal fn TestHeap.end_run(edit self) {
+  if @stage is not :check { panic("the check replaced its heap with another") }
   @report_leaks()
   @stage = :setup
 }
