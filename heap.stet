@@ -45,8 +45,12 @@ fn Block.describe(self) -> Text {
   if @is_live { "a block of size {@size}" } else { "a freed block of size {@size}" }
 }
 
-// What a restore needs apart from the bytes.
-type Checkpoint { block_count: Size = 0, used: Size = 0 }
+// What a restore needs apart from the bytes. `blocks` is only there for the claims to compare with.
+type Checkpoint {
+  block_count: Size = 0,
+  used: Size = 0,
+  blocks: ProofOnly<List<Block>> = proof_only([]),
+}
 
 pub type TestHeap {
   // How many bytes the live blocks may hold in all, and how many they do.
@@ -79,6 +83,25 @@ pub type TestHeap {
   label_indexes: Map<Text, u32> = Map(),
   tally: Tally = Tally.new(),
 }
+  claim @saved.block_count == @saved.blocks.size and @saved.block_count <= @blocks.size
+  claim every index in @released { index < @saved.block_count and @saved.blocks[index].is_live }
+
+  // All that can happen to one of the checkpoint's blocks is that it's freed, and that's noted.
+  claim every index, block in @saved.blocks {
+    block.is_kept
+      and @blocks[index] == Block { ..block, is_live: block.is_live and not @released.has(index) }
+  }
+
+  // A declaration lasts until the heap is restored.
+  claim every pub method except [restore] {
+    every index, block in old @blocks {
+      index < @blocks.size and (@blocks[index].is_kept or not block.is_kept)
+    }
+  }
+
+  claim every pub method except [checkpoint] {
+    identical(@saved, old @saved) and @pages.saved == old @pages.saved
+  }
 
 pub fn TestHeap.new(capacity: Capacity) -> TestHeap { TestHeap { capacity } }
 
@@ -137,6 +160,8 @@ pub fn TestHeap.resize(edit self, address: Address, size: Size, label: Str) -> A
 }
 
 fn TestHeap.release(edit self, index: Size) {
+  proved require index < @blocks.size and @blocks[index].is_live
+
   size = @blocks[index].size
   @blocks[index].is_live = false
   @used -= size
@@ -166,6 +191,10 @@ fn TestHeap.compact(edit self) {
 
 // Returns the index of the live block that starts at `address`, if there is one.
 inline fn TestHeap.index_at(self, address: Address) -> Size? {
+  claim every index, block in @blocks {
+    (result == some(index)) == (block.is_live and address == (index + 1) * addresses_per_block)
+  }
+
   index = try @index_near(address)
   if address == address_of(index) and @blocks[index].is_live { index } else { none }
 }

@@ -5,6 +5,8 @@ part of heap
 // Says that a block is meant to outlive the operation, so it isn't a leak. Call this in the
 // operation or in the check, for each such block. It does nothing for null.
 pub fn TestHeap.declare_result(edit self, address: Address) {
+  claim if (old self).index_at(address) is some(index) { @blocks[index].is_kept }
+
   if address == null { return }
   if @index_at(address) is some(index) {
     @blocks[index].is_kept = true
@@ -19,9 +21,11 @@ pub fn TestHeap.declare_result(edit self, address: Address) {
 
 // Makes this the state that runs start from.
 internal fn TestHeap.checkpoint(edit self) {
-  for edit block in @blocks { block.is_kept = true }
+  claim @saved.blocks == @blocks and @saved.used == @used and @pages.saved == @pages.bytes
+
   @pages.checkpoint()
-  @saved = Checkpoint { block_count: @blocks.size, used: @used }
+  for edit block in @blocks { block.is_kept = true }
+  @saved = Checkpoint { block_count: @blocks.size, used: @used, blocks: proof_only(@blocks) }
   @released.clear()
   @garbage = 0
 }
@@ -29,8 +33,21 @@ internal fn TestHeap.checkpoint(edit self) {
 // Goes back to the checkpoint, and returns how many pages that took. The labels stay, so that their
 // indexes mean the same in every run.
 internal fn TestHeap.restore(edit self) -> Size {
+  claim @blocks == old @saved.blocks
+    and @used == old @saved.used
+    and @pages.bytes == old @pages.saved
+
   @blocks.truncate(@saved.block_count)
-  for index in @released { @blocks[index].is_live = true }
+  for done, index in @released {
+    invariant @blocks.size == @saved.block_count
+    invariant every other, block in @saved.blocks {
+      @blocks[other] == block
+        or (@blocks[other] == Block { ..block, is_live: false } and @released[done..].has(other))
+    }
+
+    @blocks[index].is_live = true
+  }
+
   @released.clear()
   @used = @saved.used
   @garbage = 0
@@ -66,15 +83,41 @@ internal fn TestHeap.failed_label(self) -> Text? {
 
 // Records a problem for each label whose blocks have leaked.
 fn TestHeap.report_leaks(edit self) {
-  var leaks = Map<u32, (Int, Int)>()
-  for block in @blocks[@saved.block_count..] {
-    if not block.is_live or block.is_kept { continue }
-    edit leak = leaks.get_or_insert(block.label, (0, 0))
-    leak = (leak.0 + 1, leak.1 + block.size)
+  for label, leak in @leaks_by_label() {
+    bytes = leak.bytes.with_noun("byte", "bytes")
+    detail = "lost {bytes} in {leak.count.with_noun("block", "blocks")}"
+    @tally.add(Problem {
+      kind: :leak,
+      label: @labels[label],
+      stage: :operation,
+      count: leak.count,
+      detail,
+    })
+  }
+}
+
+type Leak { count: Int = 0, bytes: Int = 0 }
+
+fn TestHeap.leaks_by_label(self) -> Map<u32, Leak> {
+  // A label is named only for a block that's newer than the checkpoint and was never declared.
+  claim every label, _ in result {
+    any index in @saved.block_count..@blocks.size {
+      @blocks[index].label == label and @blocks[index].is_live and not @blocks[index].is_kept
+    }
   }
 
-  for label, (count, bytes) in leaks {
-    detail = "lost {bytes.with_noun("byte", "bytes")} in {count.with_noun("block", "blocks")}"
-    @tally.add(Problem { kind: :leak, label: @labels[label], stage: :operation, count, detail })
+  // No leak in the whole heap is left out.
+  claim every block in @blocks {
+    if block.is_live and not block.is_kept { result.has(block.label) }
   }
+
+  var leaks = Map<u32, Leak>()
+  for block in @blocks[@saved.block_count..] {
+    if not block.is_live or block.is_kept { continue }
+    edit leak = leaks.get_or_insert(block.label, Leak {})
+    leak.count += 1
+    leak.bytes += block.size
+  }
+
+  leaks
 }
