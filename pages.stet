@@ -41,13 +41,7 @@ internal fn Pages.restore(edit self) -> Size {
   claim @bytes == old @saved
 
   @bytes.truncate(@saved.size)
-  for done, page in @touched {
-    invariant @bytes.size == @saved.size and @is_touched.size == old @is_touched.size
-    invariant every at in 0..@saved.size { @is_touched[at / page_size] or @bytes[at] == @saved[at] }
-    invariant every other in 0..@is_touched.size {
-      if @is_touched[other] { @touched[done..].has(other) }
-    }
-
+  for page in @touched {
     start = page * page_size
     end = min(start + page_size, @saved.size)
     @bytes[start..end].copy_from(@saved[start..end])

@@ -39,7 +39,6 @@ internal fn TestHeap.restore(edit self) -> Size {
 
   @blocks.truncate(@saved.block_count)
   for done, index in @released {
-    invariant @blocks.size == @saved.block_count
     invariant every other, block in @saved.blocks {
       @blocks[other] == block
         or (@blocks[other] == Block { ..block, is_live: false } and @released[done..].has(other))
