@@ -13,3 +13,14 @@
 4. No leak, bad free or failed check goes unreported, even if my code catches every failure.
 5. If my operation is deterministic, a finding's failure number gives me that finding again.
 6. The heap never damages my data: a block holds what I last stored in it until I free it.
+
+## Other rules
+- A bad free frees nothing, and the code goes on. A resize of a bad address is reported as a bad free, and stops the code with `BadAccess`.
+- A resize always moves its block, counts as an allocation even if it shrinks, and needs room for both sizes.
+- An allocation of 0 bytes counts, can be made to fail, and gets an address of its own.
+- A read, write, fill or move of 0 bytes is fine at any address. A negative count is a bad access.
+- An operation may fail in the clean run, or succeed despite a failure. Only the check says whether that's wrong.
+- Blocks that the check allocates are never leaks. Leaks are still looked for after a bad access or an objection, so a block that the check didn't get to declare shows up as one.
+- Misuse of the heap before the drill is reported with the clean run.
+- A run has one finding for each kind of problem, label and stage (setup, operation or check), with a count.
+- An operation or a check that assigns some other heap to its `heap` panics.
