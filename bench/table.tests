@@ -1,0 +1,19 @@
+test "a drill of a small table finds what a fresh copy of the heap does for each run" {
+  names = key_names(70)
+  (start, header) = table_of(names[..30])
+  report = drill_table(30, 40)
+
+  var faults: List<oomdrill.Fault> = [:clean]
+  for number in 1..=report.allocations { faults.extend([:once(number), :permanent(number)]) }
+  expect report.findings == faults.flat_map(fault => {
+    oomdrill.replay(
+      start,
+      fault,
+      (edit heap) => insert_all(edit heap, header, names[30..]),
+      (edit heap, _) => is_sound(edit heap, header),
+    ).findings
+  })
+
+  // The table doubles twice, and each entry's key leaks in both modes.
+  expect report.allocations == 3 * 40 + 2 and report.findings.size == 2 * 40
+}
