@@ -3,28 +3,28 @@
 
 part of heap
 
-pub fn TestHeap.load8(edit self, address: Address) -> u8 fails BadAccess {
+pub inline fn TestHeap.load8(edit self, address: Address) -> u8 fails BadAccess {
   start = @locate(address, 1, :load)
   @pages.bytes[start]
 }
 
-pub fn TestHeap.load16(edit self, address: Address) -> u16 fails BadAccess {
+pub inline fn TestHeap.load16(edit self, address: Address) -> u16 fails BadAccess {
   start = @locate(address, 2, :load)
   @pages.bytes.load_le16(start)
 }
 
-pub fn TestHeap.load32(edit self, address: Address) -> u32 fails BadAccess {
+pub inline fn TestHeap.load32(edit self, address: Address) -> u32 fails BadAccess {
   start = @locate(address, 4, :load)
   @pages.bytes.load_le32(start)
 }
 
-pub fn TestHeap.load64(edit self, address: Address) -> u64 fails BadAccess {
+pub inline fn TestHeap.load64(edit self, address: Address) -> u64 fails BadAccess {
   start = @locate(address, 8, :load)
   @pages.bytes.load_le64(start)
 }
 
 // Reads 8 bytes as an Int, such as an address or a size.
-pub fn TestHeap.load_int(edit self, address: Address) -> Int fails BadAccess {
+pub inline fn TestHeap.load_int(edit self, address: Address) -> Int fails BadAccess {
   Int.wrap(@load64(address))
 }
 
@@ -36,38 +36,38 @@ pub fn TestHeap.load_bytes(edit self, address: Address, count: Int) -> List<u8> 
   copy @pages.bytes[start..start + count]
 }
 
-pub fn TestHeap.store8(edit self, address: Address, value: u8) fails BadAccess {
+pub inline fn TestHeap.store8(edit self, address: Address, value: u8) fails BadAccess {
   start = @locate(address, 1, :store)
   @pages.write(start, 1, (edit bytes) => { bytes[0] = value })
 }
 
-pub fn TestHeap.store16(edit self, address: Address, value: u16) fails BadAccess {
+pub inline fn TestHeap.store16(edit self, address: Address, value: u16) fails BadAccess {
   start = @locate(address, 2, :store)
   @pages.write(start, 2, (edit bytes) => bytes.store_le16(0, value))
 }
 
-pub fn TestHeap.store32(edit self, address: Address, value: u32) fails BadAccess {
+pub inline fn TestHeap.store32(edit self, address: Address, value: u32) fails BadAccess {
   start = @locate(address, 4, :store)
   @pages.write(start, 4, (edit bytes) => bytes.store_le32(0, value))
 }
 
-pub fn TestHeap.store64(edit self, address: Address, value: u64) fails BadAccess {
+pub inline fn TestHeap.store64(edit self, address: Address, value: u64) fails BadAccess {
   start = @locate(address, 8, :store)
   @pages.write(start, 8, (edit bytes) => bytes.store_le64(0, value))
 }
 
 // Writes an Int, such as an address or a size, as 8 bytes.
-pub fn TestHeap.store_int(edit self, address: Address, value: Int) fails BadAccess {
+pub inline fn TestHeap.store_int(edit self, address: Address, value: Int) fails BadAccess {
   @store64(address, u64.wrap(value))
 }
 
-pub fn TestHeap.store_bytes(edit self, address: Address, values: [u8]) fails BadAccess {
+pub inline fn TestHeap.store_bytes(edit self, address: Address, values: [u8]) fails BadAccess {
   if values.is_empty() { return }
   start = @locate(address, values.size, :store)
   @pages.write(start, values.size, (edit bytes) => bytes.copy_from(values))
 }
 
-pub fn TestHeap.fill(edit self, address: Address, count: Int, value: u8) fails BadAccess {
+pub inline fn TestHeap.fill(edit self, address: Address, count: Int, value: u8) fails BadAccess {
   if count == 0 { return }
   start = @locate(address, count, :store)
   @pages.write(start, count, (edit bytes) => bytes.fill(value))
@@ -90,18 +90,19 @@ table Access | verb: Str {
 // Returns where the `count` bytes at `address` are in the heap's bytes. A count may have been read
 // from damaged data, so a negative one is a bad access too.
 inline fn TestHeap.locate(edit self, address: Address, count: Int, access: Access) -> Size {
-  if @index_near(address) is some(index) {
-    block = @blocks[index]
-    offset = address - address_of(index)
-    if block.is_live and 0 <= offset and 0 <= count <= Int(block.size) - offset {
-      return block.start + offset
-    }
+  index = (address >> 32) - 1
+  if 0 <= index < @spans.size {
+    span = @spans[index]
+    offset = offset_of(address)
+    if count > 0 and offset <= Int(span.size) - count { return Int(span.start) + offset }
   }
 
+  hint.cold_path()
   fail BadAccess { kind: @report_bad_access(address, count, access) }
 }
 
 fn TestHeap.report_bad_access(edit self, address: Address, count: Int, access: Access) -> Kind {
+  hint.no_inline()
   action = "{access.verb} {count.with_noun("byte", "bytes")} at"
   index = @index_near(address) else {
     @report(:wild_access, none, "{action} {describe_wild(address)}")
@@ -109,7 +110,7 @@ fn TestHeap.report_bad_access(edit self, address: Address, count: Int, access: A
   }
 
   block = @blocks[index]
-  kind: Kind = if block.is_live { :out_of_bounds } else { :use_after_free }
-  @report_block(kind, block, "{action} offset {address - address_of(index)} of {block.describe()}")
+  kind: Kind = if @marks[index] is :freed { :use_after_free } else { :out_of_bounds }
+  @report_block(kind, block, "{action} offset {address - address_of(index)} of {@describe(index)}")
   kind
 }

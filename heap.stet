@@ -6,6 +6,7 @@
 
 part access, runs
 
+import hint
 import ./fault { Fault }
 import ./pages { Pages }
 import ./problem { Kind, Problem, Stage, Tally }
@@ -37,19 +38,29 @@ BadAccess is Shown {
   fn text(self) -> Text { @kind.title }
 }
 
-// `start` is a position in the heap's bytes, and `label` is one in its list of labels. A block
-// that's kept may outlive the operation.
-type Block { start: Size, size: u32, label: u32, is_live: Bool, is_kept: Bool }
+// A block is spread over three lists, so that each call reads as little memory as it can.
+//
+// This is all that a read or a write needs. `start` is a position in the heap's bytes. A freed
+// block's `size` is 0, so one comparison catches a stale address too.
+type Span { start: u32, size: u32 }
 
-fn Block.describe(self) -> Text {
-  if @is_live { "a block of size {@size}" } else { "a freed block of size {@size}" }
-}
+// This is all that a declaration needs. A block that's kept may outlive the operation.
+type Mark = freed | must_be_freed | kept
 
-// What a restore needs apart from the bytes. `blocks` is only there for the claims to compare with.
+// This is for reports. `label` is a position in the heap's list of labels.
+type Block { size: u32, label: u32 }
+
+// The furthest that a span can start. Live blocks fill a quarter of this at most, so compacting
+// always makes room.
+const max_position = (1 << 32) - 1
+
+// What a restore needs apart from the bytes. The lists are only there for claims to compare with.
 type Checkpoint {
   block_count: Size = 0,
   used: Size = 0,
   blocks: ProofOnly<List<Block>> = proof_only([]),
+  spans: ProofOnly<List<Span>> = proof_only([]),
+  marks: ProofOnly<List<Mark>> = proof_only([]),
 }
 
 pub type TestHeap {
@@ -70,6 +81,8 @@ pub type TestHeap {
 
   // The block at index i has the number i + 1, since null has the number 0. Freed blocks stay here.
   blocks: List<Block> = [],
+  spans: List<Span> = [],
+  marks: List<Mark> = [],
 
   saved: Checkpoint = Checkpoint {},
 
@@ -83,19 +96,32 @@ pub type TestHeap {
   label_indexes: Map<Text, u32> = Map(),
   tally: Tally = Tally.new(),
 }
-  claim @saved.block_count == @saved.blocks.size and @saved.block_count <= @blocks.size
-  claim every index in @released { index < @saved.block_count and @saved.blocks[index].is_live }
+  claim @spans.size == @blocks.size and @marks.size == @blocks.size
+  claim @saved.block_count <= @blocks.size and @saved.blocks.size == @saved.block_count
+  claim @saved.spans.size == @saved.block_count and @saved.marks.size == @saved.block_count
+  claim every index in @released { index < @saved.block_count and @saved.marks[index] is :kept }
 
-  // All that can happen to one of the checkpoint's blocks is that it's freed, and that's noted.
-  claim every index, block in @saved.blocks {
-    block.is_kept
-      and @blocks[index] == Block { ..block, is_live: block.is_live and not @released.has(index) }
+  // Nothing can be read or written through a freed block, and all of a live one can.
+  claim every index in 0..@blocks.size {
+    @spans[index].size == if @marks[index] is :freed { 0 } else { @blocks[index].size }
   }
 
-  // A declaration lasts until the heap is restored.
+  claim every index in 0..@saved.block_count {
+    @saved.spans[index].size == if @saved.marks[index] is :freed { 0 } else { @blocks[index].size }
+  }
+
+  // All that can happen to one of the checkpoint's blocks is that it's freed, and that's noted.
+  claim every index in 0..@saved.block_count {
+    @saved.marks[index] is not :must_be_freed
+      and @blocks[index] == @saved.blocks[index]
+      and @spans[index].start == @saved.spans[index].start
+      and @marks[index] == if @released.has(index) { Mark.freed } else { @saved.marks[index] }
+  }
+
+  // A declaration lasts until the block is freed or the heap is restored.
   claim every pub method except [restore] {
-    every index, block in old @blocks {
-      index < @blocks.size and (@blocks[index].is_kept or not block.is_kept)
+    every index, mark in old @marks {
+      index < @marks.size and (@marks[index] is not :must_be_freed or mark is :must_be_freed)
     }
   }
 
@@ -122,15 +148,10 @@ pub fn TestHeap.allocate(edit self, size: Size, label: Str) -> Address fails Out
     fail OutOfMemory {}
   }
 
-  if @should_compact() { @compact() }
-  @blocks.push(Block {
-    start: @pages.bytes.size,
-    size: u32(size),
-    label: label_index,
-    is_live: true,
-    is_kept: @stage is not :operation,
-  })
-
+  if @should_compact() or @pages.bytes.size + size > max_position { @compact() }
+  @blocks.push(Block { size: u32(size), label: label_index })
+  @spans.push(Span { start: u32(@pages.bytes.size), size: u32(size) })
+  @marks.push(if @stage is :operation { :must_be_freed } else { :kept })
   @pages.grow_by(size, junk)
   @used += size
   address_of(@blocks.size - 1)
@@ -154,16 +175,17 @@ pub fn TestHeap.resize(edit self, address: Address, size: Size, label: Str) -> A
   @move_bytes(address, moved, min(size, @blocks[index].size))
 
   // It's still the same block to its owner, so moving it neither makes a leak nor excuses one.
-  @blocks[@blocks.size - 1].is_kept = @blocks[index].is_kept
+  @marks[@marks.size - 1] = @marks[index]
   @release(index)
   moved
 }
 
 fn TestHeap.release(edit self, index: Size) {
-  proved require index < @blocks.size and @blocks[index].is_live
+  proved require index < @marks.size and @marks[index] is not :freed
 
   size = @blocks[index].size
-  @blocks[index].is_live = false
+  @marks[index] = :freed
+  @spans[index].size = 0
   @used -= size
   if index < @saved.block_count { @released.push(index) } else { @garbage += size }
 }
@@ -178,11 +200,10 @@ fn TestHeap.should_compact(self) -> Bool {
 // blocks stay where they are, so this touches no page that would have to be restored.
 fn TestHeap.compact(edit self) {
   var end: Size = @pages.saved.size
-  for edit block in @blocks[@saved.block_count..] {
-    if not block.is_live { continue }
-    @pages.move_bytes(block.start, end, block.size)
-    block.start = end
-    end += block.size
+  for edit span in @spans[@saved.block_count..] {
+    if span.size > 0 { @pages.move_bytes(span.start, end, span.size) }
+    span.start = u32(end)
+    end += span.size
   }
 
   @pages.truncate(end)
@@ -191,12 +212,16 @@ fn TestHeap.compact(edit self) {
 
 // Returns the index of the live block that starts at `address`, if there is one.
 inline fn TestHeap.index_at(self, address: Address) -> Size? {
-  claim every index, block in @blocks {
-    (result == some(index)) == (block.is_live and address == (index + 1) * addresses_per_block)
+  claim every index, mark in @marks {
+    (result == some(index)) == (mark is not :freed and address == (index + 1) * addresses_per_block)
   }
 
-  index = try @index_near(address)
-  if address == address_of(index) and @blocks[index].is_live { index } else { none }
+  index = (address >> 32) - 1
+  if 0 <= index < @marks.size and offset_of(address) == 0 and @marks[index] is not :freed {
+    return index
+  }
+
+  none
 }
 
 fn TestHeap.report_bad_free(edit self, address: Address) -> Kind {
@@ -212,11 +237,18 @@ fn TestHeap.report_bad_free(edit self, address: Address) -> Kind {
     return :double_free
   }
 
-  @report_block(:interior_free, block, "freed offset {offset} of {block.describe()}")
+  @report_block(:interior_free, block, "freed offset {offset} of {@describe(index)}")
   :interior_free
 }
 
 fn address_of(index: Size) -> Address { (index + 1) * addresses_per_block }
+
+inline fn offset_of(address: Address) -> Size { address & (addresses_per_block - 1) }
+
+fn TestHeap.describe(self, index: Size) -> Text {
+  size = @blocks[index].size
+  if @marks[index] is :freed { "a freed block of size {size}" } else { "a block of size {size}" }
+}
 
 // Returns the index of the block, live or freed, whose start is within 2 GiB of `address`.
 inline fn TestHeap.index_near(self, address: Address) -> Size? {

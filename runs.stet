@@ -4,16 +4,22 @@ part of heap
 
 // Says that a block is meant to outlive the operation, so it isn't a leak. Call this in the
 // operation or in the check, for each such block. It does nothing for null.
-pub fn TestHeap.declare_result(edit self, address: Address) {
-  claim if (old self).index_at(address) is some(index) { @blocks[index].is_kept }
+pub inline fn TestHeap.declare_result(edit self, address: Address) {
+  claim if (old self).index_at(address) is some(index) { @marks[index] is :kept }
 
-  if address == null { return }
   if @index_at(address) is some(index) {
-    @blocks[index].is_kept = true
-  } else if @index_near(address) is some(index) {
-    block = @blocks[index]
+    @marks[index] = :kept
+  } else if address != null {
+    hint.cold_path()
+    @report_bad_result(address)
+  }
+}
+
+fn TestHeap.report_bad_result(edit self, address: Address) {
+  hint.no_inline()
+  if @index_near(address) is some(index) {
     offset = address - address_of(index)
-    @report_block(:bad_result, block, "declared offset {offset} of {block.describe()}")
+    @report_block(:bad_result, @blocks[index], "declared offset {offset} of {@describe(index)}")
   } else {
     @report(:bad_result, none, "declared {describe_wild(address)}")
   }
@@ -21,30 +27,66 @@ pub fn TestHeap.declare_result(edit self, address: Address) {
 
 // Makes this the state that runs start from.
 internal fn TestHeap.checkpoint(edit self) {
-  claim @saved.blocks == @blocks and @saved.used == @used and @pages.saved == @pages.bytes
+  claim @saved.blocks == @blocks and @saved.spans == @spans and @saved.marks == @marks
+  claim @saved.used == @used and @pages.saved == @pages.bytes
 
+  // A run can't compact the checkpoint's bytes, so they have to leave it enough positions.
+  if @pages.bytes.size > max_position / 2 { @pages = packed(@pages.bytes, edit @spans) }
   @pages.checkpoint()
-  for edit block in @blocks { block.is_kept = true }
-  @saved = Checkpoint { block_count: @blocks.size, used: @used, blocks: proof_only(@blocks) }
+  for edit mark in @marks {
+    if mark is :must_be_freed { mark = :kept }
+  }
+
+  @saved = Checkpoint {
+    block_count: @blocks.size,
+    used: @used,
+    blocks: proof_only(@blocks),
+    spans: proof_only(@spans),
+    marks: proof_only(@marks),
+  }
+
   @released.clear()
   @garbage = 0
+}
+
+// Returns the bytes of these spans with no gaps between them, and moves the spans to match.
+fn packed(bytes: [u8], edit spans: [Span]) -> Pages {
+  claim every index in 0..spans.size { spans[index].size == (old spans)[index].size }
+
+  var pages = Pages.new()
+  for edit span in spans {
+    start = pages.bytes.size
+    pages.grow_by(span.size, junk)
+    if span.size > 0 {
+      contents = bytes[span.start..Int(span.start) + span.size]
+      pages.write(start, span.size, (edit target) => target.copy_from(contents))
+    }
+
+    span.start = u32(start)
+  }
+
+  pages
 }
 
 // Goes back to the checkpoint, and returns how many pages that took. The labels stay, so that their
 // indexes mean the same in every run.
 internal fn TestHeap.restore(edit self) -> Size {
-  claim @blocks == old @saved.blocks
-    and @used == old @saved.used
-    and @pages.bytes == old @pages.saved
+  claim @blocks == old @saved.blocks and @spans == old @saved.spans and @marks == old @saved.marks
+  claim @used == old @saved.used and @pages.bytes == old @pages.saved
 
   @blocks.truncate(@saved.block_count)
+  @spans.truncate(@saved.block_count)
+  @marks.truncate(@saved.block_count)
   for done, index in @released {
-    invariant every other, block in @saved.blocks {
-      @blocks[other] == block
-        or (@blocks[other] == Block { ..block, is_live: false } and @released[done..].has(other))
+    invariant every other in 0..@saved.block_count {
+      @spans[other].start == @saved.spans[other].start
+        and ((@marks[other] == @saved.marks[other]
+            and @spans[other].size == @saved.spans[other].size)
+          or @released[done..].has(other))
     }
 
-    @blocks[index].is_live = true
+    @marks[index] = :kept
+    @spans[index].size = @blocks[index].size
   }
 
   @released.clear()
@@ -101,18 +143,19 @@ fn TestHeap.leaks_by_label(self) -> Map<u32, Leak> {
   // A label is named only for a block that's newer than the checkpoint and was never declared.
   claim every label, _ in result {
     any index in @saved.block_count..@blocks.size {
-      @blocks[index].label == label and @blocks[index].is_live and not @blocks[index].is_kept
+      @blocks[index].label == label and @marks[index] is :must_be_freed
     }
   }
 
   // No leak in the whole heap is left out.
-  claim every block in @blocks {
-    if block.is_live and not block.is_kept { result.has(block.label) }
+  claim every index, mark in @marks {
+    if mark is :must_be_freed { result.has(@blocks[index].label) }
   }
 
   var leaks = Map<u32, Leak>()
-  for block in @blocks[@saved.block_count..] {
-    if not block.is_live or block.is_kept { continue }
+  for index in @saved.block_count..@marks.size {
+    if @marks[index] is not :must_be_freed { continue }
+    block = @blocks[index]
     edit leak = leaks.get_or_insert(block.label, Leak {})
     leak.count += 1
     leak.bytes += block.size
