@@ -8,6 +8,7 @@ part access, runs
 
 import hint
 import ./fault { Fault }
+import ./labels { Labels }
 import ./pages { Pages }
 import ./problem { Kind, Problem, Stage, Tally }
 
@@ -92,8 +93,7 @@ pub type TestHeap {
   // How many bytes of freed blocks `compact` would get back.
   garbage: Size = 0,
 
-  labels: List<Text> = [],
-  label_indexes: Map<Text, u32> = Map(),
+  labels: Labels = Labels.new(),
   tally: Tally = Tally.new(),
 }
   claim @spans.size == @blocks.size and @marks.size == @blocks.size
@@ -135,8 +135,12 @@ pub fn TestHeap.new(capacity: Capacity) -> TestHeap { TestHeap { capacity } }
 pub fn TestHeap.problems(self) -> List<Problem> { @tally.list() }
 
 // Returns a new block of `size` bytes of junk. The label names it in reports.
-pub fn TestHeap.allocate(edit self, size: Size, label: Str) -> Address fails OutOfMemory {
-  label_index = @intern(label)
+pub inline fn TestHeap.allocate(edit self, size: Size, label: Str) -> Address fails OutOfMemory {
+  label_index = @labels.number(label)
+  @add_block(size, label_index)
+}
+
+fn TestHeap.add_block(edit self, size: Size, label_index: u32) -> Address fails OutOfMemory {
   if @stage is :operation {
     @request_count += 1
     if @fault.number() != some(@requests.size) { @requests.push(label_index) }
@@ -144,7 +148,7 @@ pub fn TestHeap.allocate(edit self, size: Size, label: Str) -> Address fails Out
   }
 
   if size > @capacity - @used {
-    @report(:heap_full, label, "asked for {size} bytes, with {@used} of {@capacity} in use")
+    @report_full(size, label_index)
     fail OutOfMemory {}
   }
 
@@ -155,6 +159,12 @@ pub fn TestHeap.allocate(edit self, size: Size, label: Str) -> Address fails Out
   @pages.grow_by(size, junk)
   @used += size
   address_of(@blocks.size - 1)
+}
+
+fn TestHeap.report_full(edit self, size: Size, label_index: u32) {
+  hint.no_inline()
+  detail = "asked for {size} bytes, with {@used} of {@capacity} in use"
+  @report(:heap_full, @labels.texts[label_index], detail)
 }
 
 // Frees a block, and does nothing for null. A bad free is recorded and frees nothing. It doesn't
@@ -199,6 +209,7 @@ fn TestHeap.should_compact(self) -> Bool {
 // Slides the live blocks down over the freed ones. Their addresses don't change. The checkpoint's
 // blocks stay where they are, so this touches no page that would have to be restored.
 fn TestHeap.compact(edit self) {
+  hint.no_inline()
   var end: Size = @pages.saved.size
   for edit span in @spans[@saved.block_count..] {
     if span.size > 0 { @pages.move_bytes(span.start, end, span.size) }
@@ -267,13 +278,5 @@ internal fn TestHeap.report(edit self, kind: Kind, take label: Text?, take detai
 }
 
 fn TestHeap.report_block(edit self, kind: Kind, block: Block, take detail: Text) {
-  @report(kind, @labels[block.label], detail)
-}
-
-fn TestHeap.intern(edit self, label: Str) -> u32 {
-  if @label_indexes.get(label) is some(index) { return index }
-  index = u32(@labels.size)
-  @labels.push(label)
-  @label_indexes[label] = index
-  index
+  @report(kind, @labels.texts[block.label], detail)
 }

@@ -119,7 +119,7 @@ internal fn TestHeap.end_run(edit self) {
 
 // The label of the first allocation that the fault refused, if the operation got that far.
 internal fn TestHeap.failed_label(self) -> Text? {
-  @labels[try @requests.get(try @fault.number() - 1)]
+  @labels.texts[try @requests.get(try @fault.number() - 1)]
 }
 
 // Records a problem for each label whose blocks have leaked.
@@ -129,7 +129,7 @@ fn TestHeap.report_leaks(edit self) {
     detail = "lost {bytes} in {leak.count.with_noun("block", "blocks")}"
     @tally.add(Problem {
       kind: :leak,
-      label: @labels[label],
+      label: @labels.texts[label],
       stage: :operation,
       count: leak.count,
       detail,

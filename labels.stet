@@ -1,0 +1,46 @@
+// Gives each label a number, so that a block needn't hold its text.
+
+import hint
+
+const slot_count = 64
+
+internal type Labels {
+  internal readonly texts: List<Text> = [],
+  numbers: Map<Text, u32> = Map(),
+
+  // The number of the last label to use each slot. It's only a guess, and is always checked.
+  guesses: [u32; slot_count] = [0; slot_count],
+}
+
+internal fn Labels.new() -> Labels { Labels {} }
+
+// A label is nearly always a literal. Once this is inlined, its slot is a constant, and the
+// comparison takes a few instructions.
+internal inline fn Labels.number(edit self, label: Str) -> u32 {
+  slot = slot_of(label)
+  guess = @guesses[slot]
+  if guess < @texts.size and @texts[guess] == label { return guess }
+  number = @look_up(label)
+  @guesses[slot] = number
+  number
+}
+
+fn Labels.look_up(edit self, label: Str) -> u32 {
+  hint.no_inline()
+  if @numbers.get(label) is some(number) { return number }
+  number = u32(@texts.size)
+  @texts.push(label)
+  @numbers[label] = number
+  number
+}
+
+inline fn slot_of(label: Str) -> Size {
+  if label.is_empty() { return 0 }
+  (label.size + 5 * Int(label[0]) + 3 * Int(label[label.size - 1])) % slot_count
+}
+
+test "labels that share a slot keep their own numbers" {
+  var labels = Labels.new()
+  expect slot_of("key") == slot_of("kay")
+  expect ["key", "kay", "", "key", "kay", ""].map(text => labels.number(text)) == [0, 1, 2, 0, 1, 2]
+}
