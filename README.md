@@ -51,6 +51,7 @@ In a test, write `expect report.is_clean()`, or `expect report.groups() == []` t
 | Call | What it does |
 |-|-|
 | `drill(start, operation, check, options)` | Makes every run from a copy of `start`, and returns a `Report`. |
+| `drill_in_parallel(…)` | Takes the same arguments and returns the same report, using every core. The closures can't change a captured variable or use a port, such as `Log`. |
 | `Options { modes, limit }` | `modes` is `:once` (only allocation n fails), `:permanent` (so do all later ones) or, by default, `:both`. `limit` drills only the first so many allocations. |
 | `replay(start, fault, operation, check)` | Makes one run, such as `:once(2)`, `:permanent(2)` or `:clean`. Returns its findings, and the heap as it ended. |
 | `report.findings` | Each problem, with the `fault` that replays it. |

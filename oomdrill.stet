@@ -3,6 +3,7 @@
 
 pub module
 
+import parallel
 import ./fault
 import ./heap
 import ./problem
@@ -42,18 +43,8 @@ pub fn drill<R: Owned, E: Shown>(
   options: Options = Options {},
 ) -> Report {
   var heap = copy start
-  heap.checkpoint()
-  run.run(edit heap, :clean, none, operation, check)
+  var report = run_clean(edit heap, operation, check, options)
   clean_requests = copy heap.requests
-
-  var report = Report {
-    allocations: clean_requests.size,
-    drilled: options.reach(clean_requests.size),
-    runs: 1,
-    pages_restored: 0,
-    findings: run.findings_of(heap),
-  }
-
   for next in fault.schedule(clean_requests.size, options) {
     report.pages_restored += heap.restore()
     run.run(edit heap, next, clean_requests[..], operation, check)
@@ -62,6 +53,68 @@ pub fn drill<R: Owned, E: Shown>(
   }
 
   report
+}
+
+// Returns the same report as `drill`, but shares the runs among the cores. So the closures can't
+// change a captured variable or use a port, such as Log. Each core needs its own copy of the heap.
+pub fn drill_in_parallel<R: Owned, E: Shown>(
+  start: TestHeap,
+  operation: pure fn(edit TestHeap) -> R fails E,
+  check: pure fn(edit TestHeap, R?) -> Bool fails E,
+  options: Options = Options {},
+) -> Report {
+  var heap = copy start
+  var report = run_clean(edit heap, operation, check, options)
+  clean_requests = copy heap.requests
+  faults = fault.schedule(clean_requests.size, options)
+  if faults.is_empty() { return report }
+  report.pages_restored = heap.restore()
+
+  // Each batch copies the heap, so it should have enough runs to pay for that.
+  batch_size = max(faults.size.ceil_div(most_batches), 16 + heap.used / bytes_copied_per_run)
+  batches = parallel.map(faults.chunks(batch_size).list(), batch => {
+    var own = copy heap, findings = List<Finding>(), pages = 0
+    for next in batch {
+      run.run(edit own, next, clean_requests[..], operation, check)
+      findings.append(run.findings_of(own))
+      if next != faults.last() { pages += own.restore() }
+    }
+
+    (findings, pages)
+  })
+
+  report.runs += faults.size
+  report.findings.reserve_exact(batches.sum(batch => batch.0.size))
+  for batch in take batches {
+    report.pages_restored += batch.1
+    report.findings.append(take batch.0)
+  }
+
+  report
+}
+
+// Later runs take longer, so it takes several batches for each core to keep them all busy.
+const most_batches = 64
+
+// Copying this much takes about as long as a short run.
+const bytes_copied_per_run = 16_384
+
+// Saves the heap's state, makes the clean run, and returns the report so far.
+fn run_clean<R: Owned, E: Shown>(
+  edit heap: TestHeap,
+  operation: fn(edit TestHeap) -> R fails E,
+  check: fn(edit TestHeap, R?) -> Bool fails E,
+  options: Options,
+) -> Report {
+  heap.checkpoint()
+  run.run(edit heap, :clean, none, operation, check)
+  Report {
+    allocations: heap.requests.size,
+    drilled: options.reach(heap.requests.size),
+    runs: 1,
+    pages_restored: 0,
+    findings: run.findings_of(heap),
+  }
 }
 
 // What one run found, and the heap as its check left it.

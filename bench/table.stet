@@ -1,4 +1,5 @@
-// Drills 2,000 insertions into a chained hash table that has 3,000 entries already.
+// Drills 2,000 insertions into a chained hash table that has 3,000 entries already. It
+// uses every core, unless it's given the argument `serial`.
 
 import oomdrill { Address, Report, TestHeap, null }
 
@@ -127,10 +128,18 @@ fn table_of(names: [Text]) -> (TestHeap, Address) {
   (heap, header)
 }
 
-fn drill_table(earlier: Size, added: Size) -> Report {
+fn drill_table(earlier: Size, added: Size, is_serial: Bool) -> Report {
   names = key_names(earlier + added)
   (start, header) = table_of(names[..earlier])
-  oomdrill.drill(
+  if is_serial {
+    return oomdrill.drill(
+      start,
+      (edit heap) => insert_all(edit heap, header, names[earlier..]),
+      (edit heap, _) => is_sound(edit heap, header),
+    )
+  }
+
+  oomdrill.drill_in_parallel(
     start,
     (edit heap) => insert_all(edit heap, header, names[earlier..]),
     (edit heap, _) => is_sound(edit heap, header),
@@ -138,6 +147,6 @@ fn drill_table(earlier: Size, added: Size) -> Report {
 }
 
 fn main() {
-  report = drill_table(3000, 2000)
+  report = drill_table(3000, 2000, Env.args().any(arg => arg == "serial"))
   Console.print("{report}\n{report.pages_restored.with_commas()} pages were restored.")
 }

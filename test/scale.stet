@@ -32,10 +32,18 @@ fn main() -> u8 {
   report = oomdrill.drill(start, (edit heap) => fill_table(edit heap, slots), (edit _, _) => true)
   Console.print("{report}\n{report.pages_restored} pages were restored.")
 
+  // A test's parallel loops run in order, so this is where several cores really share a drill.
+  shared_report = oomdrill.drill_in_parallel(
+    start,
+    (edit heap) => fill_table(edit heap, slots),
+    (edit _, _) => true,
+  )
+
   faults = report.findings.map(finding => finding.fault)
   is_right = faults == [:once(leaky_allocation), :permanent(leaky_allocation)]
     and report.runs == 2 * allocations + 1
     and report.pages_restored <= 8 * report.runs
+    and shared_report == report
 
   if is_right { 0 } else { 1 }
 }

@@ -181,6 +181,28 @@ test "a drill finds just what the model does" (program: Program, limit: u8?) {
   expect lines_of(report.findings) == plain_drill(program, options.limit)
 }
 
+test "a parallel drill gives the same report" (
+  program: Program,
+  modes: oomdrill.Modes,
+  limit: u8?,
+) {
+  (start, slots) = starting_heap()
+  options = Options { modes, limit: limit.map(most => Size(most)) }
+  serial = drill(
+    start,
+    (edit heap) => execute(edit heap, program, slots),
+    (edit heap, result) => is_sound(edit heap, slots[1], result is not none),
+    options,
+  )
+
+  expect serial == oomdrill.drill_in_parallel(
+    start,
+    (edit heap) => execute(edit heap, program, slots),
+    (edit heap, result) => is_sound(edit heap, slots[1], result is not none),
+    options,
+  )
+}
+
 test "a replay finds just what its run of the drill did" (program: Program) {
   (start, slots) = starting_heap()
   report = drill(
