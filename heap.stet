@@ -125,9 +125,8 @@ pub type TestHeap {
     }
   }
 
-  claim every pub method except [checkpoint] {
-    identical(@saved, old @saved) and @pages.saved == old @pages.saved
-  }
+  claim every pub method except [checkpoint] { identical(@saved, old @saved) }
+  claim every pub method except [checkpoint, restore] { @pages.saved == old @pages.saved }
 
 pub fn TestHeap.new(capacity: Capacity) -> TestHeap { TestHeap { capacity } }
 
@@ -210,7 +209,7 @@ fn TestHeap.should_compact(self) -> Bool {
 // blocks stay where they are, so this touches no page that would have to be restored.
 fn TestHeap.compact(edit self) {
   hint.no_inline()
-  var end: Size = @pages.saved.size
+  var end: Size = @pages.saved_size
   for edit span in @spans[@saved.block_count..] {
     if span.size > 0 { @pages.move_bytes(span.start, end, span.size) }
     span.start = u32(end)

@@ -42,11 +42,14 @@ pub fn drill<R: Owned, E: Shown>(
   check: fn(edit TestHeap, R?) -> Bool fails E,
   options: Options = Options {},
 ) -> Report {
-  var heap = copy start
+  packed = start.packed_if_needed()
+  origin = if packed is some(smaller) { smaller } else { start }
+  var heap = copy origin
   var report = run_clean(edit heap, operation, check, options)
   clean_requests = copy heap.requests
-  for next in fault.schedule(clean_requests.size, options) {
-    report.pages_restored += heap.restore()
+  faults = fault.schedule(clean_requests.size, options)
+  for next in faults {
+    report.pages_restored += heap.restore(origin)
     run.run(edit heap, next, clean_requests[..], operation, check)
     report.findings.append(run.findings_of(heap))
     report.runs += 1
@@ -63,21 +66,25 @@ pub fn drill_in_parallel<R: Owned, E: Shown>(
   check: pure fn(edit TestHeap, R?) -> Bool fails E,
   options: Options = Options {},
 ) -> Report {
-  var heap = copy start
+  packed = start.packed_if_needed()
+  origin = if packed is some(smaller) { smaller } else { start }
+  var heap = copy origin
   var report = run_clean(edit heap, operation, check, options)
   clean_requests = copy heap.requests
   faults = fault.schedule(clean_requests.size, options)
   if faults.is_empty() { return report }
-  report.pages_restored = heap.restore()
 
   // Each batch copies the heap, so it should have enough runs to pay for that.
   batch_size = max(faults.size.ceil_div(most_batches), 16 + heap.used / bytes_copied_per_run)
   batches = parallel.map(faults.chunks(batch_size).list(), batch => {
-    var own = copy heap, findings = List<Finding>(), pages = 0
+    // This copy is as large as the clean run left it, so its lists seldom have to grow.
+    var own = copy heap, findings = List<Finding>()
+    clean_pages = own.restore(origin)
+    var pages = if batch.first() == faults.first() { clean_pages } else { 0 }
     for next in batch {
       run.run(edit own, next, clean_requests[..], operation, check)
       findings.append(run.findings_of(own))
-      if next != faults.last() { pages += own.restore() }
+      if next != faults.last() { pages += own.restore(origin) }
     }
 
     (findings, pages)
@@ -128,7 +135,9 @@ pub fn replay<R: Owned, E: Shown>(
   operation: fn(edit TestHeap) -> R fails E,
   check: fn(edit TestHeap, R?) -> Bool fails E,
 ) -> Replay {
-  var heap = copy start
+  packed = start.packed_if_needed()
+  origin = if packed is some(smaller) { smaller } else { start }
+  var heap = copy origin
   heap.checkpoint()
   run.run(edit heap, fault, none, operation, check)
   Replay { findings: run.findings_of(heap), heap }

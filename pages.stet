@@ -7,23 +7,29 @@ const page_size = 256
 internal type Pages {
   internal readonly bytes: List<u8> = [],
 
-  // The bytes at the checkpoint. Those that were added since lie past its end, and need no
-  // tracking, since a restore just drops them.
-  internal readonly saved: List<u8> = [],
+  // How many bytes there were at the checkpoint. Those that were added since need no tracking,
+  // since a restore just drops them.
+  internal readonly saved_size: Size = 0,
+
+  // The caller has these bytes already, so they're only here for the claims to compare with.
+  internal readonly saved: ProofOnly<List<u8>> = proof_only([]),
 
   // The saved pages that have been written, as a flag for each page and as a list.
   is_touched: List<Bool> = [],
   touched: List<Size> = [],
 }
-  claim @saved.size <= @bytes.size and @is_touched.size == @saved.size.ceil_div(page_size)
+  claim @saved.size == @saved_size
+  claim @saved_size <= @bytes.size and @is_touched.size == @saved_size.ceil_div(page_size)
   claim every page in @touched { page < @is_touched.size }
   claim every page in 0..@is_touched.size {
     if @is_touched[page] { @touched.has(page) }
   }
 
   // No write goes unnoticed.
-  claim every at in 0..@saved.size { @is_touched[at / page_size] or @bytes[at] == @saved[at] }
-  claim every method except [checkpoint] { @saved == old @saved }
+  claim every at in 0..@saved_size { @is_touched[at / page_size] or @bytes[at] == @saved[at] }
+  claim every method except [checkpoint, restore] {
+    @saved == old @saved and @saved_size == old @saved_size
+  }
 
 internal fn Pages.new() -> Pages { Pages {} }
 
@@ -31,23 +37,34 @@ internal fn Pages.new() -> Pages { Pages {} }
 internal fn Pages.checkpoint(edit self) {
   claim @saved == old @bytes and @bytes == old @bytes
 
-  @saved = @bytes
+  @saved = proof_only(@bytes)
+  @saved_size = @bytes.size
   @is_touched = List.filled(@bytes.size.ceil_div(page_size), false)
   @touched.clear()
 }
 
-// Goes back to the checkpoint, and returns how many pages it had to copy.
-internal fn Pages.restore(edit self) -> Size {
-  claim @bytes == old @saved
+// Goes back to the checkpoint, whose bytes have to be `original`, and returns how many pages it had
+// to copy.
+internal fn Pages.restore(edit self, original: [u8]) -> Size {
+  require original.size == @saved_size
+  claim if original == old @saved { @bytes == original }
+  claim @saved == @bytes
 
-  @bytes.truncate(@saved.size)
-  for page in @touched {
+  @bytes.truncate(@saved_size)
+  for done, page in @touched {
+    invariant if original == @saved {
+      every at in 0..@saved_size {
+        @bytes[at] == @saved[at] or @touched[done..].has(at / page_size)
+      }
+    }
+
     start = page * page_size
-    end = min(start + page_size, @saved.size)
-    @bytes[start..end].copy_from(@saved[start..end])
+    end = min(start + page_size, @saved_size)
+    @bytes[start..end].copy_from(original[start..end])
     @is_touched[page] = false
   }
 
+  @saved = proof_only(@bytes)
   copied = @touched.size
   @touched.clear()
   copied
@@ -57,7 +74,7 @@ internal fn Pages.grow_by(edit self, count: Size, byte: u8) { @bytes.grow_by(cou
 
 // Drops the bytes from `size` on. Those that the checkpoint has can't be dropped.
 internal fn Pages.truncate(edit self, size: Size) {
-  require size >= @saved.size
+  require size >= @saved_size
 
   @bytes.truncate(size)
 }
@@ -80,9 +97,9 @@ internal fn Pages.move_bytes(edit self, source: Size, target: Size, count: Size)
 
 inline fn Pages.touch(edit self, start: Size, count: Size) {
   claim @bytes == old @bytes
-  claim every at in start..min(start + count, @saved.size) { @is_touched[at / page_size] }
+  claim every at in start..min(start + count, @saved_size) { @is_touched[at / page_size] }
 
-  end = min(start + count, @saved.size)
+  end = min(start + count, @saved_size)
   if start >= end { return }
   for page in start / page_size..(end - 1) / page_size + 1 {
     if not @is_touched[page] {

@@ -30,8 +30,6 @@ internal fn TestHeap.checkpoint(edit self) {
   claim @saved.blocks == @blocks and @saved.spans == @spans and @saved.marks == @marks
   claim @saved.used == @used and @pages.saved == @pages.bytes
 
-  // A run can't compact the checkpoint's bytes, so they have to leave it enough positions.
-  if @pages.bytes.size > max_position / 2 { @pages = packed(@pages.bytes, edit @spans) }
   @pages.checkpoint()
   for edit mark in @marks {
     if mark is :must_be_freed { mark = :kept }
@@ -47,6 +45,15 @@ internal fn TestHeap.checkpoint(edit self) {
 
   @released.clear()
   @garbage = 0
+}
+
+// A run can't compact the checkpoint's bytes, so they have to leave it enough positions. If these
+// wouldn't, this returns a copy of the heap that's rid of its freed bytes.
+internal fn TestHeap.packed_if_needed(self, limit: Size = max_position / 2) -> TestHeap? {
+  if @pages.bytes.size <= limit { return none }
+  var spans = copy @spans
+  pages = packed(@pages.bytes, edit spans)
+  TestHeap { ..self, pages, spans, saved: Checkpoint {}, released: [], garbage: 0 }
 }
 
 // Returns the bytes of these spans with no gaps between them, and moves the spans to match.
@@ -69,10 +76,13 @@ fn packed(bytes: [u8], edit spans: [Span]) -> Pages {
 }
 
 // Goes back to the checkpoint, and returns how many pages that took. The labels stay, so that their
-// indexes mean the same in every run.
-internal fn TestHeap.restore(edit self) -> Size {
+// indexes mean the same in every run. `origin` is the heap that this was copied from.
+internal fn TestHeap.restore(edit self, origin: TestHeap) -> Size {
   claim @blocks == old @saved.blocks and @spans == old @saved.spans and @marks == old @saved.marks
-  claim @used == old @saved.used and @pages.bytes == old @pages.saved
+  claim @used == old @saved.used
+  claim if origin.pages.bytes == old @pages.saved {
+    @pages.bytes == old @pages.saved and @pages.saved == old @pages.saved
+  }
 
   @blocks.truncate(@saved.block_count)
   @spans.truncate(@saved.block_count)
@@ -92,7 +102,7 @@ internal fn TestHeap.restore(edit self) -> Size {
   @released.clear()
   @used = @saved.used
   @garbage = 0
-  @pages.restore()
+  @pages.restore(origin.pages.bytes)
 }
 
 internal fn TestHeap.begin_operation(edit self, fault: Fault) {
