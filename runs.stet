@@ -53,7 +53,7 @@ internal fn TestHeap.packed_if_needed(self, limit: Size = max_position / 2) -> T
   if @pages.bytes.size <= limit { return none }
   var spans = copy @spans
   pages = packed(@pages.bytes, edit spans)
-  TestHeap { ..self, pages, spans, saved: Checkpoint {}, released: [], garbage: 0 }
+  TestHeap { ..copy self, pages, spans, saved: Checkpoint {}, released: [], garbage: 0 }
 }
 
 // Returns the bytes of these spans with no gaps between them, and moves the spans to match.
