@@ -24,3 +24,4 @@
 - Misuse of the heap before the drill is reported with the clean run.
 - A run has one finding for each kind of problem, label and stage (setup, operation or check), with a count.
 - An operation or a check that assigns some other heap to its `heap` panics.
+- `pages_restored` counts pages of the starting bytes as they lie, freed ones included. If those pass 2 GiB, the drill first packs the live blocks together, and counts the packed pages.

@@ -86,29 +86,31 @@ A panic in your code ends the whole drill, and an operation that retries forever
 
 ## Speed
 
-Between runs, only the 256-byte pages that were written are copied back, so the heap's size hardly matters. The work grows with the square of the number of allocations. These times are from bench/main.stet, which fills a hash table:
+Between runs, only the 256-byte pages that were written are copied back, so the heap's size hardly matters. The work grows with the square of the number of allocations. The check's own work counts too, since it follows every run.
+
+bench/table.stet adds 2,000 entries to a hash table of 3,000, and walks the whole table after each of its 12,003 runs. That takes 4.5 s and 4 MB with `drill`, or 1.2 s and 7.5 MB with `drill_in_parallel` on four cores. These times for `drill` are from bench/main.stet, which has no check:
 
 | Heap | Allocations | Runs | Time |
 |-|-|-|-|
-| 16 MiB | 100 | 201 | 10 ms, against 2.2 s for a replay of each run |
+| 16 MiB | 100 | 201 | 5 ms, against 1.2 s for a replay of each run |
 | 16 MiB | 1,000 | 2,001 | 0.06 s |
-| 1 GiB | 1,000 | 2,001 | 0.7 s |
+| 1 GiB | 1,000 | 2,001 | 0.35 s |
 | 1 MiB | 10,000 | 20,001 | 5 s |
 
-A drill keeps one more copy of the starting bytes, and a few dozen bytes for each allocation of a run.
+A drill keeps one more copy of the starting bytes, and about 20 bytes for each allocation of a run. A parallel drill also keeps a copy for each core.
 
 ## What's proved, and what's tested
 
 Proved:
 - The list of runs has each allocation within the limit exactly once in each chosen mode, and nothing else. A run's fault refuses its own allocation and no earlier one, and later ones just if it's permanent.
 - Restoring brings back every byte, every block and the count of bytes in use, whatever calls were made on the heap since its starting state was saved, provided that it's given the starting bytes.
-- The search for leaks names a label just if it's on a live block that's newer than the starting state and isn't marked to be kept. Declaring a block marks it, and no call removes a mark during a run.
+- The search for leaks names a label just if it's on a live block that's newer than the starting state and isn't marked to be kept. Declaring a block marks it, and during a run it stays marked until it's freed.
 
 Only tested, on examples and by comparing generated programs with plain models:
 - That a drill makes those runs, numbers their allocations, and restores the heap from the starting bytes between them.
 - That a parallel drill gives the same report.
 - That a replay gives the same findings as its run of the drill.
 - That bad frees, bad accesses and a check's objections are reported, that a resize passes on the mark, and the report's counts, groups and text.
-- That blocks keep their contents while others are allocated and freed.
+- That blocks keep their contents while others are allocated and freed, and that each gets the label that it was given.
 
 The heap's own indexes and sums are checked at run time where they aren't proved.
