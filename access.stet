@@ -97,12 +97,10 @@ inline fn TestHeap.locate(edit self, address: Address, count: Int, access: Acces
     if count > 0 and offset <= Int(span.size) - count { return Int(span.start) + offset }
   }
 
-  hint.cold_path()
   fail BadAccess { kind: @report_bad_access(address, count, access) }
 }
 
 fn TestHeap.report_bad_access(edit self, address: Address, count: Int, access: Access) -> Kind {
-  hint.no_inline()
   action = "{access.verb} {count.with_noun("byte", "bytes")} at"
   index = @index_near(address) else {
     @report(:wild_access, none, "{action} {describe_wild(address)}")

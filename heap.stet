@@ -6,7 +6,6 @@
 
 part access, runs
 
-import hint
 import ./fault { Fault }
 import ./labels { Labels }
 import ./pages { Pages }
@@ -161,7 +160,6 @@ fn TestHeap.add_block(edit self, size: Size, label_index: u32) -> Address fails 
 }
 
 fn TestHeap.report_full(edit self, size: Size, label_index: u32) {
-  hint.no_inline()
   detail = "asked for {size} bytes, with {@used} of {@capacity} in use"
   @report(:heap_full, @labels.texts[label_index], detail)
 }
@@ -208,7 +206,6 @@ fn TestHeap.should_compact(self) -> Bool {
 // Slides the live blocks down over the freed ones. Their addresses don't change. The checkpoint's
 // blocks stay where they are, so this touches no page that would have to be restored.
 fn TestHeap.compact(edit self) {
-  hint.no_inline()
   var end: Size = @pages.saved_size
   for edit span in @spans[@saved.block_count..] {
     if span.size > 0 { @pages.move_bytes(span.start, end, span.size) }

@@ -1,7 +1,5 @@
 // Gives each label a number, so that a block needn't hold its text.
 
-import hint
-
 const slot_count = 64
 
 internal type Labels {
@@ -26,7 +24,6 @@ internal inline fn Labels.number(edit self, label: Str) -> u32 {
 }
 
 fn Labels.look_up(edit self, label: Str) -> u32 {
-  hint.no_inline()
   if @numbers.get(label) is some(number) { return number }
   number = u32(@texts.size)
   @texts.push(label)

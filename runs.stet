@@ -10,13 +10,11 @@ pub inline fn TestHeap.declare_result(edit self, address: Address) {
   if @index_at(address) is some(index) {
     @marks[index] = :kept
   } else if address != null {
-    hint.cold_path()
     @report_bad_result(address)
   }
 }
 
 fn TestHeap.report_bad_result(edit self, address: Address) {
-  hint.no_inline()
   if @index_near(address) is some(index) {
     offset = address - address_of(index)
     @report_block(:bad_result, @blocks[index], "declared offset {offset} of {@describe(index)}")
