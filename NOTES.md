@@ -5,6 +5,7 @@
 - **Is "once or permanently" the caller's choice, or are both tried?** Both, unless the caller picks one. So a run is named by its failure number together with its mode.
 - **What does the limit count?** Allocations, from the first, and not runs. A limit of 10 with both modes makes 20 runs and the clean one.
 - **Is a resized block the same block?** For leaks, yes: if it existed beforehand or was declared, it's still not a leak at its new address.
+- **May a heap be copied?** Only by `duplicate()`. Putting back a plain copy would undo a run's allocations and mistakes without a trace, which breaks rules 1 and 4. One swap still doesn't panic: that of two heaps whose runs are both under way, at the same stage and with the same fault, which takes a drill or a replay inside another. Telling those apart would take a unique id, and so a port, which `drill_in_parallel` can't use.
 
 ## Rules that must always hold
 1. Every allocation that my operation reaches in the clean run gets its turn to fail, unless I set a limit. If one didn't, the report says so.
@@ -23,5 +24,5 @@
 - Blocks that the check allocates are never leaks. Leaks are still looked for after a bad access or an objection, so a block that the check didn't get to declare shows up as one.
 - Misuse of the heap before the drill is reported with the clean run.
 - A run has one finding for each kind of problem, label and stage (setup, operation or check), with a count.
-- An operation or a check that assigns some other heap to its `heap` panics.
+- A duplicate that's made during a run is no part of it: its allocations aren't counted or made to fail, and its problems aren't reported.
 - `pages_restored` counts pages of the starting bytes as they lie, freed ones included. If those pass 2 GiB, the drill first packs the live blocks together, and counts the packed pages.

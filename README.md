@@ -70,6 +70,7 @@ A block is a **leak** if the operation allocated it, and after the check it's ne
 | `free(address)`, `declare_result(address)` | Take a block's start, or `null`. |
 | `load8`, `load16`, `load32`, `load64`, `load_int`, `load_bytes`, and a `store` for each | Read and write, little-endian. An address is an Int, so store one with `store_int`. |
 | `fill(address, count, value)`, `move_bytes(source, target, count)` | Like `memset` and `memmove`. |
+| `duplicate()` | A separate heap with the same blocks. Use it in place of `copy`, which a heap doesn't have. |
 
 Addresses are never reused, so a stale one is caught however old it is. A bad read, write or resize fails with `BadAccess`, and is reported even if you catch that.
 
@@ -81,6 +82,8 @@ Addresses are never reused, so a stale one is caught however old it is. A bad re
 | `bad_result` | A declared address wasn't the start of a live block |
 | `heap_full` | The heap really ran out, so the drill may have missed allocations. Give it more capacity |
 | `not_repeatable` | A run didn't follow the clean one as far as its failure. The operation probably keeps state outside the heap, which isn't restored |
+
+A drill only sees the calls that are made on the heap that it passes in. An operation or a check that leaves some other heap in its place, such as an earlier duplicate, panics.
 
 A panic in your code ends the whole drill, and an operation that retries forever never returns from a permanent failure. Log `heap.fault` at its start to see which run it was in. Use `modes: :once` if retrying is what it should do.
 

@@ -63,6 +63,13 @@ type Checkpoint {
   marks: ProofOnly<List<Mark>> = proof_only([]),
 }
 
+// This keeps a heap from being copied. If drilled code could put back an earlier copy, that would
+// erase its allocations and its mistakes, and leave nothing to notice it by.
+//
+// A seal on a type that owns memory has no `copy`. A `unique type` wouldn't do, since test code
+// may copy one, and drills are mostly written in tests.
+sealed NoCopy
+
 pub type TestHeap {
   // How many bytes the live blocks may hold in all, and how many they do.
   pub readonly capacity: Capacity,
@@ -94,6 +101,7 @@ pub type TestHeap {
 
   labels: Labels = Labels.new(),
   tally: Tally = Tally.new(),
+  no_copy: NoCopy<Text>? = none,
 }
   claim @spans.size == @blocks.size and @marks.size == @blocks.size
   claim @saved.block_count <= @blocks.size and @saved.blocks.size == @saved.block_count
@@ -128,6 +136,12 @@ pub type TestHeap {
   claim every pub method except [checkpoint, restore] { @pages.saved == old @pages.saved }
 
 pub fn TestHeap.new(capacity: Capacity) -> TestHeap { TestHeap { capacity } }
+
+// Returns a separate heap with the same blocks at the same addresses. It's part of no run, so none
+// of its allocations is made to fail, and it can't take the place of a run's heap.
+pub fn TestHeap.duplicate(self) -> TestHeap {
+  TestHeap { ..copy self, stage: :setup, no_copy: none }
+}
 
 // Returns what has gone wrong on this heap so far.
 pub fn TestHeap.problems(self) -> List<Problem> { @tally.list() }

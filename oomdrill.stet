@@ -44,7 +44,7 @@ pub fn drill<R: Owned, E: Shown>(
 ) -> Report {
   packed = start.packed_if_needed()
   origin = if packed is some(smaller) { smaller } else { start }
-  var heap = copy origin
+  var heap = origin.duplicate()
   var report = run_clean(edit heap, operation, check, options)
   clean_requests = copy heap.requests
   faults = fault.schedule(clean_requests.size, options)
@@ -68,7 +68,7 @@ pub fn drill_in_parallel<R: Owned, E: Shown>(
 ) -> Report {
   packed = start.packed_if_needed()
   origin = if packed is some(smaller) { smaller } else { start }
-  var heap = copy origin
+  var heap = origin.duplicate()
   var report = run_clean(edit heap, operation, check, options)
   clean_requests = copy heap.requests
   faults = fault.schedule(clean_requests.size, options)
@@ -78,7 +78,7 @@ pub fn drill_in_parallel<R: Owned, E: Shown>(
   batch_size = max(faults.size.ceil_div(most_batches), 16 + heap.used / bytes_copied_per_run)
   batches = parallel.map(faults.chunks(batch_size).list(), batch => {
     // This copy is as large as the clean run left it, so its lists seldom have to grow.
-    var own = copy heap, findings = List<Finding>()
+    var own = heap.duplicate(), findings = List<Finding>()
     clean_pages = own.restore(origin)
     var pages = if batch.first() == faults.first() { clean_pages } else { 0 }
     for next in batch {
@@ -137,7 +137,7 @@ pub fn replay<R: Owned, E: Shown>(
 ) -> Replay {
   packed = start.packed_if_needed()
   origin = if packed is some(smaller) { smaller } else { start }
-  var heap = copy origin
+  var heap = origin.duplicate()
   heap.checkpoint()
   run.run(edit heap, fault, none, operation, check)
   Replay { findings: run.findings_of(heap), heap }

@@ -23,7 +23,7 @@ internal fn run<R: Owned, E: Shown>(
     heap.report(:not_repeatable, none, how)
   }
 
-  heap.begin_check()
+  heap.begin_check(fault)
 
   outcome = if result is none { "failed" } else { "succeeded" }
   objection: Text? = (if check(edit heap, result) { none } else { "it returned false" }) catch e {
@@ -35,7 +35,7 @@ internal fn run<R: Owned, E: Shown>(
   }
 
   // Leaks are looked for last, since the check may declare results or free them.
-  heap.end_run()
+  heap.end_run(fault)
 }
 
 internal fn findings_of(heap: TestHeap) -> List<Finding> {

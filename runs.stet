@@ -51,7 +51,15 @@ internal fn TestHeap.packed_if_needed(self, limit: Size = max_position / 2) -> T
   if @pages.bytes.size <= limit { return none }
   var spans = copy @spans
   pages = packed(@pages.bytes, edit spans)
-  TestHeap { ..copy self, pages, spans, saved: Checkpoint {}, released: [], garbage: 0 }
+  TestHeap {
+    ..copy self,
+    pages,
+    spans,
+    saved: Checkpoint {},
+    released: [],
+    garbage: 0,
+    no_copy: none,
+  }
 }
 
 // Returns the bytes of these spans with no gaps between them, and moves the spans to match.
@@ -113,14 +121,17 @@ internal fn TestHeap.begin_operation(edit self, fault: Fault) {
   @stage = :operation
 }
 
-internal fn TestHeap.begin_check(edit self) {
-  if @stage is not :operation { panic("the operation replaced its heap with another") }
+internal fn TestHeap.begin_check(edit self, fault: Fault) {
+  if @stage is not :operation or @fault != fault {
+    panic("the operation replaced its heap with another")
+  }
+
   @stage = :check
 }
 
 // Whatever uses the heap next is the setup for another run.
-internal fn TestHeap.end_run(edit self) {
-  if @stage is not :check { panic("the check replaced its heap with another") }
+internal fn TestHeap.end_run(edit self, fault: Fault) {
+  if @stage is not :check or @fault != fault { panic("the check replaced its heap with another") }
   @report_leaks()
   @stage = :setup
 }
