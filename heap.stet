@@ -50,10 +50,6 @@ type Mark = freed | must_be_freed | kept
 // This is for reports. `label` is a position in the heap's list of labels.
 type Block { size: u32, label: u32 }
 
-// The furthest that a span can start. Live blocks fill a quarter of this at most, so compacting
-// always makes room.
-const max_position = (1 << 32) - 1
-
 // What a restore needs apart from the bytes. The lists are only there for claims to compare with.
 type Checkpoint {
   block_count: Size = 0,
@@ -85,6 +81,10 @@ pub type TestHeap {
   internal readonly requests: List<u32> = [],
 
   pages: Pages = Pages.new(),
+
+  // The furthest that a span can end. A checkpoint's bytes take half of this at most, and so do the
+  // live blocks, so compacting always makes room. Only tests set it lower.
+  max_position: u32 = u32.max_value(),
 
   // The block at index i has the number i + 1, since null has the number 0. Freed blocks stay here.
   blocks: List<Block> = [],
@@ -164,7 +164,7 @@ fn TestHeap.add_block(edit self, size: Size, label_index: u32) -> Address fails 
     fail OutOfMemory {}
   }
 
-  if @should_compact() or @pages.bytes.size + size > max_position { @compact() }
+  if @should_compact() or @pages.bytes.size + size > @max_position { @compact() }
   @blocks.push(Block { size: u32(size), label: label_index })
   @spans.push(Span { start: u32(@pages.bytes.size), size: u32(size) })
   @marks.push(if @stage is :operation { :must_be_freed } else { :kept })

@@ -145,7 +145,7 @@ test "a steady turnover of blocks doesn't need more and more bytes" {
 }
 
 test "packing a heap drops its freed bytes, and keeps its blocks" {
-  var heap = TestHeap.new(64)
+  var heap = TestHeap { capacity: 16, max_position: 32 }
   blocks = ["first", "second", "third"].map(text => {
     block = heap.allocate(text.size, text)
     heap.store_bytes(block, text)
@@ -153,8 +153,9 @@ test "packing a heap drops its freed bytes, and keeps its blocks" {
   })
 
   heap.free(blocks[1])
-  expect heap.packed_if_needed(16) is none
-  var packed_heap = heap.packed_if_needed(15) else panic("it wasn't packed")
+  expect heap.packed_if_needed() is none
+  heap.free(heap.allocate(1, "one byte too many"))
+  var packed_heap = heap.packed_if_needed() else panic("it wasn't packed")
   expect packed_heap.pages.bytes == "firstthird".bytes and packed_heap.used == 10
   expect packed_heap.load_bytes(blocks[2], 5) == "third".bytes
   expect packed_heap.load8(blocks[1]) fails BadAccess { kind: :use_after_free }

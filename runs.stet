@@ -47,8 +47,8 @@ internal fn TestHeap.checkpoint(edit self) {
 
 // A run can't compact the checkpoint's bytes, so they have to leave it enough positions. If these
 // wouldn't, this returns a copy of the heap that's rid of its freed bytes.
-internal fn TestHeap.packed_if_needed(self, limit: Size = max_position / 2) -> TestHeap? {
-  if @pages.bytes.size <= limit { return none }
+internal fn TestHeap.packed_if_needed(self) -> TestHeap? {
+  if @pages.bytes.size <= @max_position / 2 { return none }
   var spans = copy @spans
   pages = packed(@pages.bytes, edit spans)
   TestHeap {
