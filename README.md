@@ -100,17 +100,17 @@ bench/table.stet adds 2,000 entries to a hash table of 3,000, and walks the whol
 | 1 GiB | 1,000 | 2,001 | 0.35 s |
 | 1 MiB | 10,000 | 20,001 | 5 s |
 
-A drill keeps one more copy of the starting bytes, and about 20 bytes for each allocation of a run. A parallel drill also keeps a copy for each core.
+A drill keeps one more copy of the starting bytes, a backup of each page that some run has written, and about 20 bytes for each allocation of a run. A parallel drill also keeps those for each core.
 
 ## What's proved, and what's tested
 
 Proved:
 - The list of runs has each allocation within the limit exactly once in each chosen mode, and nothing else. A run's fault refuses its own allocation and no earlier one, and later ones just if it's permanent.
-- Restoring brings back every byte, every block and the count of bytes in use, whatever calls were made on the heap since its starting state was saved, provided that it's given the starting bytes.
+- Restoring brings back every byte, every block and the count of bytes in use, whatever calls were made on the heap since its starting state was saved.
 - The search for leaks names a label just if it's on a live block that's newer than the starting state and isn't marked to be kept. Declaring a block marks it, and during a run it stays marked until it's freed.
 
 Only tested, on examples and by comparing generated programs with plain models:
-- That a drill makes those runs, numbers their allocations, and restores the heap from the starting bytes between them.
+- That a drill makes those runs, numbers their allocations, and restores the heap between them.
 - That a parallel drill gives the same report.
 - That a replay gives the same findings as its run of the drill.
 - That bad frees, bad accesses and a check's objections are reported, that a resize passes on the mark, and the report's counts, groups and text.

@@ -132,8 +132,9 @@ pub type TestHeap {
     }
   }
 
-  claim every pub method except [checkpoint] { identical(@saved, old @saved) }
-  claim every pub method except [checkpoint, restore] { @pages.saved == old @pages.saved }
+  claim every pub method {
+    identical(@saved, old @saved) and @pages.saved == old @pages.saved
+  }
 
 pub fn TestHeap.new(capacity: Capacity) -> TestHeap { TestHeap { capacity } }
 

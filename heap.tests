@@ -153,9 +153,9 @@ test "packing a heap drops its freed bytes, and keeps its blocks" {
   })
 
   heap.free(blocks[1])
-  expect heap.packed_if_needed() is none
+  expect heap.copy_for_runs().pages.bytes.size == 16
   heap.free(heap.allocate(1, "one byte too many"))
-  var packed_heap = heap.packed_if_needed() else panic("it wasn't packed")
+  var packed_heap = heap.copy_for_runs()
   expect packed_heap.pages.bytes == "firstthird".bytes and packed_heap.used == 10
   expect packed_heap.load_bytes(blocks[2], 5) == "third".bytes
   expect packed_heap.load8(blocks[1]) fails BadAccess { kind: :use_after_free }

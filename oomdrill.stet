@@ -42,14 +42,12 @@ pub fn drill<R: Owned, E: Shown>(
   check: fn(edit TestHeap, R?) -> Bool fails E,
   options: Options = Options {},
 ) -> Report {
-  packed = start.packed_if_needed()
-  origin = if packed is some(smaller) { smaller } else { start }
-  var heap = origin.duplicate()
+  var heap = start.copy_for_runs()
   var report = run_clean(edit heap, operation, check, options)
   clean_requests = copy heap.requests
   faults = fault.schedule(clean_requests.size, options)
   for next in faults {
-    report.pages_restored += heap.restore(origin)
+    report.pages_restored += heap.restore()
     run.run(edit heap, next, clean_requests[..], operation, check)
     report.findings.append(run.findings_of(heap))
     report.runs += 1
@@ -66,9 +64,7 @@ pub fn drill_in_parallel<R: Owned, E: Shown>(
   check: pure fn(edit TestHeap, R?) -> Bool fails E,
   options: Options = Options {},
 ) -> Report {
-  packed = start.packed_if_needed()
-  origin = if packed is some(smaller) { smaller } else { start }
-  var heap = origin.duplicate()
+  var heap = start.copy_for_runs()
   var report = run_clean(edit heap, operation, check, options)
   clean_requests = copy heap.requests
   faults = fault.schedule(clean_requests.size, options)
@@ -79,12 +75,12 @@ pub fn drill_in_parallel<R: Owned, E: Shown>(
   batches = parallel.map(faults.chunks(batch_size).list(), batch => {
     // This copy is as large as the clean run left it, so its lists seldom have to grow.
     var own = heap.duplicate(), findings = List<Finding>()
-    clean_pages = own.restore(origin)
+    clean_pages = own.restore()
     var pages = if batch.first() == faults.first() { clean_pages } else { 0 }
     for next in batch {
       run.run(edit own, next, clean_requests[..], operation, check)
       findings.append(run.findings_of(own))
-      if next != faults.last() { pages += own.restore(origin) }
+      if next != faults.last() { pages += own.restore() }
     }
 
     (findings, pages)
@@ -106,14 +102,13 @@ const most_batches = 64
 // Copying this much takes about as long as a short run.
 const bytes_copied_per_run = 16_384
 
-// Saves the heap's state, makes the clean run, and returns the report so far.
+// Makes the clean run, and returns the report so far.
 fn run_clean<R: Owned, E: Shown>(
   edit heap: TestHeap,
   operation: fn(edit TestHeap) -> R fails E,
   check: fn(edit TestHeap, R?) -> Bool fails E,
   options: Options,
 ) -> Report {
-  heap.checkpoint()
   run.run(edit heap, :clean, none, operation, check)
   Report {
     allocations: heap.requests.size,
@@ -135,10 +130,7 @@ pub fn replay<R: Owned, E: Shown>(
   operation: fn(edit TestHeap) -> R fails E,
   check: fn(edit TestHeap, R?) -> Bool fails E,
 ) -> Replay {
-  packed = start.packed_if_needed()
-  origin = if packed is some(smaller) { smaller } else { start }
-  var heap = origin.duplicate()
-  heap.checkpoint()
+  var heap = start.copy_for_runs()
   run.run(edit heap, fault, none, operation, check)
   Replay { findings: run.findings_of(heap), heap }
 }

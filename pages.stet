@@ -11,25 +11,37 @@ internal type Pages {
   // since a restore just drops them.
   internal readonly saved_size: Size = 0,
 
-  // The caller has these bytes already, so they're only here for the claims to compare with.
+  // The bytes at the checkpoint. They're only here for the claims to compare with.
   internal readonly saved: ProofOnly<List<u8>> = proof_only([]),
 
   // The saved pages that have been written, as a flag for each page and as a list.
   is_touched: List<Bool> = [],
   touched: List<Size> = [],
+
+  // A page is backed up just before it's first written, and that serves every later restore. Each
+  // page has its backup's number, counting from 1, or 0 if it has none.
+  backups: List<[u8; page_size]> = [],
+  backup_numbers: List<u32> = [],
 }
   claim @saved.size == @saved_size
   claim @saved_size <= @bytes.size and @is_touched.size == @saved_size.ceil_div(page_size)
-  claim every page in @touched { page < @is_touched.size }
+  claim @backup_numbers.size == @is_touched.size
+  claim every number in @backup_numbers { number <= @backups.size }
+  claim every page in @touched { page < @is_touched.size and @backup_numbers[page] > 0 }
   claim every page in 0..@is_touched.size {
     if @is_touched[page] { @touched.has(page) }
   }
 
   // No write goes unnoticed.
   claim every at in 0..@saved_size { @is_touched[at / page_size] or @bytes[at] == @saved[at] }
-  claim every method except [checkpoint, restore] {
-    @saved == old @saved and @saved_size == old @saved_size
+
+  // A backup has its page's bytes from the checkpoint.
+  claim every at in 0..@saved_size {
+    number = @backup_numbers[at / page_size]
+    number == 0 or @backups[number - 1][at % page_size] == @saved[at]
   }
+
+  claim every method except [checkpoint] { @saved == old @saved and @saved_size == old @saved_size }
 
 internal fn Pages.new() -> Pages { Pages {} }
 
@@ -41,30 +53,26 @@ internal fn Pages.checkpoint(edit self) {
   @saved_size = @bytes.size
   @is_touched = List.filled(@bytes.size.ceil_div(page_size), false)
   @touched.clear()
+  @backups.clear()
+  @backup_numbers = List.filled(@is_touched.size, u32(0))
 }
 
-// Goes back to the checkpoint, whose bytes have to be `original`, and returns how many pages it had
-// to copy.
-internal fn Pages.restore(edit self, original: [u8]) -> Size {
-  require original.size == @saved_size
-  claim if original == old @saved { @bytes == original }
-  claim @saved == @bytes
+// Goes back to the checkpoint, and returns how many pages it had to copy.
+internal fn Pages.restore(edit self) -> Size {
+  claim @bytes == old @saved
 
   @bytes.truncate(@saved_size)
   for done, page in @touched {
-    invariant if original == @saved {
-      every at in 0..@saved_size {
-        @bytes[at] == @saved[at] or @touched[done..].has(at / page_size)
-      }
+    invariant every at in 0..@saved_size {
+      @bytes[at] == @saved[at] or @touched[done..].has(at / page_size)
     }
 
     start = page * page_size
     end = min(start + page_size, @saved_size)
-    @bytes[start..end].copy_from(original[start..end])
+    @bytes[start..end].copy_from(@backups[@backup_numbers[page] - 1][..end - start])
     @is_touched[page] = false
   }
 
-  @saved = proof_only(@bytes)
   copied = @touched.size
   @touched.clear()
   copied
@@ -102,9 +110,26 @@ inline fn Pages.touch(edit self, start: Size, count: Size) {
   end = min(start + count, @saved_size)
   if start >= end { return }
   for page in start / page_size..(end - 1) / page_size + 1 {
-    if not @is_touched[page] {
-      @is_touched[page] = true
-      @touched.push(page)
-    }
+    if not @is_touched[page] { @note_first_write(page) }
   }
+}
+
+fn Pages.note_first_write(edit self, page: Size) {
+  proved require page < @is_touched.size and not @is_touched[page]
+
+  if @backup_numbers[page] == 0 { @back_up(page) }
+  @is_touched[page] = true
+  @touched.push(page)
+}
+
+fn Pages.back_up(edit self, page: Size) {
+  proved require page < @is_touched.size and not @is_touched[page]
+  claim @backup_numbers[page] > 0
+
+  start = page * page_size
+  end = min(start + page_size, @saved_size)
+  var backup: [u8; page_size] = [0; page_size]
+  backup[..end - start].copy_from(@bytes[start..end])
+  @backups.push(backup)
+  @backup_numbers[page] = u32(@backups.size)
 }

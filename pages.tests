@@ -12,16 +12,24 @@ test "a restore copies only the pages that were written" {
   pages.write(8 * page_size - 1, 2, (edit bytes) => bytes.fill(3))
   pages.write(20 * page_size, page_size, (edit bytes) => bytes.fill(4))
   zeros = List.filled(100 * page_size, u8(0))
-  expect pages.restore(zeros) == 4
+  expect pages.restore() == 4
   expect pages.bytes == zeros
-  expect pages.restore(zeros) == 0
+  expect pages.restore() == 0
+}
+
+test "only the pages that are written are backed up, and each just once" {
+  var pages = saved_zeros(100 * page_size + 5)
+  for byte in 1..=3 {
+    pages.write(100 * page_size - 1, 6, (edit bytes) => bytes.fill(u8(byte)))
+    expect pages.restore() == 2 and pages.backups.size == 2 and pages.bytes.all(each => each == 0)
+  }
 }
 
 test "bytes that were added after the checkpoint are dropped, and not copied" {
   var pages = saved_zeros(10)
   pages.grow_by(5000, 1)
   pages.write(10, 5000, (edit bytes) => bytes.fill(2))
-  expect pages.restore([0; 10]) == 0 and pages.bytes.size == 10
+  expect pages.restore() == 0 and pages.bytes.size == 10
 }
 
 type Span = Int where 0 <= it <= 700
@@ -52,7 +60,7 @@ test "pages agree with a list that's copied whole" (steps: List<Step>) {
         saved = bytes
       }
       :restore => {
-        _ = pages.restore(saved)
+        _ = pages.restore()
         bytes = saved
       }
     }

@@ -24,7 +24,7 @@ fn TestHeap.report_bad_result(edit self, address: Address) {
 }
 
 // Makes this the state that runs start from.
-internal fn TestHeap.checkpoint(edit self) {
+fn TestHeap.checkpoint(edit self) {
   claim @saved.blocks == @blocks and @saved.spans == @spans and @saved.marks == @marks
   claim @saved.used == @used and @pages.saved == @pages.bytes
 
@@ -45,10 +45,16 @@ internal fn TestHeap.checkpoint(edit self) {
   @garbage = 0
 }
 
-// A run can't compact the checkpoint's bytes, so they have to leave it enough positions. If these
-// wouldn't, this returns a copy of the heap that's rid of its freed bytes.
-internal fn TestHeap.packed_if_needed(self) -> TestHeap? {
-  if @pages.bytes.size <= @max_position / 2 { return none }
+// Returns a heap to make runs on, which has this one's blocks as its checkpoint.
+internal fn TestHeap.copy_for_runs(self) -> TestHeap {
+  // A run can't compact the checkpoint's bytes, so they have to leave it enough positions.
+  var heap = if @pages.bytes.size <= @max_position / 2 { @duplicate() } else { @packed_copy() }
+  heap.checkpoint()
+  heap
+}
+
+// Returns a duplicate that's rid of the freed bytes.
+fn TestHeap.packed_copy(self) -> TestHeap {
   var spans = copy @spans
   pages = packed(@pages.bytes, edit spans)
   TestHeap {
@@ -82,13 +88,10 @@ fn packed(bytes: [u8], edit spans: [Span]) -> Pages {
 }
 
 // Goes back to the checkpoint, and returns how many pages that took. The labels stay, so that their
-// indexes mean the same in every run. `origin` is the heap that this was copied from.
-internal fn TestHeap.restore(edit self, origin: TestHeap) -> Size {
+// indexes mean the same in every run.
+internal fn TestHeap.restore(edit self) -> Size {
   claim @blocks == old @saved.blocks and @spans == old @saved.spans and @marks == old @saved.marks
-  claim @used == old @saved.used
-  claim if origin.pages.bytes == old @pages.saved {
-    @pages.bytes == old @pages.saved and @pages.saved == old @pages.saved
-  }
+  claim @used == old @saved.used and @pages.bytes == old @pages.saved
 
   @blocks.truncate(@saved.block_count)
   @spans.truncate(@saved.block_count)
@@ -108,7 +111,7 @@ internal fn TestHeap.restore(edit self, origin: TestHeap) -> Size {
   @released.clear()
   @used = @saved.used
   @garbage = 0
-  @pages.restore(origin.pages.bytes)
+  @pages.restore()
 }
 
 internal fn TestHeap.begin_operation(edit self, fault: Fault) {
