@@ -106,6 +106,8 @@ pub type TestHeap {
   claim @spans.size == @blocks.size and @marks.size == @blocks.size
   claim @saved.block_count <= @blocks.size and @saved.blocks.size == @saved.block_count
   claim @saved.spans.size == @saved.block_count and @saved.marks.size == @saved.block_count
+  claim every block in @blocks { block.label < @labels.texts.size }
+  claim every label in @requests { label < @labels.texts.size }
   claim every index in @released { index < @saved.block_count and @saved.marks[index] is :kept }
 
   // Nothing can be read or written through a freed block, and all of a live one can.
@@ -132,6 +134,7 @@ pub type TestHeap {
     }
   }
 
+  claim every pub method { (old @labels.texts).is_prefix_of(@labels.texts) }
   claim every pub method {
     identical(@saved, old @saved) and @pages.saved == old @pages.saved
   }
@@ -149,11 +152,17 @@ pub fn TestHeap.problems(self) -> List<Problem> { @tally.list() }
 
 // Returns a new block of `size` bytes of junk. The label names it in reports.
 pub inline fn TestHeap.allocate(edit self, size: Size, label: Str) -> Address fails OutOfMemory {
+  claim if succeeds {
+    @blocks.size == old @blocks.size + 1 and @label_of(old @blocks.size) == label
+  }
+
   label_index = @labels.number(label)
   @add_block(size, label_index)
 }
 
 fn TestHeap.add_block(edit self, size: Size, label_index: u32) -> Address fails OutOfMemory {
+  proved require label_index < @labels.texts.size
+
   if @stage is :operation {
     @request_count += 1
     if @fault.number() != some(@requests.size) { @requests.push(label_index) }
@@ -290,4 +299,10 @@ internal fn TestHeap.report(edit self, kind: Kind, take label: Text?, take detai
 
 fn TestHeap.report_block(edit self, kind: Kind, block: Block, take detail: Text) {
   @report(kind, @labels.texts[block.label], detail)
+}
+
+spec fn TestHeap.label_of(self, index: Int) -> Text {
+  require 0 <= index < @blocks.size
+
+  @labels.texts[@blocks[index].label]
 }

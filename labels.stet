@@ -9,12 +9,21 @@ internal type Labels {
   // The number of the last label to use each slot. It's only a guess, and is always checked.
   guesses: [u32; slot_count] = [0; slot_count],
 }
+  // The two tables agree, so no label has two numbers.
+  claim every text, number in @numbers { @texts.get(number) == text }
+  claim every number, text in @texts { @numbers.get(text) is some(found) and found == number }
+
+  // A number keeps its label for good.
+  claim every method { (old @texts).is_prefix_of(@texts) }
 
 internal fn Labels.new() -> Labels { Labels {} }
 
 // A label is nearly always a literal. Once this is inlined, its slot is a constant, and the
 // comparison takes a few instructions.
 internal inline fn Labels.number(edit self, label: Str) -> u32 {
+  claim result < @texts.size and @texts[result] == label
+  claim every number, text in @texts { (text == label) == (number == result) }
+
   slot = slot_of(label)
   guess = @guesses[slot]
   if guess < @texts.size and @texts[guess] == label { return guess }
