@@ -44,6 +44,15 @@ BadAccess is Shown {
 // block's `size` is 0, so one comparison catches a stale address too.
 type Span { start: u32, size: u32 }
 
+// Each span ends before the next begins, and by `end`.
+spec fn lie_in_order(spans: [Span], end: Int) -> Bool {
+  every later in 0..spans.size {
+    spans[later].start + spans[later].size <= end and every earlier in 0..later {
+      spans[earlier].start + spans[earlier].size <= spans[later].start
+    }
+  }
+}
+
 // This is all that a declaration needs. A block that's kept may outlive the operation.
 type Mark = freed | must_be_freed | kept
 
@@ -118,6 +127,10 @@ pub type TestHeap {
   claim every index in 0..@saved.block_count {
     @saved.spans[index].size == if @saved.marks[index] is :freed { 0 } else { @blocks[index].size }
   }
+
+  // Live blocks don't overlap, and the checkpoint's don't either, so that it's safe to go back.
+  claim lie_in_order(@spans, @pages.bytes.size) and lie_in_order(@saved.spans, @pages.saved_size)
+  claim every index in @saved.block_count..@spans.size { @spans[index].start >= @pages.saved_size }
 
   // All that can happen to one of the checkpoint's blocks is that it's freed, and that's noted.
   claim every index in 0..@saved.block_count {
@@ -230,15 +243,71 @@ fn TestHeap.should_compact(self) -> Bool {
 // Slides the live blocks down over the freed ones. Their addresses don't change. The checkpoint's
 // blocks stay where they are, so this touches no page that would have to be restored.
 fn TestHeap.compact(edit self) {
-  var end: Size = @pages.saved_size
-  for edit span in @spans[@saved.block_count..] {
-    if span.size > 0 { @pages.move_bytes(span.start, end, span.size) }
-    span.start = u32(end)
+  claim have_same_bytes(@spans, @pages.bytes, old @spans, old @pages.bytes)
+
+  slide_down(edit @pages, edit @spans, @saved.block_count)
+  @garbage = 0
+}
+
+// Moves the spans from `first` on, so that they follow the saved bytes with no gaps.
+fn slide_down(edit pages: Pages, edit spans: [Span], first: Size) {
+  proved require first <= spans.size and lie_in_order(spans, pages.bytes.size)
+  proved require every index, span in spans {
+    if index < first {
+      span.start + span.size <= pages.saved_size
+    } else {
+      span.start >= pages.saved_size
+    }
+  }
+
+  claim have_same_bytes(spans, pages.bytes, old spans, old pages.bytes)
+  claim lie_in_order(spans, pages.bytes.size)
+  claim every index, span in spans {
+    if index < first { span == (old spans)[index] } else { span.start >= pages.saved_size }
+  }
+
+  claim pages.saved == old pages.saved and pages.saved_size == old pages.saved_size
+
+  var end: Size = pages.saved_size
+  for index in first..spans.size {
+    invariant pages.saved == old pages.saved and pages.saved_size == old pages.saved_size
+    invariant pages.saved_size <= end <= pages.bytes.size
+      and pages.bytes.size == old pages.bytes.size
+    invariant every other in 0..spans.size {
+      if first <= other < index {
+        spans[other].start >= pages.saved_size
+      } else {
+        spans[other] == (old spans)[other]
+      }
+    }
+
+    invariant every other in 0..spans.size {
+      if other < index {
+        spans[other].start + spans[other].size <= end
+      } else {
+        end <= spans[other].start
+      }
+    }
+
+    invariant lie_in_order(spans, pages.bytes.size)
+    invariant have_same_bytes(spans, pages.bytes, old spans, old pages.bytes)
+
+    span = spans[index]
+    if span.size > 0 { pages.move_bytes(span.start, end, span.size) }
+    spans[index].start = u32(end)
     end += span.size
   }
 
-  @pages.truncate(end)
-  @garbage = 0
+  pages.truncate(end)
+}
+
+// Each span holds the same bytes in both layouts.
+spec fn have_same_bytes(spans: [Span], bytes: [u8], old_spans: [Span], old_bytes: [u8]) -> Bool {
+  spans.size == old_spans.size and every index in 0..spans.size {
+    spans[index].size == old_spans[index].size and every offset in 0..spans[index].size {
+      bytes.get(spans[index].start + offset) == old_bytes.get(old_spans[index].start + offset)
+    }
+  }
 }
 
 // Returns the index of the live block that starts at `address`, if there is one.

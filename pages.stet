@@ -98,6 +98,11 @@ internal inline fn Pages.write(edit self, start: Size, count: Size, change: fn(e
 // Copies bytes from one place to another. The two may overlap.
 internal fn Pages.move_bytes(edit self, source: Size, target: Size, count: Size) {
   require source + count <= @bytes.size, target + count <= @bytes.size
+  claim @bytes.size == old @bytes.size
+  claim every at in 0..@bytes.size {
+    @bytes[at]
+      == (old @bytes)[if target <= at < target + count { at - target + source } else { at }]
+  }
 
   @touch(target, count)
   @bytes.copy_items(source, target, count)

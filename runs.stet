@@ -55,6 +55,8 @@ internal fn TestHeap.copy_for_runs(self) -> TestHeap {
 
 // Returns a duplicate that's rid of the freed bytes.
 fn TestHeap.packed_copy(self) -> TestHeap {
+  claim have_same_bytes(result.spans, result.pages.bytes, @spans, @pages.bytes)
+
   var spans = copy @spans
   pages = packed(@pages.bytes, edit spans)
   TestHeap {
@@ -70,10 +72,26 @@ fn TestHeap.packed_copy(self) -> TestHeap {
 
 // Returns the bytes of these spans with no gaps between them, and moves the spans to match.
 fn packed(bytes: [u8], edit spans: [Span]) -> Pages {
-  claim every index in 0..spans.size { spans[index].size == (old spans)[index].size }
+  proved require lie_in_order(spans, bytes.size)
+  claim have_same_bytes(spans, result.bytes, old spans, bytes)
+  claim lie_in_order(spans, result.bytes.size) and result.saved_size == 0
 
   var pages = Pages.new()
-  for edit span in spans {
+  for index in 0..spans.size {
+    invariant pages.saved_size == 0
+    invariant every other in 0..spans.size {
+      spans[other].size == (old spans)[other].size
+        and (other < index or spans[other] == (old spans)[other])
+    }
+
+    invariant lie_in_order(spans[..index], pages.bytes.size)
+    invariant every other in 0..index {
+      every offset in 0..spans[other].size {
+        pages.bytes.get(spans[other].start + offset) == bytes.get((old spans)[other].start + offset)
+      }
+    }
+
+    span = spans[index]
     start = pages.bytes.size
     pages.grow_by(span.size, junk)
     if span.size > 0 {
@@ -81,7 +99,7 @@ fn packed(bytes: [u8], edit spans: [Span]) -> Pages {
       pages.write(start, span.size, (edit target) => target.copy_from(contents))
     }
 
-    span.start = u32(start)
+    spans[index].start = u32(start)
   }
 
   pages
