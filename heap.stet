@@ -53,6 +53,8 @@ spec fn lie_in_order(spans: [Span], end: Int) -> Bool {
   }
 }
 
+spec fn total_size(spans: [Span]) -> Int { spans.sum(span => Int(span.size)) }
+
 // This is all that a declaration needs. A block that's kept may outlive the operation.
 type Mark = freed | must_be_freed | kept
 
@@ -131,6 +133,12 @@ pub type TestHeap {
   // Live blocks don't overlap, and the checkpoint's don't either, so that it's safe to go back.
   claim lie_in_order(@spans, @pages.bytes.size) and lie_in_order(@saved.spans, @pages.saved_size)
   claim every index in @saved.block_count..@spans.size { @spans[index].start >= @pages.saved_size }
+
+  // The count of bytes in use is right, and positions stay within their limit.
+  claim @used == total_size(@spans) and @used <= @capacity
+  claim @saved.used == total_size(@saved.spans) and @saved.used <= @capacity
+  claim 2 * @capacity <= @max_position and @pages.saved_size <= @max_position / 2
+  claim @pages.bytes.size <= @max_position
 
   // All that can happen to one of the checkpoint's blocks is that it's freed, and that's noted.
   claim every index in 0..@saved.block_count {
@@ -244,6 +252,7 @@ fn TestHeap.should_compact(self) -> Bool {
 // blocks stay where they are, so this touches no page that would have to be restored.
 fn TestHeap.compact(edit self) {
   claim have_same_bytes(@spans, @pages.bytes, old @spans, old @pages.bytes)
+  claim @pages.bytes.size <= @pages.saved_size + @used
 
   slide_down(edit @pages, edit @spans, @saved.block_count)
   @garbage = 0
@@ -261,7 +270,8 @@ fn slide_down(edit pages: Pages, edit spans: [Span], first: Size) {
   }
 
   claim have_same_bytes(spans, pages.bytes, old spans, old pages.bytes)
-  claim lie_in_order(spans, pages.bytes.size)
+  claim lie_in_order(spans, pages.bytes.size) and total_size(spans) == total_size(old spans)
+  claim pages.bytes.size <= pages.saved_size + total_size(spans)
   claim every index, span in spans {
     if index < first { span == (old spans)[index] } else { span.start >= pages.saved_size }
   }
@@ -289,7 +299,8 @@ fn slide_down(edit pages: Pages, edit spans: [Span], first: Size) {
       }
     }
 
-    invariant lie_in_order(spans, pages.bytes.size)
+    invariant lie_in_order(spans, pages.bytes.size) and total_size(spans) == total_size(old spans)
+    invariant end <= pages.saved_size + total_size((old spans)[..index])
     invariant have_same_bytes(spans, pages.bytes, old spans, old pages.bytes)
 
     span = spans[index]

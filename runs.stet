@@ -25,6 +25,7 @@ fn TestHeap.report_bad_result(edit self, address: Address) {
 
 // Makes this the state that runs start from.
 fn TestHeap.checkpoint(edit self) {
+  proved require @pages.bytes.size <= @max_position / 2
   claim @saved.blocks == @blocks and @saved.spans == @spans and @saved.marks == @marks
   claim @saved.used == @used and @pages.saved == @pages.bytes
 
@@ -56,6 +57,7 @@ internal fn TestHeap.copy_for_runs(self) -> TestHeap {
 // Returns a duplicate that's rid of the freed bytes.
 fn TestHeap.packed_copy(self) -> TestHeap {
   claim have_same_bytes(result.spans, result.pages.bytes, @spans, @pages.bytes)
+  claim result.pages.bytes.size == @used
 
   var spans = copy @spans
   pages = packed(@pages.bytes, edit spans)
@@ -75,10 +77,12 @@ fn packed(bytes: [u8], edit spans: [Span]) -> Pages {
   proved require lie_in_order(spans, bytes.size)
   claim have_same_bytes(spans, result.bytes, old spans, bytes)
   claim lie_in_order(spans, result.bytes.size) and result.saved_size == 0
+  claim result.bytes.size == total_size(old spans) and total_size(spans) == total_size(old spans)
 
   var pages = Pages.new()
   for index in 0..spans.size {
-    invariant pages.saved_size == 0
+    invariant pages.saved_size == 0 and pages.bytes.size == total_size((old spans)[..index])
+    invariant total_size(spans) == total_size(old spans)
     invariant every other in 0..spans.size {
       spans[other].size == (old spans)[other].size
         and (other < index or spans[other] == (old spans)[other])
