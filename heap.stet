@@ -4,7 +4,7 @@
 // half is an offset from that block's start. No number is used twice, so a stale or stray address
 // never lands in a neighbor, and each mistake can be pinned on the block that it was meant for.
 
-part access, runs
+part access, memory, runs
 
 import ./fault { Fault }
 import ./labels { Labels }
@@ -154,6 +154,22 @@ pub type TestHeap {
       index < @marks.size and (@marks[index] is not :must_be_freed or mark is :must_be_freed)
     }
   }
+
+  // These methods say for themselves what they do to the blocks' contents. No other changes them.
+  claim every pub method except [
+    allocate,
+    resize,
+    free,
+    restore,
+    store8,
+    store16,
+    store32,
+    store64,
+    store_int,
+    store_bytes,
+    fill,
+    move_bytes,
+  ] { @has_bytes_of(old self) }
 
   claim every pub method { (old @labels.texts).is_prefix_of(@labels.texts) }
   claim every pub method {

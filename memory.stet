@@ -1,0 +1,39 @@
+// The heap as its user sees it: which addresses hold a byte, and what those bytes are. Only claims
+// use this. It goes by a block's own size and mark, and not by the shortcuts that the code takes.
+
+part of heap
+
+// Returns the byte at an address, or none if that's in no live block.
+spec fn TestHeap.byte_at(self, address: Int) -> u8? {
+  if not @is_in_one_block(address, 1) { return none }
+  @pages.bytes.get(@spans[block_index(address)].start + address % addresses_per_block)
+}
+
+spec fn block_index(address: Int) -> Int { address / addresses_per_block - 1 }
+
+// These bytes are all inside one live block.
+spec fn TestHeap.is_in_one_block(self, address: Int, count: Int) -> Bool {
+  index = block_index(address)
+  count > 0
+    and 0 <= index < @blocks.size
+    and @marks[index] is not :freed
+    and address % addresses_per_block + count <= @blocks[index].size
+}
+
+spec fn TestHeap.holds(self, address: Int, values: [u8]) -> Bool {
+  every offset, value in values { @byte_at(address + offset) == value }
+}
+
+spec fn TestHeap.has_bytes_of(self, other: TestHeap) -> Bool { @differs_only_at(other, 0, 0) }
+
+// Outside these bytes, the two heaps have the same live addresses, and the same contents.
+spec fn TestHeap.differs_only_at(self, other: TestHeap, start: Int, count: Int) -> Bool {
+  every address: Address {
+    start <= address < start + count or @byte_at(address) == other.byte_at(address)
+  }
+}
+
+// This is what `before` becomes when these values are stored, and nothing else happens to it.
+spec fn TestHeap.has_stored(self, before: TestHeap, address: Int, values: [u8]) -> Bool {
+  @holds(address, values) and @differs_only_at(before, address, values.size)
+}
