@@ -155,7 +155,14 @@ pub type TestHeap {
     }
   }
 
-  // These methods say for themselves what they do to the blocks' contents. No other changes them.
+  // A block keeps its size and its label.
+  claim every pub method except [restore] { (old @blocks).is_prefix_of(@blocks) }
+
+  // The methods that are left out say for themselves what they do to the marks and the contents.
+  claim every pub method except [allocate, resize, free, restore, declare_result] {
+    @marks == old @marks and @blocks == old @blocks
+  }
+
   claim every pub method except [
     allocate,
     resize,
@@ -189,8 +196,13 @@ pub fn TestHeap.problems(self) -> List<Problem> { @tally.list() }
 
 // Returns a new block of `size` bytes of junk. The label names it in reports.
 pub inline fn TestHeap.allocate(edit self, size: Size, label: Str) -> Address fails OutOfMemory {
+  claim succeeds == @was_granted(old self, size)
   claim if succeeds {
-    @blocks.size == old @blocks.size + 1 and @label_of(old @blocks.size) == label
+    @has_new_block(old self, result, size, label)
+      and @marks == old @marks + [@mark_for_new_block()]
+      and @has_stored(old self, result, repeated_byte(junk, size))
+  } else {
+    @marks == old @marks and @has_bytes_of(old self)
   }
 
   label_index = @labels.number(label)
@@ -228,6 +240,13 @@ fn TestHeap.report_full(edit self, size: Size, label_index: u32) {
 // Frees a block, and does nothing for null. A bad free is recorded and frees nothing. It doesn't
 // fail, so that the rest of the caller's cleanup still runs.
 pub fn TestHeap.free(edit self, address: Address) {
+  claim if (old self).index_at(address) is some(index) {
+    @marks == (old @marks).with_item_at(index, :freed)
+      and @differs_only_at(old self, address, @blocks[index].size)
+  } else {
+    @marks == old @marks and @has_bytes_of(old self)
+  }
+
   if address == null { return }
   if @index_at(address) is some(index) { @release(index) } else { _ = @report_bad_free(address) }
 }
@@ -237,6 +256,33 @@ pub fn TestHeap.free(edit self, address: Address) {
 // always changes, to expose code that keeps the old one. With null, this is `allocate`.
 pub fn TestHeap.resize(edit self, address: Address, size: Size, label: Str) -> Address
     fails OutOfMemory | BadAccess {
+  claim succeeds
+    == ((address == null or (old self).index_at(address) is not none)
+      and @was_granted(old self, size))
+  claim if fails { @marks == old @marks and @has_bytes_of(old self) }
+  claim if succeeds { @has_new_block(old self, result, size, label) }
+  claim if succeeds and address == null {
+    @marks == old @marks + [@mark_for_new_block()]
+      and @has_stored(old self, result, repeated_byte(junk, size))
+  }
+
+  // The new block takes over the old one's mark, and as much of its contents as fits.
+  claim if succeeds and (old self).index_at(address) is some(index) {
+    @marks == (old @marks).with_item_at(index, :freed) + [(old @marks)[index]]
+      and every offset in 0..size {
+        @byte_at(result + offset) == ((old self).byte_at(address + offset) else junk)
+      }
+  }
+
+  // No other block changes.
+  claim every other: Address {
+    if succeeds
+        and (old self).is_in_one_block(other, 1)
+        and block_index(other) != block_index(address) {
+      @byte_at(other) == (old self).byte_at(other)
+    }
+  }
+
   if address == null { return @allocate(size, label) }
   index = @index_at(address) else fail BadAccess { kind: @report_bad_free(address) }
   moved = @allocate(size, label)
@@ -395,10 +441,4 @@ internal fn TestHeap.report(edit self, kind: Kind, take label: Text?, take detai
 
 fn TestHeap.report_block(edit self, kind: Kind, block: Block, take detail: Text) {
   @report(kind, @labels.texts[block.label], detail)
-}
-
-spec fn TestHeap.label_of(self, index: Int) -> Text {
-  require 0 <= index < @blocks.size
-
-  @labels.texts[@blocks[index].label]
 }

@@ -37,3 +37,29 @@ spec fn TestHeap.differs_only_at(self, other: TestHeap, start: Int, count: Int) 
 spec fn TestHeap.has_stored(self, before: TestHeap, address: Int, values: [u8]) -> Bool {
   @holds(address, values) and @differs_only_at(before, address, values.size)
 }
+
+// There's one more block than before, at an address that was never given out.
+spec fn TestHeap.has_new_block(
+  self,
+  before: TestHeap,
+  address: Int,
+  size: Int,
+  label: Str,
+) -> Bool {
+  index = before.blocks.size
+  address == (index + 1) * addresses_per_block
+    and @blocks.size == index + 1
+    and @blocks[..index] == before.blocks
+    and @blocks[index].size == size
+    and @labels.texts[@blocks[index].label] == label
+}
+
+// Only a block that the operation allocates can become a leak.
+spec fn TestHeap.mark_for_new_block(self) -> Mark {
+  if @stage is :operation { :must_be_freed } else { :kept }
+}
+
+// The request that has just been made fits in the heap, and isn't one that the run's fault refuses.
+spec fn TestHeap.was_granted(self, before: TestHeap, size: Int) -> Bool {
+  before.used + size <= @capacity and not (@stage is :operation and @fault.refuses(@request_count))
+}

@@ -5,7 +5,12 @@ part of heap
 // Says that a block is meant to outlive the operation, so it isn't a leak. Call this in the
 // operation or in the check, for each such block. It does nothing for null.
 pub inline fn TestHeap.declare_result(edit self, address: Address) {
-  claim if (old self).index_at(address) is some(index) { @marks[index] is :kept }
+  claim @marks
+    == if (old self).index_at(address) is some(index) {
+      (old @marks).with_item_at(index, :kept)
+    } else {
+      old @marks
+    }
 
   if @index_at(address) is some(index) {
     @marks[index] = :kept
