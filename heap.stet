@@ -119,6 +119,7 @@ pub type TestHeap {
   claim @saved.spans.size == @saved.block_count and @saved.marks.size == @saved.block_count
   claim every block in @blocks { block.label < @labels.texts.size }
   claim every label in @requests { label < @labels.texts.size }
+  claim @requests.size == min(@request_count, @fault.number() else @request_count)
   claim every index in @released { index < @saved.block_count and @saved.marks[index] is :kept }
 
   // Nothing can be read or written through a freed block, and all of a live one can.
@@ -153,6 +154,15 @@ pub type TestHeap {
     every index, mark in old @marks {
       index < @marks.size and (@marks[index] is not :must_be_freed or mark is :must_be_freed)
     }
+  }
+
+  // Drilled code can't change its fault or its stage, and only its allocations are counted.
+  claim every pub method except [begin_operation, begin_check, end_run] {
+    @fault == old @fault and @stage == old @stage
+  }
+
+  claim every pub method except [allocate, resize, begin_operation] {
+    @request_count == old @request_count and @requests == old @requests
   }
 
   // A block keeps its size and its label.
@@ -196,6 +206,7 @@ pub fn TestHeap.problems(self) -> List<Problem> { @tally.list() }
 
 // Returns a new block of `size` bytes of junk. The label names it in reports.
 pub inline fn TestHeap.allocate(edit self, size: Size, label: Str) -> Address fails OutOfMemory {
+  claim @has_counted_request(old self, label)
   claim succeeds == @was_granted(old self, size)
   claim if succeeds {
     @has_new_block(old self, result, size, label)
@@ -256,9 +267,12 @@ pub fn TestHeap.free(edit self, address: Address) {
 // always changes, to expose code that keeps the old one. With null, this is `allocate`.
 pub fn TestHeap.resize(edit self, address: Address, size: Size, label: Str) -> Address
     fails OutOfMemory | BadAccess {
-  claim succeeds
-    == ((address == null or (old self).index_at(address) is not none)
-      and @was_granted(old self, size))
+  claim if address == null or (old self).index_at(address) is not none {
+    @has_counted_request(old self, label) and succeeds == @was_granted(old self, size)
+  } else {
+    fails BadAccess and @request_count == old @request_count and @requests == old @requests
+  }
+
   claim if fails { @marks == old @marks and @has_bytes_of(old self) }
   claim if succeeds { @has_new_block(old self, result, size, label) }
   claim if succeeds and address == null {

@@ -63,3 +63,10 @@ spec fn TestHeap.mark_for_new_block(self) -> Mark {
 spec fn TestHeap.was_granted(self, before: TestHeap, size: Int) -> Bool {
   before.used + size <= @capacity and not (@stage is :operation and @fault.refuses(@request_count))
 }
+
+// A request takes the next number if it's the operation's, and any that's listed has its label.
+spec fn TestHeap.has_counted_request(self, before: TestHeap, label: Str) -> Bool {
+  @request_count == before.request_count + (if @stage is :operation { 1 } else { 0 })
+    and before.requests.is_prefix_of(@requests)
+    and every number in @requests[before.requests.size..] { @labels.texts[number] == label }
+}

@@ -46,6 +46,12 @@ internal fn findings_of(heap: TestHeap) -> List<Finding> {
 // Up to its first failure, a deterministic operation does just what it did in the clean run. If it
 // doesn't, the allocation that this run was meant to fail has missed its turn.
 fn deviation(fault: Fault, requests: [u32], clean_requests: [u32]?) -> Text? {
+  claim (result is not none)
+    == (fault.number() is some(number)
+      and (requests.size < number
+        or (clean_requests is some(clean)
+          and any at in 0..number { clean.get(at) != requests[at] })))
+
   number = try fault.number()
   if requests.size < number { return "it never reached allocation {number}" }
   if requests[..number] == (try clean_requests)[..number] { return none }

@@ -142,6 +142,8 @@ internal fn TestHeap.restore(edit self) -> Size {
 }
 
 internal fn TestHeap.begin_operation(edit self, fault: Fault) {
+  claim @fault == fault and @stage is :operation and @request_count == 0
+
   // Problems of the setup belong to the clean run, so that they're reported just once. Those of an
   // earlier run have been reported already.
   @tally.retain(problem => problem.stage is :setup and fault is :clean)
@@ -152,6 +154,8 @@ internal fn TestHeap.begin_operation(edit self, fault: Fault) {
 }
 
 internal fn TestHeap.begin_check(edit self, fault: Fault) {
+  claim @fault == fault and @stage is :check
+
   if @stage is not :operation or @fault != fault {
     panic("the operation replaced its heap with another")
   }
@@ -168,6 +172,12 @@ internal fn TestHeap.end_run(edit self, fault: Fault) {
 
 // The label of the first allocation that the fault refused, if the operation got that far.
 internal fn TestHeap.failed_label(self) -> Text? {
+  claim if @fault.number() is some(number) and number <= @request_count {
+    result == @labels.texts[@requests[number - 1]]
+  } else {
+    result is none
+  }
+
   @labels.texts[try @requests.get(try @fault.number() - 1)]
 }
 
