@@ -159,6 +159,7 @@ table Access | verb: Str {
 // from damaged data, so a negative one is a bad access too.
 inline fn TestHeap.locate(edit self, address: Address, count: Int, access: Access) -> Size {
   claim succeeds == @is_in_one_block(address, count)
+  claim if fails { @has_reported_bad_access(old self) } else { identical(@tally, old @tally) }
   claim if succeeds {
     result == @spans[block_index(address)].start + address % addresses_per_block
   }

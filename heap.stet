@@ -111,7 +111,7 @@ pub type TestHeap {
   garbage: Size = 0,
 
   labels: Labels = Labels.new(),
-  tally: Tally = Tally.new(),
+  internal readonly tally: Tally = Tally.new(),
   no_copy: NoCopy<Text>? = none,
 }
   claim @spans.size == @blocks.size and @marks.size == @blocks.size
@@ -165,6 +165,24 @@ pub type TestHeap {
     @request_count == old @request_count and @requests == old @requests
   }
 
+  // Nothing that drilled code calls can take a problem back.
+  claim every pub method except [begin_operation] {
+    every kind: Kind { @tally.count_of(kind) >= (old @tally).count_of(kind) }
+  }
+
+  // A read or a write is reported just if it fails, so catching that doesn't hide it.
+  claim every pub method except [
+    allocate,
+    resize,
+    free,
+    declare_result,
+    report,
+    begin_operation,
+    end_run,
+  ] {
+    if fails { @has_reported_bad_access(old self) } else { identical(@tally, old @tally) }
+  }
+
   // A block keeps its size and its label.
   claim every pub method except [restore] { (old @blocks).is_prefix_of(@blocks) }
 
@@ -207,6 +225,12 @@ pub fn TestHeap.problems(self) -> List<Problem> { @tally.list() }
 // Returns a new block of `size` bytes of junk. The label names it in reports.
 pub inline fn TestHeap.allocate(edit self, size: Size, label: Str) -> Address fails OutOfMemory {
   claim @has_counted_request(old self, label)
+  claim if fails and not @was_refused() {
+    @tally.has_added(old @tally, :heap_full)
+  } else {
+    identical(@tally, old @tally)
+  }
+
   claim succeeds == @was_granted(old self, size)
   claim if succeeds {
     @has_new_block(old self, result, size, label)
@@ -258,6 +282,12 @@ pub fn TestHeap.free(edit self, address: Address) {
     @marks == old @marks and @has_bytes_of(old self)
   }
 
+  claim if address == null or (old self).index_at(address) is not none {
+    identical(@tally, old @tally)
+  } else {
+    @has_reported_bad_free(old self)
+  }
+
   if address == null { return }
   if @index_at(address) is some(index) { @release(index) } else { _ = @report_bad_free(address) }
 }
@@ -270,7 +300,10 @@ pub fn TestHeap.resize(edit self, address: Address, size: Size, label: Str) -> A
   claim if address == null or (old self).index_at(address) is not none {
     @has_counted_request(old self, label) and succeeds == @was_granted(old self, size)
   } else {
-    fails BadAccess and @request_count == old @request_count and @requests == old @requests
+    fails BadAccess
+      and @has_reported_bad_free(old self)
+      and @request_count == old @request_count
+      and @requests == old @requests
   }
 
   claim if fails { @marks == old @marks and @has_bytes_of(old self) }
@@ -450,6 +483,8 @@ fn describe_wild(address: Address) -> Text {
 }
 
 internal fn TestHeap.report(edit self, kind: Kind, take label: Text?, take detail: Text) {
+  claim @tally.has_added(old @tally, kind) and @tally.count_of(kind) > 0
+
   @tally.add(Problem { kind, label, stage: @stage, count: 1, detail })
 }
 

@@ -61,7 +61,11 @@ spec fn TestHeap.mark_for_new_block(self) -> Mark {
 
 // The request that has just been made fits in the heap, and isn't one that the run's fault refuses.
 spec fn TestHeap.was_granted(self, before: TestHeap, size: Int) -> Bool {
-  before.used + size <= @capacity and not (@stage is :operation and @fault.refuses(@request_count))
+  before.used + size <= @capacity and not @was_refused()
+}
+
+spec fn TestHeap.was_refused(self) -> Bool {
+  @stage is :operation and @fault.refuses(@request_count)
 }
 
 // A request takes the next number if it's the operation's, and any that's listed has its label.
@@ -69,4 +73,16 @@ spec fn TestHeap.has_counted_request(self, before: TestHeap, label: Str) -> Bool
   @request_count == before.request_count + (if @stage is :operation { 1 } else { 0 })
     and before.requests.is_prefix_of(@requests)
     and every number in @requests[before.requests.size..] { @labels.texts[number] == label }
+}
+
+spec fn TestHeap.has_reported_bad_free(self, before: TestHeap) -> Bool {
+  @tally.has_added(before.tally, :double_free)
+    or @tally.has_added(before.tally, :interior_free)
+    or @tally.has_added(before.tally, :wild_free)
+}
+
+spec fn TestHeap.has_reported_bad_access(self, before: TestHeap) -> Bool {
+  @tally.has_added(before.tally, :use_after_free)
+    or @tally.has_added(before.tally, :out_of_bounds)
+    or @tally.has_added(before.tally, :wild_access)
 }

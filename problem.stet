@@ -37,10 +37,39 @@ internal fn Problem.describe(self) -> Text {
 
 // Collects problems, and counts the repeats, so that a bug in a loop is still one problem.
 internal type Tally { problems: Map<(Kind, Text?, Stage), Problem> = Map() }
+  claim every key, problem in @problems {
+    key == (problem.kind, problem.label, problem.stage) and problem.count > 0
+  }
+
+internal spec fn Tally.all(self) -> [Problem] { @problems.values() }
+
+internal spec fn Tally.find(self, kind: Kind, label: Text?, stage: Stage) -> Problem? {
+  @problems.get((kind, label, stage))
+}
+
+// How many times this kind of problem has happened.
+internal spec fn Tally.count_of(self, kind: Kind) -> Int {
+  claim result >= 0
+
+  @problems.values().sum(problem => if problem.kind == kind { problem.count } else { 0 })
+}
+
+// Since `before`, this kind of problem has happened once more, and nothing else has.
+internal spec fn Tally.has_added(self, before: Tally, added: Kind) -> Bool {
+  every kind: Kind {
+    @count_of(kind) == before.count_of(kind) + (if kind == added { 1 } else { 0 })
+  }
+}
 
 internal fn Tally.new() -> Tally { Tally {} }
 
 internal fn Tally.add(edit self, problem: Problem) {
+  proved require problem.count > 0
+  claim every kind: Kind {
+    @count_of(kind)
+      == (old self).count_of(kind) + (if kind == problem.kind { problem.count } else { 0 })
+  }
+
   key = (problem.kind, problem.label, problem.stage)
   @problems.get_or_insert(key, Problem { ..problem, count: 0 }).count += problem.count
 }
@@ -50,4 +79,8 @@ internal fn Tally.retain(edit self, keep: fn(Problem) -> Bool) {
 }
 
 // Returns the problems in the order that they first happened.
-internal fn Tally.list(self) -> List<Problem> { @problems.values() }
+internal fn Tally.list(self) -> List<Problem> {
+  claim result == @all()
+
+  @problems.values()
+}

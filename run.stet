@@ -17,6 +17,9 @@ internal fn run<R: Owned, E: Shown>(
   operation: fn(edit TestHeap) -> R fails E,
   check: fn(edit TestHeap, R?) -> Bool fails E,
 ) {
+  // A check that returns false or fails is reported.
+  claim call_check returned true or heap.tally.count_of(:broken_data) > 0 except [operation, check]
+
   heap.begin_operation(fault)
   result: R? = some(operation(edit heap)) catch _ { none }
   if deviation(fault, heap.requests, clean_requests) is some(how) {
@@ -26,7 +29,11 @@ internal fn run<R: Owned, E: Shown>(
   heap.begin_check(fault)
 
   outcome = if result is none { "failed" } else { "succeeded" }
-  objection: Text? = (if check(edit heap, result) { none } else { "it returned false" }) catch e {
+  objection: Text? = (if call_check(edit heap, result, check) {
+    none
+  } else {
+    "it returned false"
+  }) catch e {
     "it failed ({e})"
   }
 
@@ -38,7 +45,19 @@ internal fn run<R: Owned, E: Shown>(
   heap.end_run(fault)
 }
 
+// A claim can't ask what a closure returned, but it can ask about this.
+fn call_check<R: Owned, E>(
+  edit heap: TestHeap,
+  result: R?,
+  check: fn(edit TestHeap, R?) -> Bool fails E,
+) -> Bool fails E {
+  check(edit heap, result)
+}
+
 internal fn findings_of(heap: TestHeap) -> List<Finding> {
+  claim result.map(finding => finding.problem) == heap.tally.all()
+  claim every finding in result { finding.fault == heap.fault }
+
   failed_label = heap.failed_label()
   heap.problems().map(problem => Finding { fault: heap.fault, failed_label, problem })
 }

@@ -165,6 +165,8 @@ internal fn TestHeap.begin_check(edit self, fault: Fault) {
 
 // Whatever uses the heap next is the setup for another run.
 internal fn TestHeap.end_run(edit self, fault: Fault) {
+  claim @fault == fault and @stage is :setup
+
   if @stage is not :check or @fault != fault { panic("the check replaced its heap with another") }
   @report_leaks()
   @stage = :setup
@@ -183,7 +185,11 @@ internal fn TestHeap.failed_label(self) -> Text? {
 
 // Records a problem for each label whose blocks have leaked.
 fn TestHeap.report_leaks(edit self) {
+  claim every kind: Kind { @tally.count_of(kind) >= (old @tally).count_of(kind) }
+
   for label, leak in @leaks_by_label() {
+    invariant every kind: Kind { @tally.count_of(kind) >= (old @tally).count_of(kind) }
+
     bytes = leak.bytes.with_noun("byte", "bytes")
     detail = "lost {bytes} in {leak.count.with_noun("block", "blocks")}"
     @tally.add(Problem {
@@ -205,6 +211,8 @@ fn TestHeap.leaks_by_label(self) -> Map<u32, Leak> {
       @blocks[index].label == label and @marks[index] is :must_be_freed
     }
   }
+
+  claim every _, leak in result { leak.count > 0 }
 
   // No leak in the whole heap is left out.
   claim every index, mark in @marks {
