@@ -135,6 +135,9 @@ pub type TestHeap {
   claim lie_in_order(@spans, @pages.bytes.size) and lie_in_order(@saved.spans, @pages.saved_size)
   claim every index in @saved.block_count..@spans.size { @spans[index].start >= @pages.saved_size }
 
+  // Only the end of a run reports leaks.
+  claim @stage is :setup or every label: Text? { @tally.find(:leak, label, :operation) is none }
+
   // The count of bytes in use is right, and positions stay within their limit.
   claim @used == total_size(@spans) and @used <= @capacity
   claim @saved.used == total_size(@saved.spans) and @saved.used <= @capacity
@@ -483,11 +486,14 @@ fn describe_wild(address: Address) -> Text {
 }
 
 internal fn TestHeap.report(edit self, kind: Kind, take label: Text?, take detail: Text) {
+  proved require kind is not :leak
   claim @tally.has_added(old @tally, kind) and @tally.count_of(kind) > 0
 
   @tally.add(Problem { kind, label, stage: @stage, count: 1, detail })
 }
 
 fn TestHeap.report_block(edit self, kind: Kind, block: Block, take detail: Text) {
+  proved require kind is not :leak
+
   @report(kind, @labels.texts[block.label], detail)
 }

@@ -65,6 +65,15 @@ internal fn Tally.new() -> Tally { Tally {} }
 
 internal fn Tally.add(edit self, problem: Problem) {
   proved require problem.count > 0
+  claim if (old self).find(problem.kind, problem.label, problem.stage) is none {
+    @find(problem.kind, problem.label, problem.stage) == problem
+  }
+
+  claim every other: (Kind, Text?, Stage) {
+    other == (problem.kind, problem.label, problem.stage)
+      or @problems.get(other) == (old @problems).get(other)
+  }
+
   claim every kind: Kind {
     @count_of(kind)
       == (old self).count_of(kind) + (if kind == problem.kind { problem.count } else { 0 })

@@ -166,10 +166,11 @@ internal fn TestHeap.begin_check(edit self, fault: Fault) {
 // Whatever uses the heap next is the setup for another run.
 internal fn TestHeap.end_run(edit self, fault: Fault) {
   claim @fault == fault and @stage is :setup
+  claim every label: Text { @has_reported_leaks(label) }
 
   if @stage is not :check or @fault != fault { panic("the check replaced its heap with another") }
-  @report_leaks()
   @stage = :setup
+  @report_leaks()
 }
 
 // The label of the first allocation that the fault refused, if the operation got that far.
@@ -185,24 +186,63 @@ internal fn TestHeap.failed_label(self) -> Text? {
 
 // Records a problem for each label whose blocks have leaked.
 fn TestHeap.report_leaks(edit self) {
+  proved require @stage is :setup
+    and every label: Text? { @tally.find(:leak, label, :operation) is none }
+  claim every label: Text { @has_reported_leaks(label) }
   claim every kind: Kind { @tally.count_of(kind) >= (old @tally).count_of(kind) }
 
-  for label, leak in @leaks_by_label() {
+  leaks = @leaks_by_label()
+  for label, leak in leaks {
     invariant every kind: Kind { @tally.count_of(kind) >= (old @tally).count_of(kind) }
+    invariant every text: Text {
+      @tally.find(:leak, text, :operation) is none or @has_reported_leaks(text)
+    }
 
-    bytes = leak.bytes.with_noun("byte", "bytes")
-    detail = "lost {bytes} in {leak.count.with_noun("block", "blocks")}"
+    invariant every number, _ in leaks {
+      _rest.has(number) == (@tally.find(:leak, @labels.texts[number], :operation) is none)
+    }
+
     @tally.add(Problem {
       kind: :leak,
       label: @labels.texts[label],
       stage: :operation,
       count: leak.count,
-      detail,
+      detail: leak.describe(),
     })
   }
 }
 
+// The block has this label, and it's live although it was the operation's to free.
+spec fn TestHeap.is_leak(self, index: Int, label: Str) -> Bool {
+  0 <= index < @blocks.size
+    and @marks[index] is :must_be_freed
+    and @labels.texts[@blocks[index].label] == label
+}
+
+spec fn TestHeap.leak_count(self, label: Str, end: Int) -> Int {
+  range_list(0, end).count(index => @is_leak(index, label))
+}
+
+spec fn TestHeap.leaked_bytes(self, label: Str, end: Int) -> Int {
+  range_list(0, end).sum(index => if @is_leak(index, label) { Int(@blocks[index].size) } else { 0 })
+}
+
+// The label is reported just if some of its blocks have leaked, with their count and their bytes.
+spec fn TestHeap.has_reported_leaks(self, label: Text) -> Bool {
+  count = @leak_count(label, @blocks.size)
+  problem = @tally.find(:leak, label, :operation) else return count == 0
+  problem.count == count and every leak: Leak {
+    if leak.count == count and leak.bytes == @leaked_bytes(label, @blocks.size) {
+      problem.detail == leak.describe()
+    }
+  }
+}
+
 type Leak { count: Int = 0, bytes: Int = 0 }
+
+fn Leak.describe(self) -> Text {
+  "lost {@bytes.with_noun("byte", "bytes")} in {@count.with_noun("block", "blocks")}"
+}
 
 fn TestHeap.leaks_by_label(self) -> Map<u32, Leak> {
   // A label is named only for a block that's newer than the checkpoint and was never declared.
@@ -212,15 +252,18 @@ fn TestHeap.leaks_by_label(self) -> Map<u32, Leak> {
     }
   }
 
-  claim every _, leak in result { leak.count > 0 }
-
   // No leak in the whole heap is left out.
   claim every index, mark in @marks {
     if mark is :must_be_freed { result.has(@blocks[index].label) }
   }
 
+  claim every _, leak in result { leak.count > 0 }
+  claim @has_summed(result, @blocks.size)
+
   var leaks = Map<u32, Leak>()
   for index in @saved.block_count..@marks.size {
+    invariant @has_summed(leaks, index)
+
     if @marks[index] is not :must_be_freed { continue }
     block = @blocks[index]
     edit leak = leaks.get_or_insert(block.label, Leak {})
@@ -229,4 +272,14 @@ fn TestHeap.leaks_by_label(self) -> Map<u32, Leak> {
   }
 
   leaks
+}
+
+// Each label has the totals of its leaks among the first `end` blocks.
+spec fn TestHeap.has_summed(self, leaks: Map<u32, Leak>, end: Int) -> Bool {
+  every number: u32 {
+    if @labels.texts.get(number) is some(label) {
+      leak = leaks.get(number) else Leak {}
+      leak.count == @leak_count(label, end) and leak.bytes == @leaked_bytes(label, end)
+    }
+  }
 }
