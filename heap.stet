@@ -209,10 +209,7 @@ pub type TestHeap {
     move_bytes,
   ] { @has_bytes_of(old self) }
 
-  claim every pub method { (old @labels.texts).is_prefix_of(@labels.texts) }
-  claim every pub method {
-    identical(@saved, old @saved) and @pages.saved == old @pages.saved
-  }
+  claim every pub method { @has_checkpoint_of(old self) }
 
 pub fn TestHeap.new(capacity: Capacity) -> TestHeap { TestHeap { capacity } }
 

@@ -86,3 +86,29 @@ spec fn TestHeap.has_reported_bad_access(self, before: TestHeap) -> Bool {
     or @tally.has_added(before.tally, :out_of_bounds)
     or @tally.has_added(before.tally, :wild_access)
 }
+
+// The heap has the other's blocks, labels and contents, and none of its blocks can become a leak.
+internal spec fn TestHeap.starts_like(self, start: TestHeap) -> Bool {
+  @capacity == start.capacity
+    and @used == start.used
+    and @blocks == start.blocks
+    and start.labels.texts.is_prefix_of(@labels.texts)
+    and @marks == start.marks.map(mark => if mark is :freed { Mark.freed } else { Mark.kept })
+    and @has_bytes_of(start)
+}
+
+internal spec fn TestHeap.is_at_checkpoint(self) -> Bool {
+  @used == @saved.used
+    and @blocks == @saved.blocks
+    and @spans == @saved.spans
+    and @marks == @saved.marks
+    and @pages.bytes == @pages.saved
+}
+
+// A restore would take both heaps to the same state, in which the labels' numbers mean the same.
+internal spec fn TestHeap.has_checkpoint_of(self, earlier: TestHeap) -> Bool {
+  @capacity == earlier.capacity
+    and identical(@saved, earlier.saved)
+    and @pages.saved == earlier.pages.saved
+    and earlier.labels.texts.is_prefix_of(@labels.texts)
+}

@@ -75,13 +75,17 @@ pub fn drill_in_parallel<R: Owned, E: Shown>(
   batches = parallel.map(faults.chunks(batch_size).list(), batch => {
     // This copy is as large as the clean run left it, so its lists seldom have to grow.
     var own = heap.duplicate(), findings = List<Finding>()
-    clean_pages = own.restore()
-    var pages = if batch.first() == faults.first() { clean_pages } else { 0 }
+    var pages = 0
+
+    // A serial drill restores once between each two runs, so each of those is counted just once.
+    if batch.first() != faults.first() { _ = own.restore() }
     for next in batch {
+      pages += own.restore()
       run.run(edit own, next, clean_requests[..], operation, check)
       findings.append(run.findings_of(own))
-      if next != faults.last() { pages += own.restore() }
     }
+
+    if batch.last() != faults.last() { pages += own.restore() }
 
     (findings, pages)
   })
@@ -109,6 +113,8 @@ fn run_clean<R: Owned, E: Shown>(
   check: fn(edit TestHeap, R?) -> Bool fails E,
   options: Options,
 ) -> Report {
+  proved require heap.is_at_checkpoint()
+
   run.run(edit heap, :clean, none, operation, check)
   Report {
     allocations: heap.requests.size,
@@ -130,6 +136,15 @@ pub fn replay<R: Owned, E: Shown>(
   operation: fn(edit TestHeap) -> R fails E,
   check: fn(edit TestHeap, R?) -> Bool fails E,
 ) -> Replay {
+  // It makes one run, which begins as a drill's run with this fault does, and returns its findings.
+  claim run.run.calls.size == 1 except [operation, check]
+  claim before run.run(heap, given) { given == fault and heap.starts_like(start) } except [
+    operation,
+    check,
+  ]
+  claim result.findings == run.findings_in(result.heap)
+  claim result.heap.fault == fault and result.heap.has_reported_all_leaks()
+
   var heap = start.copy_for_runs()
   run.run(edit heap, fault, none, operation, check)
   Replay { findings: run.findings_of(heap), heap }

@@ -8,8 +8,8 @@ import ./problem { Problem }
 // the label of the first allocation that was made to fail, or none if none was.
 pub data Finding { fault: Fault, failed_label: Text?, problem: Problem }
 
-// Expects a heap that's at its checkpoint, and leaves the problems recorded on it. `clean_requests`
-// is what the clean run asked for, if that's known.
+// Leaves the problems recorded on the heap. `clean_requests` is what the clean run asked for, if
+// that's known.
 internal fn run<R: Owned, E: Shown>(
   edit heap: TestHeap,
   fault: Fault,
@@ -17,6 +17,9 @@ internal fn run<R: Owned, E: Shown>(
   operation: fn(edit TestHeap) -> R fails E,
   check: fn(edit TestHeap, R?) -> Bool fails E,
 ) {
+  proved require heap.is_at_checkpoint()
+  claim heap.fault == fault and heap.has_reported_all_leaks()
+
   // A check that returns false or fails is reported.
   claim call_check returned true or heap.tally.count_of(:broken_data) > 0 except [operation, check]
 
@@ -54,9 +57,14 @@ fn call_check<R: Owned, E>(
   check(edit heap, result)
 }
 
+// Each problem on a heap whose run has ended, with the fault that replays it.
+internal spec fn findings_in(heap: TestHeap) -> [Finding] {
+  heap.tally.all()
+    .map(problem => Finding { fault: heap.fault, failed_label: heap.failed_label(), problem })
+}
+
 internal fn findings_of(heap: TestHeap) -> List<Finding> {
-  claim result.map(finding => finding.problem) == heap.tally.all()
-  claim every finding in result { finding.fault == heap.fault }
+  claim result == findings_in(heap)
 
   failed_label = heap.failed_label()
   heap.problems().map(problem => Finding { fault: heap.fault, failed_label, problem })

@@ -31,8 +31,7 @@ fn TestHeap.report_bad_result(edit self, address: Address) {
 // Makes this the state that runs start from.
 fn TestHeap.checkpoint(edit self) {
   proved require @pages.bytes.size <= @max_position / 2
-  claim @saved.blocks == @blocks and @saved.spans == @spans and @saved.marks == @marks
-  claim @saved.used == @used and @pages.saved == @pages.bytes
+  claim @is_at_checkpoint() and @starts_like(old self)
 
   @pages.checkpoint()
   for edit mark in @marks {
@@ -53,6 +52,8 @@ fn TestHeap.checkpoint(edit self) {
 
 // Returns a heap to make runs on, which has this one's blocks as its checkpoint.
 internal fn TestHeap.copy_for_runs(self) -> TestHeap {
+  claim result.is_at_checkpoint() and result.starts_like(self)
+
   // A run can't compact the checkpoint's bytes, so they have to leave it enough positions.
   var heap = if @pages.bytes.size <= @max_position / 2 { @duplicate() } else { @packed_copy() }
   heap.checkpoint()
@@ -117,8 +118,7 @@ fn packed(bytes: [u8], edit spans: [Span]) -> Pages {
 // Goes back to the checkpoint, and returns how many pages that took. The labels stay, so that their
 // indexes mean the same in every run.
 internal fn TestHeap.restore(edit self) -> Size {
-  claim @blocks == old @saved.blocks and @spans == old @saved.spans and @marks == old @saved.marks
-  claim @used == old @saved.used and @pages.bytes == old @pages.saved
+  claim @is_at_checkpoint()
 
   @blocks.truncate(@saved.block_count)
   @spans.truncate(@saved.block_count)
@@ -144,6 +144,17 @@ internal fn TestHeap.restore(edit self) -> Size {
 internal fn TestHeap.begin_operation(edit self, fault: Fault) {
   claim @fault == fault and @stage is :operation and @request_count == 0
 
+  // No problem is left from an earlier run, and the clean run has those of the setup.
+  claim every key: (Kind, Text?, Stage) {
+    (kind, label, stage) = key
+    @tally.find(kind, label, stage)
+      == if stage is :setup and fault is :clean {
+        (old @tally).find(kind, label, stage)
+      } else {
+        none
+      }
+  }
+
   // Problems of the setup belong to the clean run, so that they're reported just once. Those of an
   // earlier run have been reported already.
   @tally.retain(problem => problem.stage is :setup and fault is :clean)
@@ -166,7 +177,7 @@ internal fn TestHeap.begin_check(edit self, fault: Fault) {
 // Whatever uses the heap next is the setup for another run.
 internal fn TestHeap.end_run(edit self, fault: Fault) {
   claim @fault == fault and @stage is :setup
-  claim every label: Text { @has_reported_leaks(label) }
+  claim @has_reported_all_leaks()
 
   if @stage is not :check or @fault != fault { panic("the check replaced its heap with another") }
   @stage = :setup
@@ -188,7 +199,7 @@ internal fn TestHeap.failed_label(self) -> Text? {
 fn TestHeap.report_leaks(edit self) {
   proved require @stage is :setup
     and every label: Text? { @tally.find(:leak, label, :operation) is none }
-  claim every label: Text { @has_reported_leaks(label) }
+  claim @has_reported_all_leaks()
   claim every kind: Kind { @tally.count_of(kind) >= (old @tally).count_of(kind) }
 
   leaks = @leaks_by_label()
@@ -225,6 +236,10 @@ spec fn TestHeap.leak_count(self, label: Str, end: Int) -> Int {
 
 spec fn TestHeap.leaked_bytes(self, label: Str, end: Int) -> Int {
   range_list(0, end).sum(index => if @is_leak(index, label) { Int(@blocks[index].size) } else { 0 })
+}
+
+internal spec fn TestHeap.has_reported_all_leaks(self) -> Bool {
+  every label: Text { @has_reported_leaks(label) }
 }
 
 // The label is reported just if some of its blocks have leaked, with their count and their bytes.
