@@ -32,6 +32,16 @@ pub type Modes = once | permanent | both
 // `limit` is how many allocations to fail, counting from the first. With none, all of them are.
 pub data Options { modes: Modes = :both, limit: Size? = none }
 
+// The runs that follow the clean one, in order.
+internal spec fn planned_faults(allocations: Int, options: Options) -> [Fault] {
+  last = min(allocations, options.limit else allocations)
+  range_list(0, last).flat_map(earlier => match options.modes {
+    :once => [Fault.once(earlier + 1)]
+    :permanent => [Fault.permanent(earlier + 1)]
+    :both => [Fault.once(earlier + 1), Fault.permanent(earlier + 1)]
+  })
+}
+
 // Lists the runs for an operation whose clean run made this many allocations.
 internal fn schedule(allocations: Size, options: Options) -> List<Fault> {
   spec last = if options.limit is some(limit) and limit < allocations { limit } else { allocations }
@@ -45,6 +55,7 @@ internal fn schedule(allocations: Size, options: Options) -> List<Fault> {
     result.has(:permanent(number)) == (number <= last and options.modes is :permanent | :both)
   }
 
+  claim result == planned_faults(allocations, options)
   claim result.size == if options.modes is :both { 2 * last } else { last }
 
   var faults = List<Fault>()

@@ -6,6 +6,7 @@ pub module
 import parallel
 import ./fault
 import ./heap
+import ./history { History }
 import ./problem
 import ./report
 import ./run
@@ -42,18 +43,16 @@ pub fn drill<R: Owned, E: Shown>(
   check: fn(edit TestHeap, R?) -> Bool fails E,
   options: Options = Options {},
 ) -> Report {
+  claim any History.into_report(history) returned report {
+    history.is_drill_of(start, options, result) and report == result
+  } except [operation, check]
+
   var heap = start.copy_for_runs()
-  var report = run_clean(edit heap, operation, check, options)
+  var history = History.begin(edit heap, operation, check)
   clean_requests = copy heap.requests
   faults = fault.schedule(clean_requests.size, options)
-  for next in faults {
-    report.pages_restored += heap.restore()
-    run.run(edit heap, next, clean_requests[..], operation, check)
-    report.findings.append(run.findings_of(heap))
-    report.runs += 1
-  }
-
-  report
+  history.append(History.of_runs(edit heap, faults, clean_requests, operation, check))
+  history.into_report(clean_requests.size, options)
 }
 
 // Returns the same report as `drill`, but shares the runs among the cores. So the closures can't

@@ -1,0 +1,131 @@
+// The runs of a drill so far, and what they found.
+
+import ./fault { Fault, Options, planned_faults }
+import ./heap { TestHeap }
+import ./report { Report }
+import ./run { Finding, findings_in }
+
+// The heap as a run got it, and as the run left it.
+spec data Run { before: TestHeap, after: TestHeap }
+
+internal type History {
+  run_count: Int = 0,
+  findings: List<Finding> = [],
+  pages_restored: Int = 0,
+  runs: ProofOnly<List<Run>> = proof_only([]),
+}
+  claim @run_count == @runs.size
+  claim @findings == @runs.flat_map(each => findings_in(each.after))
+  claim every each in @runs {
+    each.before.is_at_checkpoint() and each.after.has_reported_all_leaks()
+  }
+
+internal spec fn History.faults(self) -> [Fault] { @runs.map(each => each.after.fault) }
+
+// No operation or check swapped its heap for that of another run. No call on a heap does that, and
+// most swaps panic (NOTES.md).
+internal spec fn History.has_no_swaps(self) -> Bool {
+  every each in @runs { each.after.has_checkpoint_of(each.before) }
+}
+
+internal spec fn History.began_at_checkpoint_of(self, heap: TestHeap) -> Bool {
+  every each in @runs { each.before.has_checkpoint_of(heap) }
+}
+
+// This is what a drill has to do, and the report that it has to give.
+internal spec fn History.is_drill_of(
+  self,
+  start: TestHeap,
+  options: Options,
+  report: Report,
+) -> Bool {
+  clean = @runs.first() else return false
+
+  // It makes the clean run, and then each planned one, once and in order.
+  @faults() == [Fault.clean] + planned_faults(clean.after.requests.size, options)
+    // Each starts from the heap that was passed in.
+    and (not @has_no_swaps() or every each in @runs { each.before.starts_like(start) })
+    // The report has each problem of each run, under that run's fault, and nothing else.
+    and report.findings == @findings
+    and report.runs == @runs.size
+    and report.allocations == clean.after.requests.size
+    and report.drilled == min(report.allocations, options.limit else report.allocations)
+}
+
+// Makes the clean run.
+internal fn History.begin<R: Owned, E: Shown>(
+  edit heap: TestHeap,
+  operation: fn(edit TestHeap) -> R fails E,
+  check: fn(edit TestHeap, R?) -> Bool fails E,
+) -> History {
+  proved require heap.is_at_checkpoint()
+  claim result.runs.size == 1 and identical(result.runs[0], Run { before: old heap, after: heap })
+  claim heap.fault is :clean
+
+  var history = History {}
+  history.add_run(edit heap, :clean, none, operation, check)
+  history
+}
+
+// Makes a run for each fault, with a restore before it.
+internal fn History.of_runs<R: Owned, E: Shown>(
+  edit heap: TestHeap,
+  faults: [Fault],
+  clean_requests: [u32],
+  operation: fn(edit TestHeap) -> R fails E,
+  check: fn(edit TestHeap, R?) -> Bool fails E,
+) -> History {
+  claim result.faults() == faults
+  claim if result.has_no_swaps() { result.began_at_checkpoint_of(old heap) }
+
+  var history = History {}
+  for done, fault in faults {
+    invariant history.faults() == faults[..done]
+    invariant if history.has_no_swaps() {
+      history.began_at_checkpoint_of(old heap) and heap.has_checkpoint_of(old heap)
+    }
+
+    history.pages_restored += heap.restore()
+    history.add_run(edit heap, fault, clean_requests, operation, check)
+  }
+
+  history
+}
+
+fn History.add_run<R: Owned, E: Shown>(
+  edit self,
+  edit heap: TestHeap,
+  fault: Fault,
+  clean_requests: [u32]?,
+  operation: fn(edit TestHeap) -> R fails E,
+  check: fn(edit TestHeap, R?) -> Bool fails E,
+) {
+  proved require heap.is_at_checkpoint()
+  claim identical(@runs, old @runs + [Run { before: old heap, after: heap }])
+    and heap.fault == fault
+
+  spec before = heap
+  run.run(edit heap, fault, clean_requests, operation, check)
+  @findings.append(run.findings_of(heap))
+  @run_count += 1
+  @runs = proof_only(@runs + [Run { before, after: heap }])
+}
+
+internal fn History.append(edit self, take later: History) {
+  claim identical(@runs, old @runs + later.runs)
+
+  @runs = proof_only(@runs + later.runs)
+  @run_count += later.run_count
+  @pages_restored += later.pages_restored
+  @findings.append(take later.findings)
+}
+
+internal fn History.into_report(take self, allocations: Size, options: Options) -> Report {
+  Report {
+    allocations,
+    drilled: options.reach(allocations),
+    runs: @run_count,
+    pages_restored: @pages_restored,
+    findings: take @findings,
+  }
+}
