@@ -1,5 +1,6 @@
 // The runs of a drill so far, and what they found.
 
+import parallel
 import ./fault { Fault, Options, planned_faults }
 import ./heap { TestHeap }
 import ./report { Report }
@@ -89,6 +90,72 @@ internal fn History.of_runs<R: Owned, E: Shown>(
     history.add_run(edit heap, fault, clean_requests, operation, check)
   }
 
+  history
+}
+
+// Later runs take longer, so it takes several batches for each core to keep them all busy.
+const most_batches = 64
+
+// Copying this much takes about as long as a short run.
+const bytes_copied_per_run = 16_384
+
+// Makes the same runs as `of_runs`, in batches that the cores share. `heap` is as the clean run
+// left it.
+internal fn History.of_parallel_runs<R: Owned, E: Shown>(
+  heap: TestHeap,
+  faults: [Fault],
+  operation: pure fn(edit TestHeap) -> R fails E,
+  check: pure fn(edit TestHeap, R?) -> Bool fails E,
+) -> History {
+  claim result.faults() == faults
+  claim if result.has_no_swaps() { result.began_at_checkpoint_of(heap) }
+
+  // Each batch copies the heap, so it should have enough runs to pay for that.
+  batch_size = max(faults.size.ceil_div(most_batches), 16 + heap.used / bytes_copied_per_run)
+  batches = parallel.filled_by(faults.size.ceil_div(batch_size), number => {
+    start = number * batch_size
+    History.of_batch(heap, faults, start, min(start + batch_size, faults.size), operation, check)
+  })
+
+  prove every number, batch in batches {
+    batch.faults() == faults[number * batch_size..min((number + 1) * batch_size, faults.size)]
+  }
+
+  prove every batch in batches {
+    if batch.has_no_swaps() { batch.began_at_checkpoint_of(heap) }
+  }
+
+  var history = History {}
+  history.findings.reserve_exact(batches.sum(batch => batch.findings.size))
+  for done, batch in take batches {
+    invariant history.faults() == faults[..min(done * batch_size, faults.size)]
+    invariant if history.has_no_swaps() { history.began_at_checkpoint_of(heap) }
+
+    history.append(batch)
+  }
+
+  history
+}
+
+fn History.of_batch<R: Owned, E: Shown>(
+  heap: TestHeap,
+  faults: [Fault],
+  start: Size,
+  end: Size,
+  operation: fn(edit TestHeap) -> R fails E,
+  check: fn(edit TestHeap, R?) -> Bool fails E,
+) -> History {
+  require start <= end <= faults.size
+  claim result.faults() == faults[start..end]
+  claim if result.has_no_swaps() { result.began_at_checkpoint_of(heap) }
+
+  // This copy is as large as the clean run left it, so its lists seldom have to grow.
+  var own = heap.duplicate()
+
+  // A serial drill restores once between each two runs, so each of those is counted just once.
+  if start > 0 { _ = own.restore() }
+  var history = History.of_runs(edit own, faults[start..end], heap.requests, operation, check)
+  if end < faults.size { history.pages_restored += own.restore() }
   history
 }
 

@@ -3,7 +3,6 @@
 
 pub module
 
-import parallel
 import ./fault
 import ./heap
 import ./history { History }
@@ -63,65 +62,15 @@ pub fn drill_in_parallel<R: Owned, E: Shown>(
   check: pure fn(edit TestHeap, R?) -> Bool fails E,
   options: Options = Options {},
 ) -> Report {
+  claim any History.into_report(history) returned report {
+    history.is_drill_of(start, options, result) and report == result
+  } except [operation, check]
+
   var heap = start.copy_for_runs()
-  var report = run_clean(edit heap, operation, check, options)
-  clean_requests = copy heap.requests
-  faults = fault.schedule(clean_requests.size, options)
-  if faults.is_empty() { return report }
-
-  // Each batch copies the heap, so it should have enough runs to pay for that.
-  batch_size = max(faults.size.ceil_div(most_batches), 16 + heap.used / bytes_copied_per_run)
-  batches = parallel.map(faults.chunks(batch_size).list(), batch => {
-    // This copy is as large as the clean run left it, so its lists seldom have to grow.
-    var own = heap.duplicate(), findings = List<Finding>()
-    var pages = 0
-
-    // A serial drill restores once between each two runs, so each of those is counted just once.
-    if batch.first() != faults.first() { _ = own.restore() }
-    for next in batch {
-      pages += own.restore()
-      run.run(edit own, next, clean_requests[..], operation, check)
-      findings.append(run.findings_of(own))
-    }
-
-    if batch.last() != faults.last() { pages += own.restore() }
-
-    (findings, pages)
-  })
-
-  report.runs += faults.size
-  report.findings.reserve_exact(batches.sum(batch => batch.0.size))
-  for batch in take batches {
-    report.pages_restored += batch.1
-    report.findings.append(take batch.0)
-  }
-
-  report
-}
-
-// Later runs take longer, so it takes several batches for each core to keep them all busy.
-const most_batches = 64
-
-// Copying this much takes about as long as a short run.
-const bytes_copied_per_run = 16_384
-
-// Makes the clean run, and returns the report so far.
-fn run_clean<R: Owned, E: Shown>(
-  edit heap: TestHeap,
-  operation: fn(edit TestHeap) -> R fails E,
-  check: fn(edit TestHeap, R?) -> Bool fails E,
-  options: Options,
-) -> Report {
-  proved require heap.is_at_checkpoint()
-
-  run.run(edit heap, :clean, none, operation, check)
-  Report {
-    allocations: heap.requests.size,
-    drilled: options.reach(heap.requests.size),
-    runs: 1,
-    pages_restored: 0,
-    findings: run.findings_of(heap),
-  }
+  var history = History.begin(edit heap, operation, check)
+  faults = fault.schedule(heap.requests.size, options)
+  history.append(History.of_parallel_runs(heap, faults, operation, check))
+  history.into_report(heap.requests.size, options)
 }
 
 // What one run found, and the heap as its check left it.
