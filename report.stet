@@ -29,9 +29,40 @@ pub data Group { first: Finding, faults: List<Fault> }
 
 // Returns the groups in the order that they were first found.
 pub fn Report.groups(self) -> List<Group> {
+  // No finding is left out, and no group is made up or split in two.
+  claim every finding in @findings {
+    any group in result {
+      are_alike(group.first, finding) and group.faults.has(finding.fault)
+    }
+  }
+
+  claim every group in result {
+    @findings.has(group.first) and every fault in group.faults {
+      any finding in @findings { are_alike(group.first, finding) and finding.fault == fault }
+    }
+  }
+
+  claim every later in 0..result.size {
+    every earlier in 0..later { not are_alike(result[earlier].first, result[later].first) }
+  }
+
   var groups = Map<(Kind, Text?, Text?), Group>()
-  for finding in @findings {
-    key = (finding.problem.kind, finding.problem.label, finding.failed_label)
+  for done, finding in @findings {
+    invariant every key, group in groups {
+      key == key_of(group.first) and @findings.has(group.first)
+    }
+
+    invariant every earlier in @findings[..done] {
+      groups.get(key_of(earlier)) is some(group) and group.faults.has(earlier.fault)
+    }
+
+    invariant every key, group in groups {
+      every fault in group.faults {
+        any other in @findings { key_of(other) == key and other.fault == fault }
+      }
+    }
+
+    key = key_of(finding)
     edit group = groups.get_or_insert_by(key, () => Group { first: finding, faults: [] })
 
     // A run can have the same problem in its operation and in its check.
@@ -39,6 +70,16 @@ pub fn Report.groups(self) -> List<Group> {
   }
 
   groups.values()
+}
+
+fn key_of(finding: Finding) -> (Kind, Text?, Text?) {
+  (finding.problem.kind, finding.problem.label, finding.failed_label)
+}
+
+spec fn are_alike(a: Finding, b: Finding) -> Bool {
+  a.problem.kind == b.problem.kind
+    and a.problem.label == b.problem.label
+    and a.failed_label == b.failed_label
 }
 
 pub Report is Shown {

@@ -20,6 +20,13 @@ internal fn run<R: Owned, E: Shown>(
   proved require heap.is_at_checkpoint()
   claim heap.fault == fault and heap.has_reported_all_leaks()
 
+  // If the allocation that was to fail never came, that's reported.
+  claim before TestHeap.begin_check(ended, _) {
+    if fault.number() is some(number) and ended.requests.size < number {
+      ended.tally.count_of(:not_repeatable) > 0
+    }
+  } except [operation, check]
+
   // A check that returns false or fails is reported.
   claim call_check returned true or heap.tally.count_of(:broken_data) > 0 except [operation, check]
 
