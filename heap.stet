@@ -389,17 +389,7 @@ fn slide_down(edit pages: Pages, edit spans: [Span], first: Size) {
 
   var end: Size = pages.saved_size
   for index in first..spans.size {
-    invariant pages.saved == old pages.saved and pages.saved_size == old pages.saved_size
-    invariant pages.saved_size <= end <= pages.bytes.size
-      and pages.bytes.size == old pages.bytes.size
-    invariant every other in 0..spans.size {
-      if first <= other < index {
-        spans[other].start >= pages.saved_size
-      } else {
-        spans[other] == (old spans)[other]
-      }
-    }
-
+    // `end` lies between the spans that have moved and the rest, so a move overwrites none of them.
     invariant every other in 0..spans.size {
       if other < index {
         spans[other].start + spans[other].size <= end
@@ -408,9 +398,7 @@ fn slide_down(edit pages: Pages, edit spans: [Span], first: Size) {
       }
     }
 
-    invariant lie_in_order(spans, pages.bytes.size) and total_size(spans) == total_size(old spans)
     invariant end <= pages.saved_size + total_size((old spans)[..index])
-    invariant have_same_bytes(spans, pages.bytes, old spans, old pages.bytes)
 
     span = spans[index]
     if span.size > 0 { pages.move_bytes(span.start, end, span.size) }

@@ -63,6 +63,7 @@ internal fn Pages.restore(edit self) -> Size {
 
   @bytes.truncate(@saved_size)
   for done, page in @touched {
+    // Each byte is back already, or its page is still to come.
     invariant every at in 0..@saved_size {
       @bytes[at] == @saved[at] or @touched[done..].has(at / page_size)
     }

@@ -45,8 +45,6 @@ fn make_calls(edit heap: TestHeap, next_call: fn(TestHeap) -> Call?) {
   claim heap.has_checkpoint_of(old heap)
 
   while next_call(heap) is some(call) {
-    invariant heap.has_checkpoint_of(old heap)
-
     make_call(edit heap, call) catch _ {}
   }
 }

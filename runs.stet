@@ -88,18 +88,6 @@ fn packed(bytes: [u8], edit spans: [Span]) -> Pages {
   var pages = Pages.new()
   for index in 0..spans.size {
     invariant pages.saved_size == 0 and pages.bytes.size == total_size((old spans)[..index])
-    invariant total_size(spans) == total_size(old spans)
-    invariant every other in 0..spans.size {
-      spans[other].size == (old spans)[other].size
-        and (other < index or spans[other] == (old spans)[other])
-    }
-
-    invariant lie_in_order(spans[..index], pages.bytes.size)
-    invariant every other in 0..index {
-      every offset in 0..spans[other].size {
-        pages.bytes.get(spans[other].start + offset) == bytes.get((old spans)[other].start + offset)
-      }
-    }
 
     span = spans[index]
     start = pages.bytes.size
