@@ -91,7 +91,7 @@ A panic in your code ends the whole drill, and an operation that retries forever
 
 Between runs, only the 256-byte pages that were written are copied back, so the heap's size hardly matters. The work grows with the square of the number of allocations. The check's own work counts too, since it follows every run.
 
-bench/table.stet adds 2,000 entries to a hash table of 3,000, and walks the whole table after each of its 12,003 runs. That takes 4.5 s and 4 MB with `drill`, or 1.2 s and 7.5 MB with `drill_in_parallel` on four cores. These times for `drill` are from bench/main.stet, which has no check:
+bench/table.stet adds 2,000 entries to a hash table of 3,000, and walks the whole table after each of its 12,003 runs. That takes 4.5 s and 4 MB with `drill`, or 1.4 s and 9 MB with `drill_in_parallel` on four cores. These times for `drill` are from bench/main.stet, which has no check:
 
 | Heap | Allocations | Runs | Time |
 |-|-|-|-|
@@ -104,16 +104,31 @@ A drill keeps one more copy of the starting bytes, a backup of each page that so
 
 ## What's proved, and what's tested
 
-Proved:
-- The list of runs has each allocation within the limit exactly once in each chosen mode, and nothing else. A run's fault refuses its own allocation and no earlier one, and later ones just if it's permanent.
-- Restoring brings back every byte, every block and the count of bytes in use, whatever calls were made on the heap since its starting state was saved.
-- The search for leaks names a label just if it's on a live block that's newer than the starting state and isn't marked to be kept. Declaring a block marks it, and during a run it stays marked until it's freed.
+Proved of `drill`, `drill_in_parallel` and `replay`:
+- A drill makes the clean run, and then one run for each allocation within the limit in each chosen mode, once and in order. A replay makes one run, with the fault that it's given.
+- Every run starts with the blocks, labels and bytes of the heap that you passed in, even if that had to be packed. For a drill, this is provided that no run swaps its heap for another. No call on a heap does that.
+- The report has each problem that was on a run's heap at its end, under that run's fault, and nothing else. Its counts of runs, allocations and drilled allocations are right. `groups()` loses no finding, and has one group for each kind and pair of labels.
+- A run ends by reporting just the labels that are on leaked blocks, each with its count of blocks and of bytes.
+- A check that returns false or fails is recorded, and so is an operation that never reaches the allocation that was to fail.
+
+Proved of each call on a heap, whatever came before it:
+- The operation's allocations are numbered in order. One fails just if it doesn't fit or the run's fault refuses it. A fault refuses its own allocation and no earlier one, and later ones just if it's permanent.
+- A new block is full of junk, has the size and the label that it was given, and overlaps no live block. `used` is the sum of the live blocks' sizes, and their positions fit in 32 bits.
+- A read or a write succeeds just if it's of 0 bytes or lies inside one live block. A read returns what's there, and a write changes just its own bytes. A resize keeps as much as fits. Nothing else changes a live block, even when the heap is compacted.
+- Only a block that the operation allocates can be a leak, and not once it's declared or freed. A resized block is a leak just if the old one would have been.
+- A bad free, read or write is recorded, even if you catch its failure, and no later call takes it back. A good one records nothing.
+- A restore brings back every byte, every block and the count of bytes in use, with no condition.
+
+The proofs are about calls that return. Stet proves the three generic functions for the closures that this package passes them, and their claims rely on nothing about those.
+
+Checked at run time:
+- That an operation or a check hasn't left another heap in place of its own. That misses one swap, between two runs that are nested (NOTES.md). The compiler refuses a `copy` of a heap.
+- The heap's own indexes and sums, where they aren't proved.
 
 Only tested, on examples and by comparing generated programs with plain models:
-- That a drill makes those runs, numbers their allocations, and restores the heap between them.
-- That a parallel drill gives the same report.
-- That a replay gives the same findings as its run of the drill.
-- That bad frees, bad accesses and a check's objections are reported, that a resize passes on the mark, and the report's counts, groups and text.
-- That blocks keep their contents while others are allocated and freed, and that each gets the label that it was given.
+- That a replay gives the same findings as its run of the drill, and a parallel drill the same report as a serial one. The proofs only say that their runs start alike.
+- That a run calls the operation and then the check, once each, and hands on the result.
+- Which kind and label a bad free or a bad access is given, and that a bad result, a resize that finds the heap full and a run whose labels differ from the clean run's are reported.
+- `pages_restored`, and the wording of the report.
 
-The heap's own indexes and sums are checked at run time where they aren't proved.
+The tests pack and compact heaps that have only 128 positions. slow/huge.stet does it at the real size, and is run by hand.

@@ -209,6 +209,7 @@ pub type TestHeap {
     move_bytes,
   ] { @has_bytes_of(old self) }
 
+  // No call changes what a restore goes back to.
   claim every pub method { @has_checkpoint_of(old self) }
 
 pub fn TestHeap.new(capacity: Capacity) -> TestHeap { TestHeap { capacity } }

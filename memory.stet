@@ -1,5 +1,5 @@
-// The heap as its user sees it: which addresses hold a byte, and what those bytes are. Only claims
-// use this. It goes by a block's own size and mark, and not by the shortcuts that the code takes.
+// The words that the heap's claims use. They describe it as its user sees it, by addresses, and go
+// by a block's own size and mark and not by the shortcuts that the code takes.
 
 part of heap
 
