@@ -204,6 +204,29 @@ test "so is one that allocates something else" {
   expect summary(report.findings) == ["once(1) warm: not_repeatable -"]
 }
 
+test "so is one that asks for other sizes under the same label" {
+  var is_cached = false
+  report = drill(
+    TestHeap.new(256),
+    (edit heap) => {
+      if is_cached {
+        for _ in 0..2 { heap.free(heap.allocate(8, "buffer")) }
+        return
+      }
+
+      // Only the clean run comes here, so no run shows that this can leak `small`.
+      is_cached = true
+      small = heap.allocate(8, "buffer")
+      heap.free(heap.allocate(100, "buffer"))
+      heap.free(small)
+    },
+    accept,
+    Options { modes: :once },
+  )
+
+  expect summary(report.findings) == ["once(2) buffer: not_repeatable -"]
+}
+
 test "a replay's leaks count as earlier blocks in a drill of its heap" {
   var heap = replay(TestHeap.new(64), :once(2), (edit heap) => {
     leaked = heap.allocate(8, "leaked")
