@@ -1,3 +1,5 @@
+import sim
+
 fn summary(findings: [Finding]) -> List<Text> {
   findings.map(finding => {
     problem = finding.problem
@@ -225,6 +227,44 @@ test "so is one that asks for other sizes under the same label" {
   )
 
   expect summary(report.findings) == ["once(2) buffer: not_repeatable -"]
+}
+
+data Ask { size: Size, label: Text }
+
+// The last two sizes don't fit, and are alike in their low 32 bits.
+fn any_ask() -> Ask {
+  Ask { size: [0, 1, 8, 1 << 32, 1 << 33][Sim.below(5)], label: ["a", "b"][Sim.below(2)] }
+}
+
+test "a run is reported just if it strays from the clean one by its failure" (_round: u8) {
+  clean = List.filled_by(Sim.below(6), _ => any_ask())
+  later = List.filled_by(Sim.below(7), at => {
+    if at < clean.size and Sim.below(4) > 0 { clean[at] } else { any_ask() }
+  })
+
+  is_resize = each(false, true)
+  report = drill(TestHeap.new(64), (edit heap) => {
+    var block = null
+    for ask in if heap.fault is :clean { clean } else { later } {
+      block = (if is_resize {
+        heap.resize(block, ask.size, ask.label)
+      } else {
+        heap.allocate(ask.size, ask.label)
+      }) catch _ {
+        block
+      }
+    }
+  }, accept)
+
+  var expected = List<Fault>()
+  for number in 1..=clean.size {
+    if later.first_items(number) != clean[..number] {
+      expected.extend([:once(number), :permanent(number)])
+    }
+  }
+
+  strays = report.findings.filter(finding => finding.problem.kind is :not_repeatable)
+  expect strays.map(finding => finding.fault) == expected
 }
 
 test "a replay's leaks count as earlier blocks in a drill of its heap" {
