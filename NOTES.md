@@ -8,7 +8,7 @@
 - **May a heap be copied?** Only by `duplicate()`. Putting back a plain copy would undo a run's allocations and mistakes without a trace, which breaks rules 1 and 4. One swap still doesn't panic: that of two heaps whose runs are both under way, at the same stage and with the same fault, which takes a drill or a replay inside another. Telling those apart would take a unique id, and so a port, which `drill_in_parallel` can't use.
 
 ## Rules that must always hold
-1. Every allocation that my operation reaches in the clean run gets its turn to fail, unless I set a limit. If one didn't, the report says so.
+1. Every allocation that my operation reaches in the clean run gets its turn to fail, unless I set a limit. If one didn't, the report says so. An allocation is known by its number, its size and its label.
 2. Every run starts from the heap that I passed in, whatever the runs before it did.
 3. A block that existed beforehand, or that I declared as a result, is never called a leak.
 4. No leak, bad free or failed check goes unreported, even if my code catches every failure.

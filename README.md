@@ -81,7 +81,7 @@ Addresses are never reused, so a stale one is caught however old it is. A bad re
 | `use_after_free`, `out_of_bounds`, `wild_access` | The same three, for a read or a write |
 | `bad_result` | A declared address wasn't the start of a live block |
 | `heap_full` | The heap really ran out, so the drill may have missed allocations. Give it more capacity |
-| `not_repeatable` | A run didn't follow the clean one as far as its failure. The operation probably keeps state outside the heap, which isn't restored |
+| `not_repeatable` | A run didn't ask for the clean run's sizes and labels, as far as its failure. The operation probably keeps state outside the heap, which isn't restored |
 
 A drill only sees the calls that are made on the heap that it passes in. An operation or a check that leaves some other heap in its place, such as an earlier duplicate, panics.
 
@@ -100,7 +100,7 @@ bench/table.stet adds 2,000 entries to a hash table of 3,000, and walks the whol
 | 1 GiB | 1,000 | 2,001 | 0.35 s |
 | 1 MiB | 10,000 | 20,001 | 5 s |
 
-A drill keeps one more copy of the starting bytes, a backup of each page that some run has written, and about 20 bytes for each allocation of a run. A parallel drill also keeps those for each core.
+A drill keeps one more copy of the starting bytes, a backup of each page that some run has written, and about 50 bytes for each allocation of a run. A parallel drill also keeps those for each core.
 
 ## What's proved, and what's tested
 
@@ -109,7 +109,7 @@ Proved of `drill`, `drill_in_parallel` and `replay`:
 - Every run starts with the blocks, labels and bytes of the heap that you passed in, even if that had to be packed. For a drill, this is provided that no run swaps its heap for another. No call on a heap does that.
 - The report has each problem that was on a run's heap at its end, under that run's fault, and nothing else. Its counts of runs, allocations and drilled allocations are right. `groups()` loses no finding, and has one group for each kind and pair of labels.
 - A run ends by reporting just the labels that are on leaked blocks, each with its count of blocks and of bytes.
-- A check that returns false or fails is recorded, and so is an operation that never reaches the allocation that was to fail.
+- A check that returns false or fails is recorded, and so is an operation that never reaches the allocation that was to fail, or asks for other sizes or labels on the way.
 
 Proved of each call on a heap, whatever came before it:
 - The operation's allocations are numbered in order. One fails just if it doesn't fit or the run's fault refuses it. A fault refuses its own allocation and no earlier one, and later ones just if it's permanent.
@@ -127,8 +127,8 @@ Checked at run time:
 
 Only tested, on examples and by comparing generated programs with plain models:
 - That a replay gives the same findings as its run of the drill, and a parallel drill the same report as a serial one. The proofs only say that their runs start alike.
-- That a run calls the operation and then the check, once each, and hands on the result.
-- Which kind and label a bad free or a bad access is given, and that a bad result, a resize that finds the heap full and a run whose labels differ from the clean run's are reported.
+- That a run calls the operation and then the check, once each, and hands on the result, and that the sizes and labels that it's compared with are the clean run's.
+- Which kind and label a bad free or a bad access is given, and that a bad result and a resize that finds the heap full are reported.
 - `pages_restored`, and the wording of the report.
 
 The tests pack and compact heaps that have only 128 positions. slow/huge.stet does it at the real size, and is run by hand.

@@ -61,6 +61,9 @@ type Mark = freed | must_be_freed | kept
 // This is for reports. `label` is a position in the heap's list of labels.
 type Block { size: u32, label: u32 }
 
+// An allocation that an operation asked for. It needn't fit, so its size may be past a u32's.
+internal data Request { size: Size, label: u32 }
+
 // What a restore needs apart from the bytes. The lists are only there for claims to compare with.
 type Checkpoint {
   block_count: Size = 0,
@@ -86,10 +89,10 @@ pub type TestHeap {
   pub readonly fault: Fault = :clean,
   stage: Stage = :setup,
 
-  // How many allocations the operation has asked for, granted or not, and their labels. The labels
-  // stop at the first that's made to fail, or else a loop that retries would fill real memory.
+  // How many allocations the operation has asked for, granted or not, and a list of them. The list
+  // stops at the first that's made to fail, or else a loop that retries would fill real memory.
   request_count: Int = 0,
-  internal readonly requests: List<u32> = [],
+  internal readonly requests: List<Request> = [],
 
   pages: Pages = Pages.new(),
 
@@ -118,7 +121,7 @@ pub type TestHeap {
   claim @saved.block_count <= @blocks.size and @saved.blocks.size == @saved.block_count
   claim @saved.spans.size == @saved.block_count and @saved.marks.size == @saved.block_count
   claim every block in @blocks { block.label < @labels.texts.size }
-  claim every label in @requests { label < @labels.texts.size }
+  claim every request in @requests { request.label < @labels.texts.size }
   claim @requests.size == min(@request_count, @fault.number() else @request_count)
   claim every index in @released { index < @saved.block_count and @saved.marks[index] is :kept }
 
@@ -225,7 +228,7 @@ pub fn TestHeap.problems(self) -> List<Problem> { @tally.list() }
 
 // Returns a new block of `size` bytes of junk. The label names it in reports.
 pub inline fn TestHeap.allocate(edit self, size: Size, label: Str) -> Address fails OutOfMemory {
-  claim @has_counted_request(old self, label)
+  claim @has_counted_request(old self, size, label)
   claim if fails and not @was_refused() {
     @tally.has_added(old @tally, :heap_full)
   } else {
@@ -250,7 +253,10 @@ fn TestHeap.add_block(edit self, size: Size, label_index: u32) -> Address fails 
 
   if @stage is :operation {
     @request_count += 1
-    if @fault.number() != some(@requests.size) { @requests.push(label_index) }
+    if @fault.number() != some(@requests.size) {
+      @requests.push(Request { size, label: label_index })
+    }
+
     if @fault.refuses(@request_count) { fail OutOfMemory {} }
   }
 
@@ -299,7 +305,7 @@ pub fn TestHeap.free(edit self, address: Address) {
 pub fn TestHeap.resize(edit self, address: Address, size: Size, label: Str) -> Address
     fails OutOfMemory | BadAccess {
   claim if address == null or (old self).index_at(address) is not none {
-    @has_counted_request(old self, label) and succeeds == @was_granted(old self, size)
+    @has_counted_request(old self, size, label) and succeeds == @was_granted(old self, size)
   } else {
     fails BadAccess
       and @has_reported_bad_free(old self)

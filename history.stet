@@ -2,7 +2,7 @@
 
 import parallel
 import ./fault { Fault, Options, planned_faults }
-import ./heap { TestHeap }
+import ./heap { Request, TestHeap }
 import ./report { Report }
 import ./run { Finding, findings_in }
 
@@ -72,7 +72,7 @@ internal fn History.begin<R: Owned, E: Shown>(
 internal fn History.of_runs<R: Owned, E: Shown>(
   edit heap: TestHeap,
   faults: [Fault],
-  clean_requests: [u32],
+  clean_requests: [Request],
   operation: fn(edit TestHeap) -> R fails E,
   check: fn(edit TestHeap, R?) -> Bool fails E,
 ) -> History {
@@ -163,7 +163,7 @@ fn History.add_run<R: Owned, E: Shown>(
   edit self,
   edit heap: TestHeap,
   fault: Fault,
-  clean_requests: [u32]?,
+  clean_requests: [Request]?,
   operation: fn(edit TestHeap) -> R fails E,
   check: fn(edit TestHeap, R?) -> Bool fails E,
 ) {

@@ -68,11 +68,14 @@ spec fn TestHeap.was_refused(self) -> Bool {
   @stage is :operation and @fault.refuses(@request_count)
 }
 
-// A request takes the next number if it's the operation's, and any that's listed has its label.
-spec fn TestHeap.has_counted_request(self, before: TestHeap, label: Str) -> Bool {
+// A request takes the next number if it's the operation's, and any that's listed has its size and
+// its label.
+spec fn TestHeap.has_counted_request(self, before: TestHeap, size: Int, label: Str) -> Bool {
   @request_count == before.request_count + (if @stage is :operation { 1 } else { 0 })
     and before.requests.is_prefix_of(@requests)
-    and every number in @requests[before.requests.size..] { @labels.texts[number] == label }
+    and every request in @requests[before.requests.size..] {
+      request.size == size and @labels.texts[request.label] == label
+    }
 }
 
 spec fn TestHeap.has_reported_bad_free(self, before: TestHeap) -> Bool {

@@ -1,7 +1,7 @@
 // One run of an operation and its check.
 
 import ./fault { Fault }
-import ./heap { TestHeap }
+import ./heap { Request, TestHeap }
 import ./problem { Problem }
 
 // A problem, and the run that had it. Pass `fault` to `replay` to see it again. `failed_label` is
@@ -13,16 +13,16 @@ pub data Finding { fault: Fault, failed_label: Text?, problem: Problem }
 internal fn run<R: Owned, E: Shown>(
   edit heap: TestHeap,
   fault: Fault,
-  clean_requests: [u32]?,
+  clean_requests: [Request]?,
   operation: fn(edit TestHeap) -> R fails E,
   check: fn(edit TestHeap, R?) -> Bool fails E,
 ) {
   proved require heap.is_at_checkpoint()
   claim heap.fault == fault and heap.has_reported_all_leaks()
 
-  // If the allocation that was to fail never came, that's reported.
+  // If the allocation that was to fail never came, or the run strayed before it, that's reported.
   claim before TestHeap.begin_check(ended, _) {
-    if fault.number() is some(number) and ended.requests.size < number {
+    if has_strayed(fault, ended.requests, clean_requests) {
       ended.tally.count_of(:not_repeatable) > 0
     }
   } except [operation, check]
@@ -79,15 +79,18 @@ internal fn findings_of(heap: TestHeap) -> List<Finding> {
 
 // Up to its first failure, a deterministic operation does just what it did in the clean run. If it
 // doesn't, the allocation that this run was meant to fail has missed its turn.
-fn deviation(fault: Fault, requests: [u32], clean_requests: [u32]?) -> Text? {
-  claim (result is not none)
-    == (fault.number() is some(number)
-      and (requests.size < number
-        or (clean_requests is some(clean)
-          and any at in 0..number { clean.get(at) != requests[at] })))
+spec fn has_strayed(fault: Fault, requests: [Request], clean_requests: [Request]?) -> Bool {
+  number = fault.number() else return false
+  requests.size < number
+    or (clean_requests is some(clean) and any at in 0..number { clean.get(at) != requests[at] })
+}
+
+// Says how the run strayed, if it did.
+fn deviation(fault: Fault, requests: [Request], clean_requests: [Request]?) -> Text? {
+  claim (result is not none) == has_strayed(fault, requests, clean_requests)
 
   number = try fault.number()
   if requests.size < number { return "it never reached allocation {number}" }
   if requests[..number] == (try clean_requests)[..number] { return none }
-  "by allocation {number}, its labels weren't those of the clean run"
+  "by allocation {number}, its sizes or labels weren't those of the clean run"
 }

@@ -175,12 +175,13 @@ internal fn TestHeap.end_run(edit self, fault: Fault) {
 // The label of the first allocation that the fault refused, if the operation got that far.
 internal fn TestHeap.failed_label(self) -> Text? {
   claim if @fault.number() is some(number) and number <= @request_count {
-    result == @labels.texts[@requests[number - 1]]
+    result == @labels.texts[@requests[number - 1].label]
   } else {
     result is none
   }
 
-  @labels.texts[try @requests.get(try @fault.number() - 1)]
+  request = try @requests.get(try @fault.number() - 1)
+  @labels.texts[request.label]
 }
 
 // Records a problem for each label whose blocks have leaked.
