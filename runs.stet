@@ -54,6 +54,9 @@ fn TestHeap.checkpoint(edit self) {
 internal fn TestHeap.copy_for_runs(self) -> TestHeap {
   claim result.is_at_checkpoint() and result.starts_like(self)
 
+  // Its bytes are in proportion to what's live, however much was freed before.
+  claim result.pages.bytes.size <= 2 * @used + 32 * @blocks.size + 4096
+
   // A run can't compact the checkpoint's bytes, so they have to leave it enough positions.
   var heap = if @pages.bytes.size <= @max_position / 2 { @duplicate() } else { @packed_copy() }
   heap.checkpoint()
