@@ -25,4 +25,4 @@
 - Misuse of the heap before the drill is reported with the clean run.
 - A run has one finding for each kind of problem, label and stage (setup, operation or check), with a count.
 - A duplicate that's made during a run is no part of it: its allocations aren't counted or made to fail, and its problems aren't reported.
-- `pages_restored` counts pages of the starting bytes as they lie, freed ones included. If those pass 2 GiB, the drill first packs the live blocks together, and counts the packed pages.
+- `pages_restored` counts pages of the starting bytes as they lie, freed ones included. If those pass 2 GiB, or the bound in README.md (about twice the live bytes), the drill first packs the live blocks together, and counts the packed pages.

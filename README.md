@@ -107,6 +107,7 @@ A drill keeps one more copy of the starting bytes, a backup of each page that so
 Proved of `drill`, `drill_in_parallel` and `replay`:
 - A drill makes the clean run, and then one run for each allocation within the limit in each chosen mode, once and in order. A replay makes one run, with the fault that it's given.
 - Every run starts with the blocks, labels and bytes of the heap that you passed in, even if that had to be packed. For a drill, this is provided that no run swaps its heap for another. No call on a heap does that.
+- The copy that the runs start from has at most twice the live bytes, plus 32 for each block ever allocated, plus 4 KiB.
 - The report has each problem that was on a run's heap at its end, under that run's fault, and nothing else. Its counts of runs, allocations and drilled allocations are right. `groups()` loses no finding, and has one group for each kind and pair of labels.
 - A run ends by reporting just the labels that are on leaked blocks, each with its count of blocks and of bytes.
 - A check that returns false or fails is recorded, and so is an operation that never reaches the allocation that was to fail, or asks for other sizes or labels on the way.
@@ -129,6 +130,7 @@ Only tested, on examples and by comparing generated programs with plain models:
 - That a replay gives the same findings as its run of the drill, and a parallel drill the same report as a serial one. The proofs only say that their runs start alike.
 - That a run calls the operation and then the check, once each, and hands on the result, and that the sizes and labels that it's compared with are the clean run's.
 - Which kind and label a bad free or a bad access is given, and that a bad result and a resize that finds the heap full are reported.
+- That a run reuses the bytes that it frees.
 - `pages_restored`, and the wording of the report.
 
 The tests pack and compact heaps that have only 128 positions. slow/huge.stet does it at the real size, and is run by hand.

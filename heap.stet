@@ -24,6 +24,9 @@ pub const junk: u8 = 0xa5
 
 const addresses_per_block = 1 << 32
 
+// Going through a block's records takes about as long as copying this many bytes.
+const bytes_per_record = 32
+
 pub data OutOfMemory {}
 
 OutOfMemory is Shown {
@@ -358,10 +361,16 @@ fn TestHeap.release(edit self, index: Size) {
   if index < @saved.block_count { @released.push(index) } else { @garbage += size }
 }
 
-// Compacting looks at every new block and may move every live byte, so it waits until there's
-// enough garbage to pay for that.
+// The checkpoint's blocks aren't moved, so they don't count, however large they are.
 fn TestHeap.should_compact(self) -> Bool {
-  @garbage > @used + 32 * (@blocks.size - @saved.block_count) + 4096
+  new_bytes = @pages.bytes.size - @pages.saved_size
+  is_wasteful(@garbage, new_bytes - @garbage, @blocks.size - @saved.block_count)
+}
+
+// Dropping freed bytes looks at every block and may move every live byte, so it waits until there
+// are enough to pay for that.
+fn is_wasteful(freed_bytes: Int, live_bytes: Int, block_count: Int) -> Bool {
+  freed_bytes > live_bytes + bytes_per_record * block_count + 4096
 }
 
 // Slides the live blocks down over the freed ones. Their addresses don't change. The checkpoint's

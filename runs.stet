@@ -57,8 +57,12 @@ internal fn TestHeap.copy_for_runs(self) -> TestHeap {
   // Its bytes are in proportion to what's live, however much was freed before.
   claim result.pages.bytes.size <= 2 * @used + 32 * @blocks.size + 4096
 
-  // A run can't compact the checkpoint's bytes, so they have to leave it enough positions.
-  var heap = if @pages.bytes.size <= @max_position / 2 { @duplicate() } else { @packed_copy() }
+  // A run can't compact the checkpoint's bytes, so this is the last chance to drop the freed ones,
+  // and they have to leave it enough positions.
+  should_pack = is_wasteful(@pages.bytes.size - @used, @used, @blocks.size)
+    or @pages.bytes.size > @max_position / 2
+
+  var heap = if should_pack { @packed_copy() } else { @duplicate() }
   heap.checkpoint()
   heap
 }

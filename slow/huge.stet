@@ -15,7 +15,7 @@ fn churn(edit heap: TestHeap, count: Int) -> Address {
 }
 
 fn main() -> u8 {
-  // A replay's heap keeps the bytes of the earlier blocks that it frees, so these add up.
+  // A replay's heap keeps the bytes of the earlier blocks that it frees, until it's packed.
   var start = TestHeap.new(1 << 30), words = List<Address>()
   for _ in 0..6 {
     block = start.allocate(large, "earlier")

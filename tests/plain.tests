@@ -160,7 +160,15 @@ fn PlainHeap.allocate(edit self, size: Size, label: Str) -> Address {
     fail Stopped { why: "out of memory" }
   }
 
-  // Only the setup's layout shows, in the count of pages.
+  @pack_if_wasteful()
+  is_kept = @stage is not :operation
+  @blocks.push(PlainBlock { bytes: List.filled(size, junk), start: @end, label, is_kept })
+  @end += size
+  @blocks.size << 32
+}
+
+// Only the setup's layout shows, in the count of pages.
+fn PlainHeap.pack_if_wasteful(edit self) {
   if @stage is :setup and @garbage > @used() + 32 * @blocks.size + 4096 {
     (@end, @garbage) = (0, 0)
     for edit block in @blocks {
@@ -168,11 +176,6 @@ fn PlainHeap.allocate(edit self, size: Size, label: Str) -> Address {
       if block.is_live { @end += block.bytes.size }
     }
   }
-
-  is_kept = @stage is not :operation
-  @blocks.push(PlainBlock { bytes: List.filled(size, junk), start: @end, label, is_kept })
-  @end += size
-  @blocks.size << 32
 }
 
 fn PlainHeap.resize(edit self, address: Address, size: Size, label: Str) -> Address {
@@ -333,6 +336,7 @@ fn expect_same_drill(script: Script) {
 
   var plain = PlainHeap {}, plain_known = List<Address>(), plain_log = List<Text>()
   plain.perform(script.setup, edit plain_known, edit plain_log)
+  plain.pack_if_wasteful()
   var runs: List<PlainHeap> = [plain.after_run(:clean, script, plain_known, edit plain_log)]
   for number in 1..=runs[0].requests.size {
     for fault in [Fault.once(number), :permanent(number)] {
