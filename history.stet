@@ -99,6 +99,11 @@ const most_batches = 64
 // Copying this much takes about as long as a short run.
 const bytes_copied_per_run = 16_384
 
+// Each batch copies the heap, so it should have enough runs to pay for that.
+fn runs_per_batch(heap: TestHeap, runs: Size) -> Size {
+  max(runs.ceil_div(most_batches), 16 + heap.used / bytes_copied_per_run)
+}
+
 // Makes the same runs as `of_runs`, in batches that the cores share. `heap` is as the clean run
 // left it.
 internal fn History.of_parallel_runs<R: Owned, E: Shown>(
@@ -110,8 +115,7 @@ internal fn History.of_parallel_runs<R: Owned, E: Shown>(
   claim result.faults() == faults
   claim if result.has_no_swaps() { result.began_at_checkpoint_of(heap) }
 
-  // Each batch copies the heap, so it should have enough runs to pay for that.
-  batch_size = max(faults.size.ceil_div(most_batches), 16 + heap.used / bytes_copied_per_run)
+  batch_size = runs_per_batch(heap, faults.size)
   batches = parallel.filled_by(faults.size.ceil_div(batch_size), number => {
     start = number * batch_size
     History.of_batch(heap, faults, start, min(start + batch_size, faults.size), operation, check)
