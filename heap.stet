@@ -226,6 +226,9 @@ pub fn TestHeap.duplicate(self) -> TestHeap {
   TestHeap { ..copy self, stage: :setup, no_copy: none }
 }
 
+// About how many bytes `duplicate` has to copy. Freed blocks count too.
+internal fn TestHeap.copy_cost(self) -> Int { @pages.bytes.size + bytes_per_record * @blocks.size }
+
 // Returns what has gone wrong on this heap so far.
 pub fn TestHeap.problems(self) -> List<Problem> { @tally.list() }
 

@@ -101,6 +101,12 @@ const bytes_copied_per_run = 16_384
 
 // Each batch copies the heap, so it should have enough runs to pay for that.
 fn runs_per_batch(heap: TestHeap, runs: Size) -> Size {
+  // No core is left with more than an eighth of the runs, rounded up, however large the heap is.
+  claim 1 <= result <= max(1, runs.ceil_div(8))
+
+  // The heap is copied more than 8 times only if that costs each run of a batch under 16 KiB.
+  claim runs <= 8 * result or heap.copy_cost() < result * 16_384
+
   max(runs.ceil_div(most_batches), 16 + heap.used / bytes_copied_per_run)
 }
 
