@@ -51,7 +51,7 @@ In a test, write `expect report.is_clean()`, or `expect report.groups() == []` t
 | Call | What it does |
 |-|-|
 | `drill(start, operation, check, options)` | Makes every run from a copy of `start`, and returns a `Report`. |
-| `drill_in_parallel(…)` | Takes the same arguments and returns the same report, using every core. The closures can't change a captured variable or use a port, such as `Log`. |
+| `drill_in_parallel(…)` | Takes the same arguments and returns the same report, sharing the runs among the cores. The closures can't change a captured variable or use a port, such as `Log`. |
 | `Options { modes, limit }` | `modes` is `:once` (only allocation n fails), `:permanent` (so do all later ones) or, by default, `:both`. `limit` drills only the first so many allocations. |
 | `replay(start, fault, operation, check)` | Makes one run, such as `:once(2)`, `:permanent(2)` or `:clean`. Returns its findings, and the heap as it ended. |
 | `report.findings` | Each problem, with the `fault` that replays it. |
@@ -101,6 +101,8 @@ bench/table.stet adds 2,000 entries to a hash table of 3,000, and walks the whol
 | 1 MiB | 10,000 | 20,001 | 5 s |
 
 A drill keeps one more copy of the starting bytes, a backup of each page that some run has written, and about 50 bytes for each allocation of a run. A parallel drill also keeps those for each core.
+
+A parallel drill splits its runs into at most 64 batches, and copies the heap for each. A large heap gets only 8, so it uses 8 cores at most. If the heap is large and the runs are short, `drill` is the faster one.
 
 ## What's proved, and what's tested
 

@@ -96,18 +96,22 @@ internal fn History.of_runs<R: Owned, E: Shown>(
 // Later runs take longer, so it takes several batches for each core to keep them all busy.
 const most_batches = 64
 
+// The closures may take far longer than any copy of the heap, so the runs are always shared out.
+const fewest_batches = 8
+
 // Copying this much takes about as long as a short run.
 const bytes_copied_per_run = 16_384
 
 // Each batch copies the heap, so it should have enough runs to pay for that.
 fn runs_per_batch(heap: TestHeap, runs: Size) -> Size {
-  // No core is left with more than an eighth of the runs, rounded up, however large the heap is.
+  // No batch has more than an eighth of the runs, rounded up, however large the heap is.
   claim 1 <= result <= max(1, runs.ceil_div(8))
 
   // The heap is copied more than 8 times only if that costs each run of a batch under 16 KiB.
   claim runs <= 8 * result or heap.copy_cost() < result * 16_384
 
-  max(runs.ceil_div(most_batches), 16 + heap.used / bytes_copied_per_run)
+  worth_a_copy = max(runs.ceil_div(most_batches), 16 + heap.copy_cost() / bytes_copied_per_run)
+  min(worth_a_copy, max(1, runs.ceil_div(fewest_batches)))
 }
 
 // Makes the same runs as `of_runs`, in batches that the cores share. `heap` is as the clean run
