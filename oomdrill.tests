@@ -123,6 +123,14 @@ test "a mistake in the setup is reported with the clean run" {
   expect replay(start, :once(1), leaky_pair, accept).findings == []
 }
 
+test "it's still reported if a replay with a failure came between" {
+  var start = TestHeap.new(64)
+  start.free(1)
+  after_failure = replay(start, :once(1), leaky_pair, accept).heap
+  report = drill(after_failure, (edit _) => {}, accept)
+  expect summary(report.findings) == ["clean -: wild_free -"]
+}
+
 // Returns the fault of each run, as the operation saw it.
 fn faults_tried(allocations: Size, options: Options) -> List<Fault> {
   var faults = List<Fault>()
