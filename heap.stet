@@ -179,6 +179,9 @@ pub type TestHeap {
     every kind: Kind { @tally.count_of(kind) >= (old @tally).count_of(kind) }
   }
 
+  // Nothing at all takes back one of the setup's, since no clean run may have reported it yet.
+  claim every pub method { @tally.has_setup_of(old @tally) }
+
   // A read or a write is reported just if it fails, so catching that doesn't hide it.
   claim every pub method except [
     allocate,

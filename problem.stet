@@ -61,6 +61,14 @@ internal spec fn Tally.has_added(self, before: Tally, added: Kind) -> Bool {
   }
 }
 
+// Each problem that `earlier` has from the setup is still here.
+internal spec fn Tally.has_setup_of(self, earlier: Tally) -> Bool {
+  every key: (Kind, Text?) {
+    (kind, label) = key
+    earlier.find(kind, label, :setup) is none or @find(kind, label, :setup) is not none
+  }
+}
+
 internal fn Tally.new() -> Tally { Tally {} }
 
 internal fn Tally.add(edit self, problem: Problem) {

@@ -53,6 +53,7 @@ fn TestHeap.checkpoint(edit self) {
 // Returns a heap to make runs on, which has this one's blocks as its checkpoint.
 internal fn TestHeap.copy_for_runs(self) -> TestHeap {
   claim result.is_at_checkpoint() and result.starts_like(self)
+  claim result.tally.has_setup_of(@tally)
 
   // Its bytes are in proportion to what's live, however much was freed before.
   claim result.pages.bytes.size <= 2 * @used + 32 * @blocks.size + 4096
