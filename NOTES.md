@@ -22,7 +22,7 @@
 - A read, write, fill or move of 0 bytes is fine at any address. A negative count is a bad access.
 - An operation may fail in the clean run, or succeed despite a failure. Only the check says whether that's wrong.
 - Blocks that the check allocates are never leaks. Leaks are still looked for after a bad access or an objection, so a block that the check didn't get to declare shows up as one.
-- Misuse of the heap before the drill is reported with the clean run.
+- Misuse of the heap before the drill is reported with the clean run. It stays on the heap, so `problems()` shows it in every run, and a drill of a replay's heap reports it too.
 - A run has one finding for each kind of problem, label and stage (setup, operation or check), with a count.
 - A duplicate that's made during a run is no part of it: its allocations aren't counted or made to fail, and its problems aren't reported.
 - `pages_restored` counts pages of the starting bytes as they lie, freed ones included. If those pass 2 GiB, or the bound in README.md (about twice the live bytes), the drill first packs the live blocks together, and counts the packed pages.

@@ -90,7 +90,7 @@ pub type TestHeap {
 
   // The run that's under way. An operation that panics can log this to say which run it was in.
   pub readonly fault: Fault = :clean,
-  stage: Stage = :setup,
+  internal readonly stage: Stage = :setup,
 
   // How many allocations the operation has asked for, granted or not, and a list of them. The list
   // stops at the first that's made to fail, or else a loop that retries would fill real memory.
@@ -175,9 +175,7 @@ pub type TestHeap {
   }
 
   // Nothing that drilled code calls can take a problem back.
-  claim every pub method except [begin_operation] {
-    every kind: Kind { @tally.count_of(kind) >= (old @tally).count_of(kind) }
-  }
+  claim every pub method except [begin_operation] { @tally.has_all_of(old @tally) }
 
   // Nothing at all takes back one of the setup's, since no clean run may have reported it yet.
   claim every pub method { @tally.has_setup_of(old @tally) }
@@ -239,7 +237,7 @@ pub fn TestHeap.problems(self) -> List<Problem> { @tally.list() }
 pub inline fn TestHeap.allocate(edit self, size: Size, label: Str) -> Address fails OutOfMemory {
   claim @has_counted_request(old self, size, label)
   claim if fails and not @was_refused() {
-    @tally.has_added(old @tally, :heap_full)
+    @tally.has_added(old @tally, :heap_full, @stage)
   } else {
     identical(@tally, old @tally)
   }
@@ -494,7 +492,7 @@ fn describe_wild(address: Address) -> Text {
 
 internal fn TestHeap.report(edit self, kind: Kind, take label: Text?, take detail: Text) {
   proved require kind is not :leak
-  claim @tally.has_added(old @tally, kind) and @tally.count_of(kind) > 0
+  claim @tally.has_added(old @tally, kind, @stage) and @tally.count_of(kind, @stage) > 0
 
   @tally.add(Problem { kind, label, stage: @stage, count: 1, detail })
 }

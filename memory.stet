@@ -79,15 +79,15 @@ spec fn TestHeap.has_counted_request(self, before: TestHeap, size: Int, label: S
 }
 
 spec fn TestHeap.has_reported_bad_free(self, before: TestHeap) -> Bool {
-  @tally.has_added(before.tally, :double_free)
-    or @tally.has_added(before.tally, :interior_free)
-    or @tally.has_added(before.tally, :wild_free)
+  @tally.has_added(before.tally, :double_free, @stage)
+    or @tally.has_added(before.tally, :interior_free, @stage)
+    or @tally.has_added(before.tally, :wild_free, @stage)
 }
 
 spec fn TestHeap.has_reported_bad_access(self, before: TestHeap) -> Bool {
-  @tally.has_added(before.tally, :use_after_free)
-    or @tally.has_added(before.tally, :out_of_bounds)
-    or @tally.has_added(before.tally, :wild_access)
+  @tally.has_added(before.tally, :use_after_free, @stage)
+    or @tally.has_added(before.tally, :out_of_bounds, @stage)
+    or @tally.has_added(before.tally, :wild_access, @stage)
 }
 
 // The heap has the other's blocks, labels and contents, and none of its blocks can become a leak.

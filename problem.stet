@@ -47,17 +47,31 @@ internal spec fn Tally.find(self, kind: Kind, label: Text?, stage: Stage) -> Pro
   @problems.get((kind, label, stage))
 }
 
-// How many times this kind of problem has happened.
-internal spec fn Tally.count_of(self, kind: Kind) -> Int {
+// How many times this kind of problem has happened in this stage.
+internal spec fn Tally.count_of(self, kind: Kind, stage: Stage) -> Int {
   claim result >= 0
 
-  @problems.values().sum(problem => if problem.kind == kind { problem.count } else { 0 })
+  @problems.values().sum(problem => problem.count_as(kind, stage))
 }
 
-// Since `before`, this kind of problem has happened once more, and nothing else has.
-internal spec fn Tally.has_added(self, before: Tally, added: Kind) -> Bool {
+spec fn Problem.count_as(self, kind: Kind, stage: Stage) -> Int {
+  if @kind == kind and @stage == stage { @count } else { 0 }
+}
+
+// Since `before`, this kind of problem has happened once more in this stage, and nothing else has.
+internal spec fn Tally.has_added(self, before: Tally, added: Kind, during: Stage) -> Bool {
   every kind: Kind {
-    @count_of(kind) == before.count_of(kind) + (if kind == added { 1 } else { 0 })
+    every stage: Stage {
+      @count_of(kind, stage)
+        == before.count_of(kind, stage) + (if kind == added and stage == during { 1 } else { 0 })
+    }
+  }
+}
+
+// No count has gone down since `earlier`.
+internal spec fn Tally.has_all_of(self, earlier: Tally) -> Bool {
+  every kind: Kind {
+    every stage: Stage { @count_of(kind, stage) >= earlier.count_of(kind, stage) }
   }
 }
 
@@ -83,8 +97,9 @@ internal fn Tally.add(edit self, problem: Problem) {
   }
 
   claim every kind: Kind {
-    @count_of(kind)
-      == (old self).count_of(kind) + (if kind == problem.kind { problem.count } else { 0 })
+    every stage: Stage {
+      @count_of(kind, stage) == (old self).count_of(kind, stage) + problem.count_as(kind, stage)
+    }
   }
 
   key = (problem.kind, problem.label, problem.stage)
@@ -100,4 +115,16 @@ internal fn Tally.list(self) -> List<Problem> {
   claim result == @all()
 
   @problems.values()
+}
+
+// The same without the setup's, which aren't even copied, since this follows every run.
+internal fn Tally.list_after_setup(self) -> List<Problem> {
+  claim result == @all().filter(problem => problem.stage is not :setup)
+
+  var problems = List<Problem>()
+  for _, problem in @problems {
+    if problem.stage is not :setup { problems.push(problem) }
+  }
+
+  problems
 }

@@ -23,12 +23,15 @@ internal fn run<R: Owned, E: Shown>(
   // If the allocation that was to fail never came, or the run strayed before it, that's reported.
   claim before TestHeap.begin_check(ended, _) {
     if has_strayed(fault, ended.requests, clean_requests) {
-      ended.tally.count_of(:not_repeatable) > 0
+      ended.tally.count_of(:not_repeatable, ended.stage) > 0
     }
   } except [operation, check]
 
   // A check that returns false or fails is reported.
-  claim call_check returned true or heap.tally.count_of(:broken_data) > 0 except [operation, check]
+  claim call_check returned true or heap.tally.count_of(:broken_data, :check) > 0 except [
+    operation,
+    check,
+  ]
 
   heap.begin_operation(fault)
   result: R? = some(operation(edit heap)) catch _ { none }
@@ -64,9 +67,11 @@ fn call_check<R: Owned, E>(
   check(edit heap, result)
 }
 
-// Each problem on a heap whose run has ended, with the fault that replays it.
+// Each problem on a heap whose run has ended, with the fault that replays it. Those of the setup
+// belong to the clean run, so that a drill reports them just once.
 internal spec fn findings_in(heap: TestHeap) -> [Finding] {
   heap.tally.all()
+    .filter(problem => heap.fault is :clean or problem.stage is not :setup)
     .map(problem => Finding { fault: heap.fault, failed_label: heap.failed_label(), problem })
 }
 
@@ -74,7 +79,8 @@ internal fn findings_of(heap: TestHeap) -> List<Finding> {
   claim result == findings_in(heap)
 
   failed_label = heap.failed_label()
-  heap.problems().map(problem => Finding { fault: heap.fault, failed_label, problem })
+  problems = if heap.fault is :clean { heap.problems() } else { heap.tally.list_after_setup() }
+  problems.map(problem => Finding { fault: heap.fault, failed_label, problem })
 }
 
 // Up to its first failure, a deterministic operation does just what it did in the clean run. If it

@@ -140,20 +140,14 @@ internal fn TestHeap.restore(edit self) -> Size {
 internal fn TestHeap.begin_operation(edit self, fault: Fault) {
   claim @fault == fault and @stage is :operation and @request_count == 0
 
-  // No problem is left from an earlier run, and the clean run has those of the setup.
+  // The setup's problems stay. An earlier run's have been reported already, and none is left.
   claim every key: (Kind, Text?, Stage) {
     (kind, label, stage) = key
     @tally.find(kind, label, stage)
-      == if stage is :setup and fault is :clean {
-        (old @tally).find(kind, label, stage)
-      } else {
-        none
-      }
+      == if stage is :setup { (old @tally).find(kind, label, stage) } else { none }
   }
 
-  // Problems of the setup belong to the clean run, so that they're reported just once. Those of an
-  // earlier run have been reported already.
-  @tally.retain(problem => problem.stage is :setup and fault is :clean)
+  @tally.retain(problem => problem.stage is :setup)
   @fault = fault
   @request_count = 0
   @requests.clear()
@@ -161,7 +155,7 @@ internal fn TestHeap.begin_operation(edit self, fault: Fault) {
 }
 
 internal fn TestHeap.begin_check(edit self, fault: Fault) {
-  claim @fault == fault and @stage is :check
+  claim @fault == fault and old @stage is :operation and @stage is :check
 
   if @stage is not :operation or @fault != fault {
     panic("the operation replaced its heap with another")
@@ -197,11 +191,11 @@ fn TestHeap.report_leaks(edit self) {
   proved require @stage is :setup
     and every label: Text? { @tally.find(:leak, label, :operation) is none }
   claim @has_reported_all_leaks()
-  claim every kind: Kind { @tally.count_of(kind) >= (old @tally).count_of(kind) }
+  claim @tally.has_all_of(old @tally)
 
   leaks = @leaks_by_label()
   for label, leak in leaks {
-    invariant every kind: Kind { @tally.count_of(kind) >= (old @tally).count_of(kind) }
+    invariant @tally.has_all_of(old @tally)
     invariant every text: Text {
       @tally.find(:leak, text, :operation) is none or @has_reported_leaks(text)
     }
