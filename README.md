@@ -110,7 +110,7 @@ Proved of `drill`, `drill_in_parallel` and `replay`:
 - A drill makes the clean run, and then one run for each allocation within the limit in each chosen mode, once and in order. A replay makes one run, with the fault that it's given.
 - Every run starts with the blocks, labels and bytes of the heap that you passed in, even if that had to be packed. For a drill, this is provided that no run swaps its heap for another. No call on a heap does that.
 - The copy that the runs start from has at most twice the live bytes, plus 32 for each block ever allocated, plus 4 KiB.
-- The report has each problem that was on a run's heap at its end, under that run's fault, and nothing else. Those of the setup are listed under the clean run alone. Its counts of runs, allocations and drilled allocations are right. `groups()` loses no finding, and has one group for each kind and pair of labels.
+- The report has each problem that was on a run's heap at its end, under that run's fault, and nothing else. Those of the setup are listed under the clean run alone. Its counts of runs, allocations and drilled allocations are right. `groups()` loses no finding, and has one group for each kind and pair of labels. `is_clean()` is true just if there are no groups.
 - A run ends by reporting just the labels that are on leaked blocks, each with its count of blocks and of bytes.
 - A check that returns false or fails is recorded, and so is an operation that never reaches the allocation that was to fail, or asks for other sizes or labels on the way.
 

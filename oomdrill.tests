@@ -179,6 +179,11 @@ test "each run starts with the bytes and the blocks that were passed in" {
   expect report.is_clean() and report.runs == 101 and report.pages_restored == 100
 }
 
+test "a single finding is enough for a report not to be clean" {
+  report = drill(TestHeap.new(64), leaky_pair, accept, Options { modes: :once })
+  expect report.findings.size == 1 and not report.is_clean()
+}
+
 test "a heap that's too small for the clean run doesn't pass quietly" {
   report = drill(TestHeap.new(4), leaky_pair, accept)
   expect summary(report.findings) == ["clean -: heap_full first"]

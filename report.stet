@@ -18,7 +18,12 @@ pub data Report {
   findings: List<Finding>,
 }
 
-pub fn Report.is_clean(self) -> Bool { @findings.is_empty() }
+pub fn Report.is_clean(self) -> Bool {
+  // The two ways to ask whether a drill passed agree.
+  claim result == @groups().is_empty()
+
+  @findings.is_empty()
+}
 
 // The findings that have the same kind of problem, with blocks of the same label, after an
 // allocation of the same label failed. They usually come from one bug.
