@@ -119,7 +119,7 @@ Proved of each call on a heap, whatever came before it:
 - A new block is full of junk, has the size and the label that it was given, and overlaps no live block. `used` is the sum of the live blocks' sizes, and their positions fit in 32 bits.
 - A read or a write succeeds just if it's of 0 bytes or lies inside one live block. A read returns what's there, and a write changes just its own bytes. A resize keeps as much as fits. Nothing else changes a live block, even when the heap is compacted.
 - Only a block that the operation allocates can be a leak, and not once it's declared or freed. A resized block is a leak just if the old one would have been.
-- A bad free, read or write is recorded, even if you catch its failure, and no later call takes it back. A good one records nothing.
+- A bad free, read, write or declaration is recorded, and so is a full heap, even if you catch the failure. No later call takes that back, and a good call records nothing.
 - A restore brings back every byte, every block and the count of bytes in use, with no condition.
 
 The proofs are about calls that return. Stet proves the three generic functions for the closures that this package passes them, and their claims rely on nothing about those.
@@ -131,7 +131,7 @@ Checked at run time:
 Only tested, on examples and by comparing generated programs with plain models:
 - That a replay gives the same findings as its run of the drill, and a parallel drill the same report as a serial one. The proofs only say that their runs start alike.
 - That a run calls the operation and then the check, once each, and hands on the result, and that the sizes and labels that it's compared with are the clean run's.
-- Which kind and label a bad free or a bad access is given, and that a bad result and a resize that finds the heap full are reported.
+- Which kind and label a bad free or a bad access is given.
 - That a run reuses the bytes that it frees.
 - `pages_restored`, and the wording of the report.
 

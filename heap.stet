@@ -320,6 +320,14 @@ pub fn TestHeap.resize(edit self, address: Address, size: Size, label: Str) -> A
       and @requests == old @requests
   }
 
+  claim if address == null or (old self).index_at(address) is not none {
+    if fails and not @was_refused() {
+      @tally.has_added(old @tally, :heap_full, @stage)
+    } else {
+      identical(@tally, old @tally)
+    }
+  }
+
   claim if fails { @marks == old @marks and @has_bytes_of(old self) }
   claim if succeeds { @has_new_block(old self, result, size, label) }
   claim if succeeds and address == null {

@@ -12,6 +12,12 @@ pub inline fn TestHeap.declare_result(edit self, address: Address) {
       old @marks
     }
 
+  claim if address == null or (old self).index_at(address) is not none {
+    identical(@tally, old @tally)
+  } else {
+    @tally.has_added(old @tally, :bad_result, @stage)
+  }
+
   if @index_at(address) is some(index) {
     @marks[index] = :kept
   } else if address != null {
