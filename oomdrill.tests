@@ -341,6 +341,31 @@ test "leaks of one label are kept apart if different allocations cause them" {
     == "leak: \"lock\", with no failure\n  lost 8 bytes in 1 block\n  replay :clean"
 }
 
+test "a run counts once in a group, even if its operation and its check both had the problem" {
+  report = drill(
+    TestHeap.new(64),
+    (edit heap) => heap.free(1),
+    (edit heap, _) => {
+      heap.free(1)
+      true
+    },
+  )
+
+  expect report.findings.size == 2 and report.groups().map(group => group.faults) == [[:clean]]
+}
+
+test "the report counts a lone problem, and says if it's the setup's" {
+  var start = TestHeap.new(64)
+  start.free(1)
+  expect "{drill(start, (edit _) => {}, accept)}" == """
+    Drilled 0 of 0 allocations in 1 run: 1 problem.
+
+    wild free, with no failure
+      in the setup: freed null + 1
+      replay :clean
+    """
+}
+
 test "the report says how much a limit left out" {
   report = drill(TestHeap.new(64), leaky_pair, accept, Options { limit: 1 })
   expect "{report}" == "Drilled 1 of 2 allocations in 3 runs: no problems."
