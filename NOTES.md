@@ -4,8 +4,9 @@
 - **Does declaring a result cover the blocks that it points to?** We say no. The heap can't tell a pointer from a number, and a wrong guess would hide a leak. Each block is declared by itself, by the operation or by the check.
 - **Is "once or permanently" the caller's choice, or are both tried?** Both, unless the caller picks one. So a run is named by its failure number together with its mode.
 - **What does the limit count?** Allocations, from the first, and not runs. A limit of 10 with both modes makes 20 runs and the clean one.
-- **Is a resized block the same block?** For leaks, yes: if it existed beforehand or was declared, it's still not a leak at its new address.
-- **May a heap be copied?** Only by `duplicate()`. Putting back a plain copy would undo a run's allocations and mistakes without a trace, which breaks rules 1 and 4. One swap still doesn't panic: that of two heaps whose runs are both under way, at the same stage and with the same fault, which takes a drill or a replay inside another. Telling those apart would take a unique id, and so a port, which `drill_in_parallel` can't use.
+- **Is a resized block the same block?** For leaks, yes: if it existed beforehand or was declared, it's still not a leak at its new address. So if an operation resizes an earlier block and loses the new address, only the check can notice.
+- **May a heap be copied?** Only by `duplicate()`. Putting back a plain copy would undo a run's allocations and mistakes without a trace, which breaks rules 1 and 4. One swap still doesn't panic: that of two heaps whose runs are both under way, at the same stage and with the same fault, which takes a drill or a replay inside another. Telling those apart would take a unique id, and so a port, which `drill_in_parallel` can't use. After such a swap, the outer run's problems are in the inner run's findings.
+- **Does an address that strays by gigabytes have to be caught?** We say only up to 2 GiB. Past that, it's blamed on another block, and at about a multiple of 4 GiB it can read or write that block unreported. A 32-bit index that wraps can do this. Scattering the blocks' addresses would make it unlikely, but would slow every access.
 
 ## Rules that must always hold
 1. Every allocation that my operation reaches in the clean run gets its turn to fail, unless I set a limit. If one didn't, the report says so. An allocation is known by its number, its size and its label.

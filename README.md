@@ -72,7 +72,7 @@ A block is a **leak** if the operation allocated it, and after the check it's ne
 | `fill(address, count, value)`, `move_bytes(source, target, count)` | Like `memset` and `memmove`. |
 | `duplicate()` | A separate heap with the same blocks. Use it in place of `copy`, which a heap doesn't have. |
 
-Addresses are never reused, so a stale one is caught however old it is. A bad read, write or resize fails with `BadAccess`, and is reported even if you catch that.
+Addresses are never reused, so a stale one is caught however old it is. A bad read, write or resize fails with `BadAccess`, and is reported even if you catch that. Blocks are 4 GiB apart, so an address that strays by 2 GiB or more is taken for another block's, and isn't caught if it lands inside a live one.
 
 | A problem's `kind` | Meaning |
 |-|-|
@@ -100,7 +100,9 @@ bench/table.stet adds 2,000 entries to a hash table of 3,000, and walks the whol
 | 1 GiB | 1,000 | 2,001 | 0.35 s |
 | 1 MiB | 10,000 | 20,001 | 5 s |
 
-A drill keeps one more copy of the starting bytes, a backup of each page that some run has written, and about 50 bytes for each allocation of a run. A parallel drill also keeps those for each core.
+A drill keeps one more copy of the starting bytes, a backup of each page that some run has written, and about 80 bytes for each allocation of a run. A parallel drill also keeps those for each core.
+
+The report has a finding for each label that leaks in each run, so label a kind of block (`"node"`) and not each block (`"node {i}"`). With a label each, 2,000 leaked blocks make 4 million findings and take 1.8 GB to print.
 
 A parallel drill splits its runs into at most 64 batches, and copies the heap for each. A large heap gets only 8, so it uses 8 cores at most. If the heap is large and the runs are short, `drill` is the faster one.
 
@@ -130,7 +132,7 @@ Checked at run time:
 
 Only tested, on examples and by comparing generated programs with plain models:
 - That a replay gives the same findings as its run of the drill, and a parallel drill the same report as a serial one. The proofs only say that their runs start alike.
-- That a run calls the operation and then the check, once each, and hands on the result, and that the sizes and labels that it's compared with are the clean run's.
+- That a run calls the operation and then the check, once each, hands on the result and doesn't restore the heap before it looks for leaks, and that the sizes and labels that it's compared with are the clean run's.
 - Which kind and label a bad free or a bad access is given.
 - That a run reuses the bytes that it frees.
 - `pages_restored`, and the wording of the report.

@@ -1,8 +1,8 @@
 // The test allocator.
 //
 // An address isn't a position in the heap's bytes. Its high half is a block's number, and its low
-// half is an offset from that block's start. No number is used twice, so a stale or stray address
-// never lands in a neighbor, and each mistake can be pinned on the block that it was meant for.
+// half is an offset from that block's start. No number is used twice, so an address that's stale,
+// or strays by under 2 GiB, never lands in a neighbor, and is pinned on the block it was meant for.
 
 part access, memory, runs
 
