@@ -1,28 +1,36 @@
 # Notes
 
 ## Open questions about the spec
-- **Does declaring a result cover the blocks that it points to?** We say no. The heap can't tell a pointer from a number, and a wrong guess would hide a leak. Each block is declared by itself, by the operation or by the check.
-- **Is "once or permanently" the caller's choice, or are both tried?** Both, unless the caller picks one. So a run is named by its failure number together with its mode.
-- **What does the limit count?** Allocations, from the first, and not runs. A limit of 10 with both modes makes 20 runs and the clean one.
-- **Is a resized block the same block?** For leaks, yes: if it existed beforehand or was declared, it's still not a leak at its new address. So if an operation resizes an earlier block and loses the new address, only the check can notice.
-- **May a heap be copied?** Only by `duplicate()`. Putting back a plain copy would undo a run's allocations and mistakes without a trace, which breaks rules 1 and 4. One swap still doesn't panic: that of two heaps whose runs are both under way, at the same stage and with the same fault, which takes a drill or a replay inside another. Telling those apart would take a unique id, and so a port, which `drill_in_parallel` can't use. After such a swap, the outer run's problems are in the inner run's findings.
-- **Does an address that strays by gigabytes have to be caught?** We say only up to 2 GiB. Past that, it's blamed on another block, and at about a multiple of 4 GiB it can read or write that block unreported. A 32-bit index that wraps can do this. Scattering the blocks' addresses would make it unlikely, but would slow every access.
+- **How is a bad layout "refused"?** By its types, as a bad capacity is. A negative offset or a step under 8 doesn't compile if it's a literal, and panics otherwise. A failure could be caught inside an operation, and the drill would then pass with no layout.
+- **Is junk wild at an offset that's named by both a single and a repeating field?** We say yes, and it counts once. Skipping it could hide a pointer that was never set.
+- **Whose problem is a bad pointer that the setup left?** Every run's that still has it, as the operation's, since pointers are only judged after a run.
 
 ## Rules that must always hold
 1. Every allocation that my operation reaches in the clean run gets its turn to fail, unless I set a limit. If one didn't, the report says so. An allocation is known by its number, its size and its label.
-2. Every run starts from the heap that I passed in, whatever the runs before it did.
+2. Every run starts from the heap that I passed in, with its layouts and its roots, whatever the runs before it did.
 3. A block that existed beforehand, or that I declared as a result, is never called a leak.
 4. No leak, bad free or failed check goes unreported, even if my code catches every failure.
 5. If my operation is deterministic, a finding's failure number gives me that finding again.
 6. The heap never damages my data: a block holds what I last stored in it until I free it.
+7. A block that my roots reach is never called a leak or cut off.
+8. No leak, cut-off block or bad pointer goes unreported, whatever numbers I store outside my pointer fields.
 
 ## Other rules
+- A declared result covers only itself. Its pointers are followed and judged only if a root reaches it.
+- Only a declaration in the same run keeps a block from being cut off. One in the setup, or in the replay that the heap came from, doesn't.
+- A bad pointer's problem tells the lowest offset in the oldest block that has one. A resize makes a block new.
+- A pointer just past a block's end reaches it, so a pointer to an empty block does. One before its start is wild, or dangling if the block is freed.
+- Both modes are tried unless the caller picks one, so a run is named by its failure number together with its mode.
+- The limit counts allocations, from the first, and not runs. A limit of 10 with both modes makes 20 runs and the clean one.
+- A resized block is the same block: if it existed beforehand or was declared, it's still not a leak at its new address. If an operation resizes an earlier block and loses the new address, it's cut off if the roots had reached it, and otherwise only the check can notice.
+- A heap is copied only by `duplicate()`, since putting back a plain copy would undo a run's mistakes without a trace. One swap doesn't panic: that of two heaps whose runs are both under way, at the same stage and with the same fault, which takes a drill or a replay inside another. The outer run's problems are then in the inner run's findings.
+- An address is caught if it strays by under 2 GiB. Past that, it's blamed on another block, and at about a multiple of 4 GiB it can read, write or reach that block unreported. A 32-bit index that wraps can do this.
 - A bad free frees nothing, and the code goes on. A resize of a bad address is reported as a bad free, and stops the code with `BadAccess`.
 - A resize always moves its block, counts as an allocation even if it shrinks, and needs room for both sizes.
 - An allocation of 0 bytes counts, can be made to fail, and gets an address of its own.
 - A read, write, fill or move of 0 bytes is fine at any address. A negative count is a bad access.
 - An operation may fail in the clean run, or succeed despite a failure. Only the check says whether that's wrong.
-- Blocks that the check allocates are never leaks. Leaks are still looked for after a bad access or an objection, so a block that the check didn't get to declare shows up as one.
+- Blocks that the check allocates are never leaks. Leaks are still looked for after a bad access or an objection, so a block that no root reaches, and that the check didn't get to declare, shows up as one.
 - Misuse of the heap before the drill is reported with the clean run. It stays on the heap, so `problems()` shows it in every run, and a drill of a replay's heap reports it too.
 - A run has one finding for each kind of problem, label and stage (setup, operation or check), with a count.
 - A duplicate that's made during a run is no part of it: its allocations aren't counted or made to fail, and its problems aren't reported.
