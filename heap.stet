@@ -4,10 +4,11 @@
 // half is an offset from that block's start. No number is used twice, so an address that's stale,
 // or strays by under 2 GiB, never lands in a neighbor, and is pinned on the block it was meant for.
 
-part access, memory, runs
+part access, memory, pointers, runs, walk
 
 import ./fault { Fault }
 import ./labels { Labels }
+import ./layout { Field }
 import ./pages { Pages }
 import ./problem { Kind, Problem, Stage, Tally }
 
@@ -58,8 +59,9 @@ spec fn lie_in_order(spans: [Span], end: Int) -> Bool {
 
 spec fn total_size(spans: [Span]) -> Int { spans.sum(span => Int(span.size)) }
 
-// This is all that a declaration needs. A block that's kept may outlive the operation.
-type Mark = freed | must_be_freed | kept
+// This is all that a declaration needs. A block that's kept may outlive the operation, and so may a
+// root.
+type Mark = freed | must_be_freed | kept | root
 
 // This is for reports. `label` is a position in the heap's list of labels.
 type Block { size: u32, label: u32 }
@@ -67,13 +69,15 @@ type Block { size: u32, label: u32 }
 // An allocation that an operation asked for. It needn't fit, so its size may be past a u32's.
 internal data Request { size: Size, label: u32 }
 
-// What a restore needs apart from the bytes. The lists are only there for claims to compare with.
+// What a restore needs apart from the bytes. The proof-only lists are for claims to compare with.
 type Checkpoint {
   block_count: Size = 0,
   used: Size = 0,
+  marks: List<Mark> = [],
+  layouts: List<List<Field>> = [],
+  root_count: Size = 0,
   blocks: ProofOnly<List<Block>> = proof_only([]),
   spans: ProofOnly<List<Span>> = proof_only([]),
-  marks: ProofOnly<List<Mark>> = proof_only([]),
 }
 
 // This keeps a heap from being copied. If drilled code could put back an earlier copy, that would
@@ -108,10 +112,17 @@ pub type TestHeap {
   spans: List<Span> = [],
   marks: List<Mark> = [],
 
+  // Each label's pointer fields, by its number. The list stops at the last label to be given any.
+  layouts: List<List<Field>> = [],
+
+  // The blocks that are marked as roots, so that a walk needn't search. Some may have been freed.
+  roots: List<Size> = [],
+
   saved: Checkpoint = Checkpoint {},
 
-  // The checkpoint's blocks that have been freed since.
-  released: List<Size> = [],
+  // The checkpoint's blocks whose marks have changed since, and whether any layout may have.
+  remarked: List<Size> = [],
+  has_new_layouts: Bool = false,
 
   // How many bytes of freed blocks `compact` would get back.
   garbage: Size = 0,
@@ -126,7 +137,9 @@ pub type TestHeap {
   claim every block in @blocks { block.label < @labels.texts.size }
   claim every request in @requests { request.label < @labels.texts.size }
   claim @requests.size == min(@request_count, @fault.number() else @request_count)
-  claim every index in @released { index < @saved.block_count and @saved.marks[index] is :kept }
+  claim every index in @remarked {
+    index < @saved.block_count and @saved.marks[index] is not :freed
+  }
 
   // Nothing can be read or written through a freed block, and all of a live one can.
   claim every index in 0..@blocks.size {
@@ -150,12 +163,14 @@ pub type TestHeap {
   claim 2 * @capacity <= @max_position and @pages.saved_size <= @max_position / 2
   claim @pages.bytes.size <= @max_position
 
-  // All that can happen to one of the checkpoint's blocks is that it's freed, and that's noted.
+  // All that can happen to one of the checkpoint's blocks is that its mark changes, and that's
+  // noted.
   claim every index in 0..@saved.block_count {
     @saved.marks[index] is not :must_be_freed
       and @blocks[index] == @saved.blocks[index]
       and @spans[index].start == @saved.spans[index].start
-      and @marks[index] == if @released.has(index) { Mark.freed } else { @saved.marks[index] }
+      and @marks[index] is not :must_be_freed
+      and (@marks[index] == @saved.marks[index] or @remarked.has(index))
   }
 
   // A declaration lasts until the block is freed or the heap is restored.
@@ -186,6 +201,7 @@ pub type TestHeap {
     resize,
     free,
     declare_result,
+    declare_root,
     report,
     begin_operation,
     end_run,
@@ -197,7 +213,7 @@ pub type TestHeap {
   claim every pub method except [restore] { (old @blocks).is_prefix_of(@blocks) }
 
   // The methods that are left out say for themselves what they do to the marks and the contents.
-  claim every pub method except [allocate, resize, free, restore, declare_result] {
+  claim every pub method except [allocate, resize, free, restore, declare_result, declare_root] {
     @marks == old @marks and @blocks == old @blocks
   }
 
@@ -359,6 +375,7 @@ pub fn TestHeap.resize(edit self, address: Address, size: Size, label: Str) -> A
 
   // It's still the same block to its owner, so moving it neither makes a leak nor excuses one.
   @marks[@marks.size - 1] = @marks[index]
+  if @marks[index] is :root { @roots.push(@marks.size - 1) }
   @release(index)
   moved
 }
@@ -370,7 +387,7 @@ fn TestHeap.release(edit self, index: Size) {
   @marks[index] = :freed
   @spans[index].size = 0
   @used -= size
-  if index < @saved.block_count { @released.push(index) } else { @garbage += size }
+  if index < @saved.block_count { @remarked.push(index) } else { @garbage += size }
 }
 
 // The checkpoint's blocks aren't moved, so they don't count, however large they are.

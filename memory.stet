@@ -96,7 +96,7 @@ internal spec fn TestHeap.starts_like(self, start: TestHeap) -> Bool {
     and @used == start.used
     and @blocks == start.blocks
     and start.labels.texts.is_prefix_of(@labels.texts)
-    and @marks == start.marks.map(mark => if mark is :freed { Mark.freed } else { Mark.kept })
+    and @marks == start.marks.map(mark => if mark is :must_be_freed { Mark.kept } else { mark })
     and @has_bytes_of(start)
 }
 

@@ -6,6 +6,7 @@ pub module
 import ./fault
 import ./heap
 import ./history { History }
+import ./layout
 import ./problem
 import ./report
 import ./run
@@ -15,6 +16,9 @@ pub type Address = heap.Address
 pub type Capacity = heap.Capacity
 pub type OutOfMemory = heap.OutOfMemory
 pub type BadAccess = heap.BadAccess
+pub type Field = layout.Field
+pub type Offset = layout.Offset
+pub type Step = layout.Step
 pub type Fault = fault.Fault
 pub type FailureNumber = fault.FailureNumber
 pub type Modes = fault.Modes

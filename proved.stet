@@ -5,6 +5,7 @@
 
 import ./fault { Fault }
 import ./heap { Address, TestHeap }
+import ./layout { Field }
 import ./run
 
 pub type Call =
@@ -12,6 +13,8 @@ pub type Call =
   | resize(Address, Size, Text)
   | free(Address)
   | declare_result(Address)
+  | declare_root(Address)
+  | set_layout(Text, List<Field>)
   | load(Address)
   | store(Address, u64)
   | load_bytes(Address, Int)
@@ -57,6 +60,8 @@ fn make_call(edit heap: TestHeap, call: Call) {
     :resize(address, size, label) => _ = heap.resize(address, size, label)
     :free(address) => heap.free(address)
     :declare_result(address) => heap.declare_result(address)
+    :declare_root(address) => heap.declare_root(address)
+    :set_layout(label, fields) => heap.set_layout(label, fields)
     :load(address) => _ = heap.load64(address)
     :store(address, value) => heap.store64(address, value)
     :load_bytes(address, count) => _ = heap.load_bytes(address, count)

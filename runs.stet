@@ -3,10 +3,11 @@
 part of heap
 
 // Says that a block is meant to outlive the operation, so it isn't a leak. Call this in the
-// operation or in the check, for each such block. It does nothing for null.
+// operation or in the check, for each such block that no root reaches. It covers just that block,
+// and does nothing for null.
 pub inline fn TestHeap.declare_result(edit self, address: Address) {
   claim @marks
-    == if (old self).index_at(address) is some(index) {
+    == if (old self).index_at(address) is some(index) and (old @marks)[index] is not :root {
       (old @marks).with_item_at(index, :kept)
     } else {
       old @marks
@@ -19,7 +20,7 @@ pub inline fn TestHeap.declare_result(edit self, address: Address) {
   }
 
   if @index_at(address) is some(index) {
-    @marks[index] = :kept
+    if @marks[index] is :must_be_freed { @marks[index] = :kept }
   } else if address != null {
     @report_bad_result(address)
   }
@@ -44,15 +45,19 @@ fn TestHeap.checkpoint(edit self) {
     if mark is :must_be_freed { mark = :kept }
   }
 
+  @roots.retain(index => @marks[index] is :root)
   @saved = Checkpoint {
     block_count: @blocks.size,
     used: @used,
+    marks: @marks,
+    layouts: @layouts,
+    root_count: @roots.size,
     blocks: proof_only(@blocks),
     spans: proof_only(@spans),
-    marks: proof_only(@marks),
   }
 
-  @released.clear()
+  @remarked.clear()
+  @has_new_layouts = false
   @garbage = 0
 }
 
@@ -86,7 +91,7 @@ fn TestHeap.packed_copy(self) -> TestHeap {
     pages,
     spans,
     saved: Checkpoint {},
-    released: [],
+    remarked: [],
     garbage: 0,
     no_copy: none,
   }
@@ -125,19 +130,22 @@ internal fn TestHeap.restore(edit self) -> Size {
   @blocks.truncate(@saved.block_count)
   @spans.truncate(@saved.block_count)
   @marks.truncate(@saved.block_count)
-  for done, index in @released {
+  for done, index in @remarked {
     invariant every other in 0..@saved.block_count {
       @spans[other].start == @saved.spans[other].start
         and ((@marks[other] == @saved.marks[other]
             and @spans[other].size == @saved.spans[other].size)
-          or @released[done..].has(other))
+          or @remarked[done..].has(other))
     }
 
-    @marks[index] = :kept
+    @marks[index] = @saved.marks[index]
     @spans[index].size = @blocks[index].size
   }
 
-  @released.clear()
+  @remarked.clear()
+  @roots.truncate(@saved.root_count)
+  if @has_new_layouts { @layouts = @saved.layouts }
+  @has_new_layouts = false
   @used = @saved.used
   @garbage = 0
   @pages.restore()
@@ -177,7 +185,7 @@ internal fn TestHeap.end_run(edit self, fault: Fault) {
 
   if @stage is not :check or @fault != fault { panic("the check replaced its heap with another") }
   @stage = :setup
-  @report_leaks()
+  @report_leaks(@follow_pointers())
 }
 
 // The label of the first allocation that the fault refused, if the operation got that far.
@@ -193,13 +201,13 @@ internal fn TestHeap.failed_label(self) -> Text? {
 }
 
 // Records a problem for each label whose blocks have leaked.
-fn TestHeap.report_leaks(edit self) {
+fn TestHeap.report_leaks(edit self, walk: Walk) {
   proved require @stage is :setup
     and every label: Text? { @tally.find(:leak, label, :operation) is none }
   claim @has_reported_all_leaks()
   claim @tally.has_all_of(old @tally)
 
-  leaks = @leaks_by_label()
+  leaks = @leaks_by_label(walk)
   for label, leak in leaks {
     invariant @tally.has_all_of(old @tally)
     invariant every text: Text {
@@ -256,7 +264,7 @@ fn Leak.describe(self) -> Text {
   "lost {@bytes.with_noun("byte", "bytes")} in {@count.with_noun("block", "blocks")}"
 }
 
-fn TestHeap.leaks_by_label(self) -> Map<u32, Leak> {
+fn TestHeap.leaks_by_label(self, walk: Walk) -> Map<u32, Leak> {
   // A label is named only for a block that's newer than the checkpoint and was never declared.
   claim every label, _ in result {
     any index in @saved.block_count..@blocks.size {
@@ -276,7 +284,7 @@ fn TestHeap.leaks_by_label(self) -> Map<u32, Leak> {
   for index in @saved.block_count..@marks.size {
     invariant @has_summed(leaks, index)
 
-    if @marks[index] is not :must_be_freed { continue }
+    if @marks[index] is not :must_be_freed or walk.has_reached(index) { continue }
     block = @blocks[index]
     edit leak = leaks.get_or_insert(block.label, Leak {})
     leak.count += 1

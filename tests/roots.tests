@@ -1,0 +1,243 @@
+// Drills data that has layouts and roots.
+
+import oomdrill { Address, Fault, Field, Kind, TestHeap, drill, drill_in_parallel, null, replay }
+import sim
+import tasks
+
+const next_field = 0
+const name_field = 8
+const number_field = 16
+
+// A list that points at one node, which has a name.
+data Start { heap: TestHeap, list: Address, node: Address, name: Address }
+
+fn unrooted_start() -> Start {
+  var heap = TestHeap.new(4096)
+  heap.set_layout("list", [:single(0)])
+  heap.set_layout("node", [:single(next_field), :single(name_field)])
+  list = heap.allocate(8, "list")
+  name = heap.allocate(5, "name")
+  node = new_node(edit heap, null, name)
+  heap.store_int(list, node)
+  Start { heap, list, node, name }
+}
+
+fn rooted_start() -> Start {
+  var start = unrooted_start()
+  start.heap.declare_root(start.list)
+  start
+}
+
+fn new_node(edit heap: TestHeap, next: Address, name: Address) -> Address {
+  node = heap.allocate(24, "node")
+  heap.store_int(node + next_field, next)
+  heap.store_int(node + name_field, name)
+  node
+}
+
+fn push(edit heap: TestHeap, list: Address) {
+  node = new_node(edit heap, heap.load_int(list), null)
+  name = heap.allocate(5, "name") catch e {
+    heap.free(node)
+    fail e
+  }
+
+  heap.store_int(node + name_field, name)
+  heap.store_int(list, node)
+}
+
+// Returns what a drill finds, once a parallel drill and a replay of each run have agreed with it.
+fn found<E: Shown>(
+  start: TestHeap,
+  operation: pure fn(edit TestHeap) fails E,
+  check: pure fn(edit TestHeap) -> Bool fails E,
+) -> List<Text> {
+  report = drill(start, operation, (edit heap, _) => check(edit heap))
+  expect drill_in_parallel(start, operation, (edit heap, _) => check(edit heap)) == report
+
+  var faults: List<Fault> = [:clean]
+  for number in 1..=report.allocations { faults.extend([:once(number), :permanent(number)]) }
+  expect report.findings == faults.flat_map(fault => {
+    replay(start, fault, operation, (edit heap, _) => check(edit heap)).findings
+  })
+
+  report.findings.map(finding => {
+    problem = finding.problem
+    "{finding.fault}: {problem.kind} {problem.label else "-"}, {problem.detail}"
+  })
+}
+
+fn approve(edit _heap: TestHeap) -> Bool { true }
+
+test "blocks that the roots reach aren't leaks" {
+  start = rooted_start()
+  report = drill(start.heap, (edit heap) => push(edit heap, start.list), (edit _, _) => true)
+  expect "{report}" == "Drilled 2 of 2 allocations in 5 runs: no problems."
+}
+
+test "nor are they if the check objects at once" {
+  start = rooted_start()
+  should_fail = each(false, true)
+  report = drill(
+    start.heap,
+    (edit heap) => push(edit heap, start.list),
+    (edit _, _) => if should_fail { fail oomdrill.OutOfMemory {} } else { false },
+  )
+
+  expect report.findings.map(finding => finding.problem.kind) == [Kind.broken_data; 5]
+}
+
+test "layouts do nothing without a root" {
+  start = unrooted_start()
+  expect found(start.heap, (edit heap) => push(edit heap, start.list), approve)
+    == ["clean: leak node, lost 24 bytes in 1 block", "clean: leak name, lost 5 bytes in 1 block"]
+}
+
+test "a cycle is a leak, even if a number holds its address" {
+  start = rooted_start()
+  problems = found(start.heap, (edit heap) => {
+    first = new_node(edit heap, null, null)
+    second = new_node(edit heap, first, null)
+    heap.store_int(first + next_field, second)
+    heap.store_int(start.node + number_field, first)
+  }, approve)
+
+  expect problems == [
+    "clean: leak node, lost 48 bytes in 2 blocks",
+    "once(2): leak node, lost 24 bytes in 1 block",
+    "permanent(2): leak node, lost 24 bytes in 1 block",
+  ]
+}
+
+test "a cycle that the roots reach is followed once" {
+  start = rooted_start()
+  expect found(start.heap, (edit heap) => {
+    heap.store_int(start.node + next_field, new_node(edit heap, start.node, null))
+  }, approve) == []
+}
+
+test "a declared result covers only itself" {
+  start = rooted_start()
+  ended = replay(
+    start.heap,
+    :clean,
+    (edit heap) => {
+      heap.declare_result(new_node(edit heap, null, heap.allocate(5, "name")))
+    },
+    (edit _, _) => true,
+  )
+
+  expect ended.findings.map(finding => finding.problem.label) == ["name"]
+}
+
+// Stores a new block's address at an offset of a 40-byte root, and says whether that reaches it.
+fn is_followed(fields: List<Field>, offset: Int) -> Bool {
+  var start = TestHeap.new(64)
+  holder = start.allocate(40, "holder")
+  start.fill(holder, 40, 0)
+  start.declare_root(holder)
+  start.set_layout("holder", [:single(16)])
+  start.set_layout("holder", fields)
+  report = drill(
+    start,
+    (edit heap) => heap.store_int(holder + offset, heap.allocate(1, "held")),
+    (edit _, _) => true,
+  )
+
+  not report.findings.any(finding => finding.problem.kind is :leak)
+}
+
+test is_followed {
+  [:single(3)], 3                             => true
+  [:single(32)], 32                           => true
+  [:single(33), :single(Int.max_value())], 32 => false
+  [:single(8)], 16                            => false
+  [], 16                                      => false
+  [:repeating(2, 10)], 2                      => true
+  [:repeating(2, 10)], 32                     => true
+  [:repeating(2, 10)], 16                     => false
+  [:repeating(16, 8)], 8                      => false
+  [:repeating(8, Int.max_value())], 8         => true
+  [:repeating(Int.max_value(), Int.max_value())], 8 => false
+}
+
+test "a negative offset, or a step under 8, is refused" {
+  (offset, step) = each((-1, 8), (0, 7), (0, 0), (0, -8))
+  sim.allow_panics(1)
+  expect tasks.isolated(() => {
+    var heap = TestHeap.new(0)
+    heap.set_layout("array", [if step == 8 { :single(offset) } else { :repeating(offset, step) }])
+  }) fails _
+}
+
+test "a root has to be null or a live block's start" {
+  start = rooted_start()
+  expect found(start.heap, (edit heap) => {
+    for address in [null, start.node + 8, 12_345] { heap.declare_root(address) }
+  }, approve)
+    == [
+      "clean: bad_result node, declared offset 8 of a block of size 24",
+      "clean: bad_result -, declared address 0x0000000000003039",
+    ]
+}
+
+test "a root stays one when it's resized or declared as a result" {
+  start = rooted_start()
+  expect found(start.heap, (edit heap) => {
+    heap.declare_result(start.list)
+    push(edit heap, heap.resize(start.list, 16, "list"))
+  }, approve) == []
+}
+
+test "the operation or the check may give the roots and the layouts" {
+  is_in_check = each(false, true)
+  report = drill(
+    TestHeap.new(64),
+    (edit heap) => {
+      list = heap.allocate(8, "list")
+      heap.store_int(list, null)
+      if not is_in_check { describe_list(edit heap, list) }
+      push(edit heap, list) catch _ {}
+      list
+    },
+    (edit heap, list) => {
+      if is_in_check { describe_list(edit heap, list else null) }
+      true
+    },
+  )
+
+  expect report.is_clean() and report.runs == 7
+}
+
+fn describe_list(edit heap: TestHeap, list: Address) {
+  heap.declare_root(list)
+  heap.set_layout("list", [:single(0)])
+  heap.set_layout("node", [:single(next_field), :single(name_field)])
+}
+
+test "a run's roots and layouts don't carry into the next" {
+  var start = unrooted_start()
+  if each(false, true) {
+    start.heap.declare_root(start.list)
+    start.heap.set_layout("list", [])
+  }
+
+  expect found(start.heap, (edit heap) => {
+    if heap.fault is :clean { describe_list(edit heap, start.list) }
+    push(edit heap, start.list)
+    heap.free(heap.allocate(1, "scratch"))
+  }, approve).map(line => line.cut(',').0)
+    == [
+      "once(3): leak node",
+      "once(3): leak name",
+      "permanent(3): leak node",
+      "permanent(3): leak name",
+    ]
+}
+
+test "a duplicate and a replay's heap keep them" {
+  start = unrooted_start()
+  ended =
+    replay(start.heap, :clean, (edit heap) => heap.declare_root(start.list), (edit _, _) => true)
+  expect found(ended.heap.duplicate(), (edit heap) => push(edit heap, start.list), approve) == []
+}

@@ -1,0 +1,74 @@
+// Finds the blocks that the roots reach.
+
+part of heap
+
+// All that a walk needs to know of a heap.
+type Graph { bytes: [u8], blocks: [Block], spans: [Span], marks: [Mark], layouts: [List<Field>] }
+
+fn Graph.fields_of(self, index: Size) -> [Field] {
+  label = @blocks[index].label
+  if label < @layouts.size { @layouts[label] } else { [] }
+}
+
+// An `unseen_leaf` only has to be marked when it's reached, since it has no fields to read.
+type Status = freed | unseen | unseen_leaf | reached
+
+inline fn Graph.first_status(self, index: Size) -> Status {
+  if @marks[index] is :freed { return :freed }
+  if @fields_of(index).is_empty() { :unseen_leaf } else { :unseen }
+}
+
+// A walk goes breadth first, so a long list takes no stack.
+type Walk {
+  statuses: List<Status> = [],
+
+  // The reached blocks whose fields have to be read, and how many of them have been.
+  visits: List<u32> = [],
+  done: Size = 0,
+}
+
+fn Walk.of_all(graph: Graph, roots: [Size]) -> Walk {
+  var walk = Walk { statuses: List.filled_by(graph.marks.size, index => graph.first_status(index)) }
+  for root in roots { walk.reach(root) }
+  walk.spread(graph)
+  walk
+}
+
+fn Walk.has_reached(self, index: Size) -> Bool { @statuses.get(index) is some(:reached) }
+
+inline fn Walk.reach(edit self, index: Size) {
+  match @statuses[index] {
+    :unseen => {
+      @statuses[index] = :reached
+      @visits.push(u32(index))
+    }
+    :unseen_leaf => @statuses[index] = :reached
+    :freed | :reached => {}
+  }
+}
+
+// Reads the fields of each block that's waiting, and of each that those lead to.
+fn Walk.spread(edit self, graph: Graph) {
+  while @done < @visits.size {
+    holder = @visits[@done]
+    span = graph.spans[holder]
+    contents = graph.bytes[span.start..Int(span.start) + span.size]
+    for field in graph.fields_of(holder) {
+      match field {
+        :single(offset) => if offset <= contents.size - 8 {
+          @follow(graph, Int.wrap(contents.load_le64(offset)))
+        }
+        :repeating(first, step) => for offset in first..contents.size - 7 by step {
+          @follow(graph, Int.wrap(contents.load_le64(offset)))
+        }
+      }
+    }
+
+    @done += 1
+  }
+}
+
+inline fn Walk.follow(edit self, graph: Graph, pointer: Address) {
+  index = (pointer >> 32) - 1
+  if 0 <= index < @statuses.size and offset_of(pointer) <= graph.spans[index].size { @reach(index) }
+}
