@@ -31,3 +31,44 @@ fn TestHeap.graph(self) -> Graph {
 fn TestHeap.follow_pointers(self) -> Walk {
   if @roots.is_empty() { Walk {} } else { Walk.of_all(@graph(), @roots) }
 }
+
+// The fields that have one kind of bad pointer, in blocks of one label.
+type BadFields { first: Address, count: Int = 0 }
+
+// Records a problem for each kind of bad pointer, and each label whose blocks hold one.
+fn TestHeap.report_bad_pointers(edit self, walk: Walk) {
+  // Sorting also keeps the report from depending on the route that the walk took.
+  var fields = walk.bad_fields.sorted()
+  fields.dedup()
+
+  var groups = Map<(Kind, u32), BadFields>()
+  for field in fields {
+    key = (@bad_pointer_kind(@pointer_in(field)), @blocks[(field >> 32) - 1].label)
+    groups.get_or_insert(key, BadFields { first: field }).count += 1
+  }
+
+  for (kind, label), group in groups {
+    target = @describe_place(@pointer_in(group.first))
+    @tally.add(Problem {
+      kind,
+      label: @labels.texts[label],
+      stage: :operation,
+      count: group.count,
+      detail: "the field at offset {offset_of(group.first)} points to {target}",
+    })
+  }
+}
+
+fn TestHeap.pointer_in(self, field: Address) -> Address {
+  Int.wrap(@pages.bytes.load_le64(@spans[(field >> 32) - 1].start + offset_of(field)))
+}
+
+fn TestHeap.bad_pointer_kind(self, pointer: Address) -> Kind {
+  is_stale = @index_near(pointer) is some(index) and @marks[index] is :freed
+  if is_stale { :dangling_pointer } else { :wild_pointer }
+}
+
+fn TestHeap.describe_place(self, address: Address) -> Text {
+  index = @index_near(address) else return describe_wild(address)
+  "offset {address - address_of(index)} of {@describe(index)}"
+}

@@ -1,17 +1,19 @@
 // What can go wrong in a run.
 
-pub table Kind   | title: Str {
-  leak           | "leak"
-  broken_data    | "half-finished change"
-  double_free    | "double free"
-  interior_free  | "free at the wrong offset"
-  wild_free      | "wild free"
-  use_after_free | "use after free"
-  out_of_bounds  | "access out of bounds"
-  wild_access    | "wild access"
-  bad_result     | "bad result"
-  heap_full      | "heap full"
-  not_repeatable | "not repeatable"
+pub table Kind     | title: Str {
+  leak             | "leak"
+  broken_data      | "half-finished change"
+  double_free      | "double free"
+  interior_free    | "free at the wrong offset"
+  wild_free        | "wild free"
+  use_after_free   | "use after free"
+  out_of_bounds    | "access out of bounds"
+  wild_access      | "wild access"
+  bad_result       | "bad result"
+  heap_full        | "heap full"
+  not_repeatable   | "not repeatable"
+  dangling_pointer | "dangling pointer"
+  wild_pointer     | "wild pointer"
 }
 
 // Whose code was running. The setup is whatever used the heap before the drill.

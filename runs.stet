@@ -185,7 +185,9 @@ internal fn TestHeap.end_run(edit self, fault: Fault) {
 
   if @stage is not :check or @fault != fault { panic("the check replaced its heap with another") }
   @stage = :setup
-  @report_leaks(@follow_pointers())
+  walk = @follow_pointers()
+  @report_bad_pointers(walk)
+  @report_leaks(walk)
 }
 
 // The label of the first allocation that the fault refused, if the operation got that far.

@@ -1,6 +1,8 @@
-// Finds the blocks that the roots reach.
+// Finds the blocks that the roots reach, and the bad pointers in those.
 
 part of heap
+
+const junk_pointer: Address = Int.wrap(u64(junk) * 0x0101_0101_0101_0101)
 
 // All that a walk needs to know of a heap.
 type Graph { bytes: [u8], blocks: [Block], spans: [Span], marks: [Mark], layouts: [List<Field>] }
@@ -25,6 +27,9 @@ type Walk {
   // The reached blocks whose fields have to be read, and how many of them have been.
   visits: List<u32> = [],
   done: Size = 0,
+
+  // The address of each field that holds a bad pointer, as often as its layout names it.
+  bad_fields: List<Address> = [],
 }
 
 fn Walk.of_all(graph: Graph, roots: [Size]) -> Walk {
@@ -56,10 +61,12 @@ fn Walk.spread(edit self, graph: Graph) {
     for field in graph.fields_of(holder) {
       match field {
         :single(offset) => if offset <= contents.size - 8 {
-          @follow(graph, Int.wrap(contents.load_le64(offset)))
+          @follow(graph, holder, offset, Int.wrap(contents.load_le64(offset)))
         }
         :repeating(first, step) => for offset in first..contents.size - 7 by step {
-          @follow(graph, Int.wrap(contents.load_le64(offset)))
+          // An array has spare slots, which were never written.
+          pointer = Int.wrap(contents.load_le64(offset))
+          if pointer != junk_pointer { @follow(graph, holder, offset, pointer) }
         }
       }
     }
@@ -68,7 +75,14 @@ fn Walk.spread(edit self, graph: Graph) {
   }
 }
 
-inline fn Walk.follow(edit self, graph: Graph, pointer: Address) {
+inline fn Walk.follow(edit self, graph: Graph, holder: Size, offset: Size, pointer: Address) {
+  if pointer == null { return }
   index = (pointer >> 32) - 1
-  if 0 <= index < @statuses.size and offset_of(pointer) <= graph.spans[index].size { @reach(index) }
+  if 0 <= index < @statuses.size
+      and @statuses[index] is not :freed
+      and offset_of(pointer) <= graph.spans[index].size {
+    @reach(index)
+  } else {
+    @bad_fields.push(address_of(holder) + offset)
+  }
 }

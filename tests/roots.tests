@@ -241,3 +241,93 @@ test "a duplicate and a replay's heap keep them" {
     replay(start.heap, :clean, (edit heap) => heap.declare_root(start.list), (edit _, _) => true)
   expect found(ended.heap.duplicate(), (edit heap) => push(edit heap, start.list), approve) == []
 }
+
+// What the two runs that fail allocation 2 each find.
+fn at_second_failure(problems: List<Text>) -> List<Text> {
+  problems.map(problem => "once(2): {problem}") + problems.map(problem => "permanent(2): {problem}")
+}
+
+// Links a node in before it has a name.
+fn link_unnamed(edit heap: TestHeap, start: Start) -> Address {
+  node = heap.allocate(24, "node")
+  heap.store_int(node + next_field, start.node)
+  heap.store_int(start.list, node)
+  node
+}
+
+test "a single field that was never set is wild" {
+  start = rooted_start()
+  problems = found(start.heap, (edit heap) => {
+    node = link_unnamed(edit heap, start)
+    heap.store_int(node + name_field, heap.allocate(5, "name"))
+  }, approve)
+
+  expect problems == at_second_failure([
+    "wild_pointer node, the field at offset 8 points to address 0xa5a5a5a5a5a5a5a5",
+  ])
+}
+
+// Gives the node a new name, but stores an address that's this far from its start.
+fn rename(offset: Int) -> List<Text> {
+  start = rooted_start()
+  found(start.heap, (edit heap) => {
+    name = heap.allocate(5, "name")
+    heap.free(start.name)
+    heap.store_int(start.node + name_field, name + offset)
+  }, approve)
+}
+
+test "a pointer reaches a block from its start to just past its end" {
+  expect rename(each(0..=5)) == []
+}
+
+test "one that's further out is wild" {
+  offset = each(6, -1)
+  expect rename(offset) == [
+    "clean: wild_pointer node, the field at offset 8 points to offset {offset} of a block of size 5",
+    "clean: leak name, lost 5 bytes in 1 block",
+  ]
+}
+
+test "a pointer dangles if reading there would be a use after free" {
+  start = rooted_start()
+  offset = each(0, 6, -1)
+  problems = found(start.heap, (edit heap) => {
+    heap.free(start.name)
+    heap.store_int(start.node + name_field, start.name + offset)
+  }, approve)
+
+  target = "offset {offset} of a freed block of size 5"
+  expect problems == ["clean: dangling_pointer node, the field at offset 8 points to {target}"]
+}
+
+// Drills a root that has null, two slots of junk and two small numbers, with this layout.
+fn wild_slots(fields: List<Field>) -> Text {
+  var start = TestHeap.new(64)
+  array = start.allocate(40, "array")
+  for (offset, number) in [(0, null), (24, 7), (32, 9)] { start.store_int(array + offset, number) }
+  start.declare_root(array)
+  start.set_layout("array", fields)
+  "{drill(start, (edit _) => {}, (edit _, _) => true)}"
+}
+
+test "junk is skipped in a repeating field, and a field that's named twice counts once" {
+  expect wild_slots([:single(32), :repeating(0, 8), :repeating(8, 16), :single(32)]) == """
+    Drilled 0 of 0 allocations in 1 run: 1 problem.
+
+    wild pointer: "array", with no failure
+      the field at offset 24 points to null + 7 (first of 2 times)
+      replay :clean
+    """
+}
+
+test "junk is wild if a single field names it too" {
+  expect wild_slots([:repeating(0, 8), :single(16)])
+    .contains("offset 16 points to address 0xa5a5a5a5a5a5a5a5 (first of 3 times)")
+}
+
+test "the fields of a block that isn't reached aren't judged" {
+  start = rooted_start()
+  expect found(start.heap, (edit heap) => heap.declare_result(heap.allocate(24, "node")), approve)
+    == []
+}
