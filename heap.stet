@@ -4,7 +4,7 @@
 // half is an offset from that block's start. No number is used twice, so an address that's stale,
 // or strays by under 2 GiB, never lands in a neighbor, and is pinned on the block it was meant for.
 
-part access, memory, pointers, runs, walk
+part access, memory, pointers, reach, runs, walk
 
 import ./fault { Fault }
 import ./labels { Labels }
@@ -59,9 +59,9 @@ spec fn lie_in_order(spans: [Span], end: Int) -> Bool {
 
 spec fn total_size(spans: [Span]) -> Int { spans.sum(span => Int(span.size)) }
 
-// This is all that a declaration needs. A block that's kept may outlive the operation, and so may a
-// root.
-type Mark = freed | must_be_freed | kept | root
+// This is all that a declaration needs. If the roots don't reach it at the end of a run, a block
+// that `must_be_freed` is a leak, and one that `must_be_reached` is cut off.
+type Mark = freed | must_be_freed | must_be_reached | kept | root
 
 // This is for reports. `label` is a position in the heap's list of labels.
 type Block { size: u32, label: u32 }

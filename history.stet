@@ -18,7 +18,7 @@ internal type History {
   claim @run_count == @runs.size
   claim @findings == @runs.flat_map(each => findings_in(each.after))
   claim every each in @runs {
-    each.before.is_at_checkpoint() and each.after.has_reported_all_leaks()
+    each.before.is_at_checkpoint() and each.after.has_reported_all_losses()
   }
 
 internal spec fn History.faults(self) -> [Fault] { @runs.map(each => each.after.fault) }

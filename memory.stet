@@ -90,13 +90,25 @@ spec fn TestHeap.has_reported_bad_access(self, before: TestHeap) -> Bool {
     or @tally.has_added(before.tally, :wild_access, @stage)
 }
 
-// The heap has the other's blocks, labels and contents, and none of its blocks can become a leak.
+// The heap has the other's blocks, labels, layouts, roots and contents. None of its blocks can
+// become a leak, and just those that the roots reach can be cut off.
 internal spec fn TestHeap.starts_like(self, start: TestHeap) -> Bool {
   @capacity == start.capacity
     and @used == start.used
     and @blocks == start.blocks
     and start.labels.texts.is_prefix_of(@labels.texts)
-    and @marks == start.marks.map(mark => if mark is :must_be_freed { Mark.kept } else { mark })
+    and @layouts == start.layouts
+    and @marks.size == start.marks.size
+    and (every index, mark in start.marks {
+      @marks[index]
+        == if mark is :freed | :root {
+          mark
+        } else if @graph().reaches(index) {
+          Mark.must_be_reached
+        } else {
+          Mark.kept
+        }
+    })
     and @has_bytes_of(start)
 }
 
@@ -105,6 +117,7 @@ internal spec fn TestHeap.is_at_checkpoint(self) -> Bool {
     and @blocks == @saved.blocks
     and @spans == @saved.spans
     and @marks == @saved.marks
+    and @layouts == @saved.layouts
     and @pages.bytes == @pages.saved
 }
 

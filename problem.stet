@@ -14,6 +14,7 @@ pub table Kind     | title: Str {
   not_repeatable   | "not repeatable"
   dangling_pointer | "dangling pointer"
   wild_pointer     | "wild pointer"
+  cut_off          | "cut off"
 }
 
 // Whose code was running. The setup is whatever used the heap before the drill.
@@ -27,8 +28,8 @@ pub type Stage = setup | operation | check
 pub data Problem { kind: Kind, label: Text?, stage: Stage, count: Int, detail: Text }
 
 internal fn Problem.describe(self) -> Text {
-  // A leak's detail has its count already.
-  repeats = if @count > 1 and @kind is not :leak {
+  // The detail of a leak, or of blocks that were cut off, has its count already.
+  repeats = if @count > 1 and @kind is not :leak | :cut_off {
     " (first of {@count.with_commas()} times)"
   } else {
     ""

@@ -2,9 +2,9 @@
 
 part of heap
 
-// Says that a block is meant to outlive the operation, so it isn't a leak. Call this in the
-// operation or in the check, for each such block that no root reaches. It covers just that block,
-// and does nothing for null.
+// Says that a block is meant to outlive the operation, so it isn't a leak or cut off. Call this in
+// the operation or in the check, for each such block that no root reaches. It covers just that
+// block, and does nothing for null.
 pub inline fn TestHeap.declare_result(edit self, address: Address) {
   claim @marks
     == if (old self).index_at(address) is some(index) and (old @marks)[index] is not :root {
@@ -20,7 +20,9 @@ pub inline fn TestHeap.declare_result(edit self, address: Address) {
   }
 
   if @index_at(address) is some(index) {
-    if @marks[index] is :must_be_freed { @marks[index] = :kept }
+    mark = @marks[index]
+    if mark is :must_be_freed | :must_be_reached { @marks[index] = :kept }
+    if mark is :must_be_reached and index < @saved.block_count { @remarked.push(index) }
   } else if address != null {
     @report_bad_result(address)
   }
@@ -41,11 +43,13 @@ fn TestHeap.checkpoint(edit self) {
   claim @is_at_checkpoint() and @starts_like(old self)
 
   @pages.checkpoint()
-  for edit mark in @marks {
-    if mark is :must_be_freed { mark = :kept }
+  @roots.retain(index => @marks[index] is :root)
+  walk = @follow_pointers()
+  for index, edit mark in @marks {
+    if mark is :freed | :root { continue }
+    mark = if walk.has_reached(index) { :must_be_reached } else { :kept }
   }
 
-  @roots.retain(index => @marks[index] is :root)
   @saved = Checkpoint {
     block_count: @blocks.size,
     used: @used,
@@ -181,13 +185,13 @@ internal fn TestHeap.begin_check(edit self, fault: Fault) {
 // Whatever uses the heap next is the setup for another run.
 internal fn TestHeap.end_run(edit self, fault: Fault) {
   claim @fault == fault and @stage is :setup
-  claim @has_reported_all_leaks()
+  claim @has_reported_all_losses()
 
   if @stage is not :check or @fault != fault { panic("the check replaced its heap with another") }
   @stage = :setup
   walk = @follow_pointers()
   @report_bad_pointers(walk)
-  @report_leaks(walk)
+  @report_losses(walk)
 }
 
 // The label of the first allocation that the fault refused, if the operation got that far.
@@ -202,106 +206,113 @@ internal fn TestHeap.failed_label(self) -> Text? {
   @labels.texts[request.label]
 }
 
-// Records a problem for each label whose blocks have leaked.
-fn TestHeap.report_leaks(edit self, walk: Walk) {
-  proved require @stage is :setup
-    and every label: Text? { @tally.find(:leak, label, :operation) is none }
-  claim @has_reported_all_leaks()
+// Records a problem for each label whose blocks have leaked, and each whose blocks were cut off.
+fn TestHeap.report_losses(edit self, walk: Walk) {
+  proved require @stage is :setup and every key: (Kind, Text?) {
+    (kind, label) = key
+    kind is not :leak | :cut_off or @tally.find(kind, label, :operation) is none
+  }
+
+  claim @has_reported_all_losses()
   claim @tally.has_all_of(old @tally)
 
-  leaks = @leaks_by_label(walk)
-  for label, leak in leaks {
-    invariant @tally.has_all_of(old @tally)
-    invariant every text: Text {
-      @tally.find(:leak, text, :operation) is none or @has_reported_leaks(text)
-    }
-
-    invariant every number, _ in leaks {
-      _rest.has(number) == (@tally.find(:leak, @labels.texts[number], :operation) is none)
-    }
-
+  losses = @losses_by_label(walk)
+  for (kind, label), loss in losses {
     @tally.add(Problem {
-      kind: :leak,
+      kind,
       label: @labels.texts[label],
       stage: :operation,
-      count: leak.count,
-      detail: leak.describe(),
+      count: loss.count,
+      detail: loss.describe(),
     })
   }
 }
 
-// The block has this label, and it's live although it was the operation's to free.
-spec fn TestHeap.is_leak(self, index: Int, label: Str) -> Bool {
+// The block has this label, and the roots don't reach it, although it was the operation's to free
+// (a leak) or they reached it at the start (cut off).
+spec fn TestHeap.is_lost(self, index: Int, kind: Kind, label: Str) -> Bool {
   0 <= index < @blocks.size
-    and @marks[index] is :must_be_freed
+    and (kind, @marks[index]) is (:leak, :must_be_freed) | (:cut_off, :must_be_reached)
+    and not @graph().reaches(index)
     and @labels.texts[@blocks[index].label] == label
 }
 
-spec fn TestHeap.leak_count(self, label: Str, end: Int) -> Int {
-  range_list(0, end).count(index => @is_leak(index, label))
+spec fn TestHeap.lost_count(self, kind: Kind, label: Str, end: Int) -> Int {
+  range_list(0, end).count(index => @is_lost(index, kind, label))
 }
 
-spec fn TestHeap.leaked_bytes(self, label: Str, end: Int) -> Int {
-  range_list(0, end).sum(index => if @is_leak(index, label) { Int(@blocks[index].size) } else { 0 })
+spec fn TestHeap.lost_bytes(self, kind: Kind, label: Str, end: Int) -> Int {
+  range_list(0, end)
+    .sum(index => if @is_lost(index, kind, label) { Int(@blocks[index].size) } else { 0 })
 }
 
-internal spec fn TestHeap.has_reported_all_leaks(self) -> Bool {
-  every label: Text { @has_reported_leaks(label) }
+internal spec fn TestHeap.has_reported_all_losses(self) -> Bool {
+  every label: Text {
+    @has_reported_losses(:leak, label) and @has_reported_losses(:cut_off, label)
+  }
 }
 
-// The label is reported just if some of its blocks have leaked, with their count and their bytes.
-spec fn TestHeap.has_reported_leaks(self, label: Text) -> Bool {
-  count = @leak_count(label, @blocks.size)
-  problem = @tally.find(:leak, label, :operation) else return count == 0
-  problem.count == count and every leak: Leak {
-    if leak.count == count and leak.bytes == @leaked_bytes(label, @blocks.size) {
-      problem.detail == leak.describe()
+// The label is reported just if some of its blocks were lost, with their count and their bytes.
+spec fn TestHeap.has_reported_losses(self, kind: Kind, label: Text) -> Bool {
+  count = @lost_count(kind, label, @blocks.size)
+  problem = @tally.find(kind, label, :operation) else return count == 0
+  problem.count == count and every loss: Loss {
+    if loss.count == count and loss.bytes == @lost_bytes(kind, label, @blocks.size) {
+      problem.detail == loss.describe()
     }
   }
 }
 
-type Leak { count: Int = 0, bytes: Int = 0 }
+type Loss { count: Int = 0, bytes: Int = 0 }
 
-fn Leak.describe(self) -> Text {
+fn Loss.describe(self) -> Text {
   "lost {@bytes.with_noun("byte", "bytes")} in {@count.with_noun("block", "blocks")}"
 }
 
-fn TestHeap.leaks_by_label(self, walk: Walk) -> Map<u32, Leak> {
-  // A label is named only for a block that's newer than the checkpoint and was never declared.
-  claim every label, _ in result {
-    any index in @saved.block_count..@blocks.size {
-      @blocks[index].label == label and @marks[index] is :must_be_freed
+fn TestHeap.losses_by_label(self, walk: Walk) -> Map<(Kind, u32), Loss> {
+  // A label is named for a leak only if a block that's newer than the checkpoint was never
+  // declared.
+  claim every (kind, label), _ in result {
+    kind is :cut_off or any index in @saved.block_count..@blocks.size {
+      kind is :leak and @blocks[index].label == label and @marks[index] is :must_be_freed
     }
   }
 
   // No leak in the whole heap is left out.
   claim every index, mark in @marks {
-    if mark is :must_be_freed { result.has(@blocks[index].label) }
+    if mark is :must_be_freed and not @graph().reaches(index) {
+      result.has((:leak, @blocks[index].label))
+    }
   }
 
-  claim every _, leak in result { leak.count > 0 }
+  claim every _, loss in result { loss.count > 0 }
   claim @has_summed(result, @blocks.size)
 
-  var leaks = Map<u32, Leak>()
-  for index in @saved.block_count..@marks.size {
-    invariant @has_summed(leaks, index)
+  // Without roots, none of the checkpoint's blocks can be lost.
+  first = if @roots.is_empty() { @saved.block_count } else { 0 }
+  var losses = Map<(Kind, u32), Loss>()
+  for index in first..@marks.size {
+    invariant @has_summed(losses, index)
 
-    if @marks[index] is not :must_be_freed or walk.has_reached(index) { continue }
+    mark = @marks[index]
+    if mark is not :must_be_freed | :must_be_reached or walk.has_reached(index) { continue }
+    kind: Kind = if mark is :must_be_freed { :leak } else { :cut_off }
     block = @blocks[index]
-    edit leak = leaks.get_or_insert(block.label, Leak {})
-    leak.count += 1
-    leak.bytes += block.size
+    edit loss = losses.get_or_insert((kind, block.label), Loss {})
+    loss.count += 1
+    loss.bytes += block.size
   }
 
-  leaks
+  losses
 }
 
-// Each label has the totals of its leaks among the first `end` blocks.
-spec fn TestHeap.has_summed(self, leaks: Map<u32, Leak>, end: Int) -> Bool {
-  every number: u32 {
+// Each label has the totals of its losses among the first `end` blocks.
+spec fn TestHeap.has_summed(self, losses: Map<(Kind, u32), Loss>, end: Int) -> Bool {
+  every key: (Kind, u32) {
+    (kind, number) = key
     if @labels.texts.get(number) is some(label) {
-      leak = leaks.get(number) else Leak {}
-      leak.count == @leak_count(label, end) and leak.bytes == @leaked_bytes(label, end)
+      loss = losses.get(key) else Loss {}
+      loss.count == @lost_count(kind, label, end) and loss.bytes == @lost_bytes(kind, label, end)
     }
   }
 }

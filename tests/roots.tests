@@ -331,3 +331,115 @@ test "the fields of a block that isn't reached aren't judged" {
   expect found(start.heap, (edit heap) => heap.declare_result(heap.allocate(24, "node")), approve)
     == []
 }
+
+const cut_off_node = "cut_off node, lost 24 bytes in 1 block"
+const cut_off_name = "cut_off name, lost 5 bytes in 1 block"
+
+test "freeing a node that's still linked cuts off the rest" {
+  start = rooted_start()
+  problems = found(start.heap, (edit heap) => {
+    node = link_unnamed(edit heap, start)
+    heap.store_int(node + name_field, heap.allocate(5, "name")) catch e {
+      heap.free(node)
+      fail e
+    }
+  }, approve)
+
+  expect problems == at_second_failure([
+    "dangling_pointer list, the field at offset 0 points to offset 0 of a freed block of size 24",
+    cut_off_name,
+    cut_off_node,
+  ])
+}
+
+test "blocks that the roots no longer reach are cut off, unless that run declares them" {
+  var start = rooted_start()
+  _ = start.heap.allocate(8, "spare")
+  start.heap.declare_result(start.name)
+  (result, root, expected) = each<(Address, Address, List<Text>)>(
+    (null, null, ["clean: {cut_off_name}", "clean: {cut_off_node}"]),
+    (start.node, null, ["clean: {cut_off_name}"]),
+    (null, start.node, []),
+  )
+
+  expect expected == found(
+    start.heap,
+    (edit heap) => heap.store_int(start.list, null),
+    (edit heap) => {
+      heap.declare_result(result)
+      heap.declare_root(root)
+      true
+    },
+  )
+}
+
+test "freeing a root, or dropping its layout, cuts off what it reached" {
+  start = rooted_start()
+  should_free = each(false, true)
+  problems = found(start.heap, (edit heap) => {
+    if should_free { heap.free(start.list) } else { heap.set_layout("list", []) }
+  }, approve)
+
+  expect problems == ["clean: {cut_off_name}", "clean: {cut_off_node}"]
+}
+
+test "a resized block is cut off under its new label and size" {
+  var start = TestHeap.new(4096)
+  start.set_layout("vector", [:single(0)])
+  start.set_layout("items", [:repeating(0, 8)])
+  vector = start.allocate(8, "vector")
+  items = start.allocate(32, "items")
+  start.store_int(vector, items)
+  start.store_int(items, start.allocate(5, "name"))
+  start.declare_root(vector)
+
+  label = each("items", "more items")
+  start.set_layout(label, [:repeating(0, 8)])
+  problems = found(start, (edit heap) => {
+    moved = heap.resize(items, 64, label)
+    heap.store_int(moved + 8, heap.allocate(5, "name"))
+    heap.store_int(vector, moved)
+  }, approve)
+
+  expect problems == at_second_failure([
+    "dangling_pointer vector, the field at offset 0 points to offset 0 of a freed block of size 32",
+    cut_off_name,
+    "cut_off {label}, lost 64 bytes in 1 block",
+  ])
+}
+
+test "what the clean run declares doesn't excuse the later runs" {
+  start = rooted_start()
+  is_root = each(true, false)
+  problems = found(start.heap, (edit heap) => {
+    heap.store_int(start.list, null)
+    heap.free(heap.allocate(8, "scratch"))
+    if is_root {
+      heap.declare_root(start.node)
+    } else {
+      for block in [start.node, start.name] { heap.declare_result(block) }
+    }
+  }, approve)
+
+  expect problems == [
+    "once(1): {cut_off_name}",
+    "once(1): {cut_off_node}",
+    "permanent(1): {cut_off_name}",
+    "permanent(1): {cut_off_node}",
+  ]
+}
+
+test "blocks that one replay cut off are spare in a drill of its heap" {
+  start = rooted_start()
+  ended =
+    replay(start.heap, :clean, (edit heap) => heap.store_int(start.list, null), (edit _, _) => true)
+  expect ended.findings.size == 2 and found(ended.heap, (edit _) => {}, approve) == []
+}
+
+test "the report counts the blocks that were cut off, and doesn't call them leaks" {
+  var start = rooted_start()
+  push(edit start.heap, start.list)
+  report = drill(start.heap, (edit heap) => heap.store_int(start.list, null), (edit _, _) => true)
+  expect "{report.groups()[1]}"
+    == "cut off: \"node\", with no failure\n  lost 48 bytes in 2 blocks\n  replay :clean"
+}
