@@ -2,12 +2,13 @@
 // heap has a list of bytes for each block, and is copied whole for each run.
 
 import codec
-import oomdrill { Address, Fault, Finding, Kind, Problem, Stage, TestHeap, junk, null }
+import oomdrill { Address, Fault, Field, Finding, Kind, Problem, Stage, TestHeap, junk, null }
 import sim
 
-// A pointer is a recent block's address, or null if there's none, with something added to it.
+// A pointer is a block's address, or null if there's none, with something added to it. The block is
+// one of the last five, unless it `may_be_old`.
 type Nudge = exact | inside(u8) | before | far(Int)
-data Pointer { age: u8, nudge: Nudge }
+data Pointer { age: u8, nudge: Nudge, may_be_old: Bool = false }
 type Width = Int where 0 <= it <= 3
 
 type Call =
@@ -15,6 +16,9 @@ type Call =
   | resize(Pointer, u8, u8)
   | free(Pointer)
   | declare(Pointer)
+  | declare_root(Pointer)
+  | set_layout(u8, List<Field>)
+  | link(Pointer, Pointer)
   | load(Pointer, Width)
   | store(Pointer, Width, u64)
   | load_bytes(Pointer, i8)
@@ -38,7 +42,8 @@ fn size_of(pick: u8) -> Size { sizes[Int(pick) % sizes.size] }
 fn label_of(pick: u8) -> Text { labels[Int(pick) % labels.size] }
 
 fn Pointer.address(self, known: [Address]) -> Address {
-  base = known.get(known.size - 1 - Int(@age) % 5) else null
+  ages = if @may_be_old { known.size + 1 } else { 5 }
+  base = known.get(known.size - 1 - Int(@age) % ages) else null
   match @nudge {
     :exact => base
     :inside(offset) => base + offset
@@ -63,6 +68,9 @@ fn perform_one(edit heap: TestHeap, call: Call, edit known: List<Address>) -> Te
     }
     :free(at) => heap.free(at.address(known))
     :declare(at) => heap.declare_result(at.address(known))
+    :declare_root(at) => heap.declare_root(at.address(known))
+    :set_layout(label, fields) => heap.set_layout(label_of(label), fields)
+    :link(at, target) => heap.store_int(at.address(known), target.address(known))
     :load(at, width) => {
       address = at.address(known)
       number: u64 = match width {
@@ -96,11 +104,22 @@ fn counting_bytes(count: u8) -> List<u8> { List.filled_by(count, i => u8(i)) }
 // The plain version.
 
 // `start` is where the block would be if all were packed in one list, which decides its pages.
-data PlainBlock { bytes: List<u8>, start: Int, label: Text, is_live: Bool = true, is_kept: Bool }
+data PlainBlock {
+  bytes: List<u8>,
+  start: Int,
+  label: Text,
+  is_live: Bool = true,
+  is_new: Bool,
+  is_result: Bool = false,
+  is_root: Bool = false,
+  was_reached: Bool = false,
+}
+
 data Stopped { why: Text }
 
 data PlainHeap {
   blocks: List<PlainBlock> = [],
+  layouts: Map<Text, List<Field>> = Map(),
   problems: List<Problem> = [],
   stage: Stage = :setup,
   fault: Fault = :clean,
@@ -130,7 +149,16 @@ fn PlainHeap.perform_one(edit self, call: Call, edit known: List<Address>) -> Te
     :free(at) => if at.address(known) != null {
       @release(@freeable(at.address(known))) catch _ {}
     }
-    :declare(at) => @declare(at.address(known))
+    :declare(at) => if @declarable(at.address(known)) is some(index) {
+      @blocks[index].is_result = true
+    }
+    :declare_root(at) => if @declarable(at.address(known)) is some(index) {
+      @blocks[index].is_root = true
+    }
+    :set_layout(label, fields) => @layouts[label_of(label)] = fields
+    :link(at, target) => {
+      @store(at.address(known), 8, i => u64.wrap(target.address(known)).le_bytes()[i])
+    }
     :load(at, width) => return codec.hex(@load(at.address(known), 1 << width))
     :store(at, width, number) => {
       @store(at.address(known), 1 << width, i => number.le_bytes()[i])
@@ -161,8 +189,8 @@ fn PlainHeap.allocate(edit self, size: Size, label: Str) -> Address {
   }
 
   @pack_if_wasteful()
-  is_kept = @stage is not :operation
-  @blocks.push(PlainBlock { bytes: List.filled(size, junk), start: @end, label, is_kept })
+  is_new = @stage is :operation
+  @blocks.push(PlainBlock { bytes: List.filled(size, junk), start: @end, label, is_new })
   @end += size
   @blocks.size << 32
 }
@@ -184,7 +212,8 @@ fn PlainHeap.resize(edit self, address: Address, size: Size, label: Str) -> Addr
   moved = @allocate(size, label)
   before = copy @blocks[index]
   @store(moved, min(size, before.bytes.size), i => before.bytes[i])
-  @blocks[@blocks.size - 1].is_kept = before.is_kept
+  edit block = @blocks[@blocks.size - 1]
+  block = PlainBlock { ..before, bytes: block.bytes, start: block.start, label }
   @release(index)
   moved
 }
@@ -215,16 +244,17 @@ fn PlainHeap.freeable(edit self, address: Address) -> Size {
   fail @stop(:double_free, block.label, "freed a block of size {block.bytes.size} again")
 }
 
-fn PlainHeap.declare(edit self, address: Address) {
-  if address == null { return }
-  (index, offset) =
-    @near(address) else return @report(:bad_result, none, "declared {wild(address)}")
-  block = copy @blocks[index]
-  if offset == 0 and block.is_live {
-    @blocks[index].is_kept = true
-  } else {
-    @report(:bad_result, block.label, "declared {block.place(offset)}")
+fn PlainHeap.declarable(edit self, address: Address) -> Size? {
+  if address == null { return none }
+  (index, offset) = @near(address) else {
+    @report(:bad_result, none, "declared {wild(address)}")
+    return none
   }
+
+  block = copy @blocks[index]
+  if offset == 0 and block.is_live { return index }
+  @report(:bad_result, block.label, "declared {block.place(offset)}")
+  none
 }
 
 fn PlainHeap.locate(edit self, address: Address, count: Int, verb: Str) -> (Size, Int) {
@@ -280,6 +310,60 @@ fn PlainHeap.stop(edit self, kind: Kind, take label: Text?, take detail: Text) -
   Stopped { why: kind.title }
 }
 
+// Returns the offset and the value of each of a block's pointers that isn't null or a spare slot.
+fn PlainHeap.pointers_in(self, block: PlainBlock) -> List<(Int, Address)> {
+  fields = @layouts.get(block.label) else return []
+  var pointers = List<(Int, Address)>()
+  for offset in 0..block.bytes.size - 7 {
+    bytes = block.bytes[offset..offset + 8]
+    is_pointer = fields.any(field => match field {
+      :single(at) => at == offset
+      :repeating(from, step) =>
+        offset >= from and (offset - from) % step == 0 and bytes != [junk; 8]
+    })
+
+    if is_pointer and bytes != [0; 8] { pointers.push((offset, Int.wrap(bytes.load_le64(0)))) }
+  }
+
+  pointers
+}
+
+fn PlainHeap.target_of(self, pointer: Address) -> Size? {
+  (index, offset) = try @near(pointer)
+  if @blocks[index].is_live and 0 <= offset <= @blocks[index].bytes.size { index } else { none }
+}
+
+fn PlainHeap.reached(self) -> Set<Size> {
+  var reached = Set<Size>()
+  for index, block in @blocks {
+    if block.is_live and block.is_root { @reach(index, edit reached) }
+  }
+
+  reached
+}
+
+fn PlainHeap.reach(self, index: Size, edit reached: Set<Size>) {
+  if reached.has(index) { return }
+  reached.add(index)
+  for (_, pointer) in @pointers_in(@blocks[index]) {
+    if @target_of(pointer) is some(target) { @reach(target, edit reached) }
+  }
+}
+
+fn PlainHeap.report_bad_pointers(edit self, block: PlainBlock) {
+  for (offset, pointer) in @pointers_in(block) {
+    if @target_of(pointer) is not none { continue }
+    (is_freed, place) = if @near(pointer) is some((index, distance)) {
+      (not @blocks[index].is_live, @blocks[index].place(distance))
+    } else {
+      (false, wild(pointer))
+    }
+
+    kind: Kind = if is_freed { :dangling_pointer } else { :wild_pointer }
+    @report(kind, block.label, "the field at offset {offset} points to {place}")
+  }
+}
+
 // Returns the heap as a run leaves it.
 fn PlainHeap.after_run(
   self,
@@ -291,16 +375,31 @@ fn PlainHeap.after_run(
   var heap = PlainHeap { ..self, fault, stage: :operation, earlier_blocks: @blocks.size }
   var known = copy start_known
   if fault is not :clean { heap.problems.clear() }
+  reached_at_start = @reached()
+  for index, edit block in heap.blocks {
+    (block.was_reached, block.is_result) = (reached_at_start.has(index), false)
+  }
+
   heap.perform(script.operation, edit known, edit log)
   heap.stage = :check
   heap.perform(script.check, edit known, edit log)
 
-  leaked = heap.blocks.filter(block => block.is_live and not block.is_kept)
-  for label, blocks in leaked.group_by(block => block.label) {
+  heap.stage = :operation
+  reached = heap.reached()
+  var lost = List<PlainBlock>()
+  for index, block in copy heap.blocks {
+    if reached.has(index) {
+      heap.report_bad_pointers(block)
+    } else if block.is_live and not block.is_result and (block.is_new or block.was_reached) {
+      lost.push(block)
+    }
+  }
+
+  for (is_new, label), blocks in lost.group_by(block => (block.is_new, block.label)) {
     bytes = blocks.sum(block => block.bytes.size).with_noun("byte", "bytes")
     detail = "lost {bytes} in {blocks.size.with_noun("block", "blocks")}"
     heap.problems.push(Problem {
-      kind: :leak,
+      kind: if is_new { :leak } else { :cut_off },
       label,
       stage: :operation,
       count: blocks.size,
@@ -311,7 +410,7 @@ fn PlainHeap.after_run(
   heap
 }
 
-data Script { setup: Program, operation: Program, check: Program }
+data Script { setup: List<Call>, operation: List<Call>, check: List<Call> }
 
 fn expect_same_drill(script: Script) {
   var start = TestHeap.new(capacity), start_known = List<Address>(), log = List<Text>()
@@ -352,8 +451,12 @@ fn expect_same_drill(script: Script) {
   })
 }
 
-test "any calls at all get the plain version's answers" (script: Script) {
-  expect_same_drill(script)
+test "any calls at all get the plain version's answers" (
+  setup: Program,
+  operation: Program,
+  check: Program,
+) {
+  expect_same_drill(Script { setup, operation, check })
 }
 
 // Few of the calls above are valid, so these mostly aim at live blocks and at the ends of pages.
@@ -385,4 +488,63 @@ test "so do calls that are mostly valid" (_round: u8) {
     operation: List.filled_by(16, _ => likely_call()),
     check: List.filled_by(4, _ => likely_call()) + reads,
   })
+}
+
+// Few of those give a root anything to reach. These build a tree of nodes with five slots each, and
+// then change it.
+const node_size: u8 = 4
+
+fn any_block() -> Pointer {
+  Pointer { age: u8(Sim.below(256)), nudge: :exact, may_be_old: true }
+}
+
+fn any_slot() -> Pointer {
+  Pointer { ..any_block(), nudge: :inside(u8(8 * Sim.below(5))) }
+}
+
+fn any_label() -> u8 { sim.one_of([0, 0, 0, 1, 1, 2]) }
+
+fn any_layout() -> List<Field> {
+  List.filled_by(Sim.below(4), _ => {
+    offset = sim.one_of([0, 0, 8, 16, 32, 3, 33])
+    if Sim.below(2) == 0 { :single(offset) } else { :repeating(offset, sim.one_of([8, 16, 9])) }
+  })
+}
+
+const newest = Pointer { age: 0, nudge: :exact }
+
+fn new_node() -> List<Call> { [:allocate(node_size, any_label()), :fill(newest, 8, 0)] }
+
+fn any_change() -> List<Call> {
+  match Sim.below(14) {
+    0..=2 => new_node() + [:link(any_slot(), newest)]
+    3 => new_node() + [:link(newest, any_block()), :link(any_slot(), newest)]
+    4 | 5 => [:link(any_slot(), any_block())]
+    6 => [:link(any_slot(), Pointer { ..any_block(), nudge: :inside(u8(39 + Sim.below(3))) })]
+    7 => [:fill(any_slot(), 2, sim.one_of([0, junk]))]
+    8 => [:move_bytes(any_slot(), any_slot(), 8)]
+    9 => [:free(any_block())]
+    10 => [:resize(any_block(), u8(Sim.below(8)), any_label()), :link(any_slot(), newest)]
+    11 => [:declare(any_block())]
+    12 => [:declare_root(any_block())]
+    else => [:set_layout(any_label(), any_layout())]
+  }
+}
+
+fn any_changes(most: Size) -> List<Call> {
+  var calls = List<Call>()
+  for _ in 0..Sim.below(most + 1) { calls.append(any_change()) }
+  calls
+}
+
+test "so do changes to data that has roots" (_round: u16) {
+  var setup = new_node() + [:declare_root(newest), :set_layout(0, [:repeating(0, 8)])]
+  setup.push(:set_layout(1, [:single(0), :single(8), :single(16), :single(24)]))
+  for earlier in 1..Sim.below(24) {
+    slot = Pointer { ..any_slot(), age: u8(1 + Sim.below(earlier)) }
+    setup.append(new_node() + [:link(slot, newest)])
+  }
+
+  setup.append(any_changes(3))
+  expect_same_drill(Script { setup, operation: any_changes(4), check: any_changes(1) })
 }
