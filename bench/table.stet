@@ -1,5 +1,6 @@
 // Drills 2,000 insertions into a chained hash table that has 3,000 entries already. It
-// uses every core, unless it's given the argument `serial`.
+// uses every core, unless it's given the argument `serial`. With the argument `roots`, the table is
+// a root, and there's no check to walk it.
 
 import oomdrill { Address, Report, TestHeap, null }
 
@@ -128,25 +129,35 @@ fn table_of(names: [Text]) -> (TestHeap, Address) {
   (heap, header)
 }
 
-fn drill_table(earlier: Size, added: Size, is_serial: Bool) -> Report {
+fn describe_table(edit heap: TestHeap, header: Address) {
+  heap.set_layout("table", [:single(buckets_field)])
+  heap.set_layout("buckets", [:repeating(0, 8)])
+  heap.set_layout("entry", [:single(next_field), :single(key_field), :single(value_field)])
+  heap.declare_root(header)
+}
+
+fn drill_table(earlier: Size, added: Size, is_serial: Bool, has_roots: Bool = false) -> Report {
   names = key_names(earlier + added)
-  (start, header) = table_of(names[..earlier])
+  var (start, header) = table_of(names[..earlier])
+  if has_roots { describe_table(edit start, header) }
   if is_serial {
     return oomdrill.drill(
       start,
       (edit heap) => insert_all(edit heap, header, names[earlier..]),
-      (edit heap, _) => is_sound(edit heap, header),
+      (edit heap, _) => has_roots or is_sound(edit heap, header),
     )
   }
 
   oomdrill.drill_in_parallel(
     start,
     (edit heap) => insert_all(edit heap, header, names[earlier..]),
-    (edit heap, _) => is_sound(edit heap, header),
+    (edit heap, _) => has_roots or is_sound(edit heap, header),
   )
 }
 
 fn main() {
-  report = drill_table(3000, 2000, Env.args().any(arg => arg == "serial"))
+  args = Env.args()
+  report =
+    drill_table(3000, 2000, args.any(arg => arg == "serial"), args.any(arg => arg == "roots"))
   Console.print("{report}\n{report.pages_restored.with_commas()} pages were restored.")
 }

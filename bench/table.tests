@@ -18,3 +18,7 @@ test "a drill of a small table finds what a fresh copy of the heap does for each
   // The table doubles twice, and each entry's key leaks in both modes.
   expect report.allocations == 3 * 40 + 2 and report.findings.size == 2 * 40
 }
+
+test "roots find just what a check that declares every block does" {
+  expect drill_table(30, 40, each(true, false), has_roots: true) == drill_table(30, 40, true)
+}
