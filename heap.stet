@@ -4,12 +4,12 @@
 // half is an offset from that block's start. No number is used twice, so an address that's stale,
 // or strays by under 2 GiB, never lands in a neighbor, and is pinned on the block it was meant for.
 
-part access, memory, pointers, reach, runs, walk
+part access, memory, pointers, reach, route, runs, walk
 
 import ./fault { Fault }
 import ./labels { Labels }
 import ./layout { Field }
-import ./pages { Pages }
+import ./pages { Pages, page_size }
 import ./problem { Kind, Problem, Stage, Tally }
 
 // Add to an address to reach a block's later bytes. It takes 8 bytes to store one.
@@ -76,6 +76,7 @@ type Checkpoint {
   marks: List<Mark> = [],
   layouts: List<List<Field>> = [],
   root_count: Size = 0,
+  route: Route = Route {},
   blocks: ProofOnly<List<Block>> = proof_only([]),
   spans: ProofOnly<List<Span>> = proof_only([]),
 }

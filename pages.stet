@@ -2,7 +2,7 @@
 // were written since then, and not on how many there are.
 
 // Drilled code mostly writes a few scattered words, so small pages mean less to copy back.
-const page_size = 256
+internal const page_size = 256
 
 internal type Pages {
   internal readonly bytes: List<u8> = [],
@@ -16,7 +16,7 @@ internal type Pages {
 
   // The saved pages that have been written, as a flag for each page and as a list.
   is_touched: List<Bool> = [],
-  touched: List<Size> = [],
+  internal readonly touched: List<Size> = [],
 
   // A page is backed up just before it's first written, and that serves every later restore. Each
   // page has its backup's number, counting from 1, or 0 if it has none.

@@ -6,6 +6,7 @@ part of heap
 // earlier layout of the label. A label without a layout holds no pointers.
 pub fn TestHeap.set_layout(edit self, label: Str, fields: [Field]) {
   number = @labels.number(label)
+  if @layouts.get(number) is some(earlier) and earlier == fields { return }
   @layouts.grow_to(Int(number) + 1, [])
   @layouts[number] = fields
   @has_new_layouts = true
@@ -29,7 +30,30 @@ fn TestHeap.graph(self) -> Graph {
 }
 
 fn TestHeap.follow_pointers(self) -> Walk {
-  if @roots.is_empty() { Walk {} } else { Walk.of_all(@graph(), @roots) }
+  if @roots.is_empty() { return Walk { sure_count: @saved.block_count } }
+
+  // Retracing a page's blocks takes about as long as following 16 pointers.
+  has_changed_much = @pages.touched.size + @remarked.size > 8 + @saved.route.links.size / 16
+  if @saved.root_count == 0 or @has_new_layouts or has_changed_much {
+    return Walk.of_all(@graph(), @roots)
+  }
+
+  @saved.route.retrace(@graph(), @roots, @changed_blocks())
+}
+
+// Lists the checkpoint's blocks that have been freed since, or that lie on a page that was written.
+fn TestHeap.changed_blocks(self) -> List<Size> {
+  var changed = @remarked.filter(index => @marks[index] is :freed)
+  spans = @spans[..@saved.block_count]
+  for page in @pages.touched {
+    first = spans.partition_point(span => Int(span.start) + span.size <= page * page_size)
+    for index in first..spans.size {
+      if spans[index].start >= (page + 1) * page_size { break }
+      changed.push(index)
+    }
+  }
+
+  changed
 }
 
 // The fields that have one kind of bad pointer, in blocks of one label.

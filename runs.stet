@@ -44,10 +44,10 @@ fn TestHeap.checkpoint(edit self) {
 
   @pages.checkpoint()
   @roots.retain(index => @marks[index] is :root)
-  walk = @follow_pointers()
+  route = if @roots.is_empty() { Route {} } else { Route.of(@graph(), @roots) }
   for index, edit mark in @marks {
     if mark is :freed | :root { continue }
-    mark = if walk.has_reached(index) { :must_be_reached } else { :kept }
+    mark = if route.statuses.get(index) is some(:presumed) { :must_be_reached } else { :kept }
   }
 
   @saved = Checkpoint {
@@ -56,6 +56,7 @@ fn TestHeap.checkpoint(edit self) {
     marks: @marks,
     layouts: @layouts,
     root_count: @roots.size,
+    route,
     blocks: proof_only(@blocks),
     spans: proof_only(@spans),
   }
@@ -288,10 +289,8 @@ fn TestHeap.losses_by_label(self, walk: Walk) -> Map<(Kind, u32), Loss> {
   claim every _, loss in result { loss.count > 0 }
   claim @has_summed(result, @blocks.size)
 
-  // Without roots, none of the checkpoint's blocks can be lost.
-  first = if @roots.is_empty() { @saved.block_count } else { 0 }
   var losses = Map<(Kind, u32), Loss>()
-  for index in first..@marks.size {
+  for index in walk.sure_count..@marks.size {
     invariant @has_summed(losses, index)
 
     mark = @marks[index]

@@ -12,8 +12,12 @@ fn Graph.fields_of(self, index: Size) -> [Field] {
   if label < @layouts.size { @layouts[label] } else { [] }
 }
 
-// An `unseen_leaf` only has to be marked when it's reached, since it has no fields to read.
-type Status = freed | unseen | unseen_leaf | reached
+// An `unseen_leaf` only has to be marked when it's reached, since it has no fields to read. A block
+// is `presumed` to be reached if it was at the start, and is only read if it may have changed.
+type Status = freed | unseen | presumed_changed | unseen_leaf | presumed | reached
+
+// One block's pointer to another.
+type Link { holder: u32, target: u32 }
 
 inline fn Graph.first_status(self, index: Size) -> Status {
   if @marks[index] is :freed { return :freed }
@@ -30,24 +34,34 @@ type Walk {
 
   // The address of each field that holds a bad pointer, as often as its layout names it.
   bad_fields: List<Address> = [],
+
+  // Each good pointer, in the order that they were read. Only the starting heap's are kept.
+  links: List<Link> = [],
+  keeps_links: Bool = false,
+
+  // None of the blocks before this index is lost.
+  sure_count: Size = 0,
 }
 
-fn Walk.of_all(graph: Graph, roots: [Size]) -> Walk {
-  var walk = Walk { statuses: List.filled_by(graph.marks.size, index => graph.first_status(index)) }
+fn Walk.of_all(graph: Graph, roots: [Size], keeps_links: Bool = false) -> Walk {
+  statuses = List.filled_by(graph.marks.size, index => graph.first_status(index))
+  var walk = Walk { statuses, keeps_links }
   for root in roots { walk.reach(root) }
   walk.spread(graph)
   walk
 }
 
-fn Walk.has_reached(self, index: Size) -> Bool { @statuses.get(index) is some(:reached) }
+fn Walk.has_reached(self, index: Size) -> Bool {
+  @statuses.get(index) is some(:presumed | :reached)
+}
 
 inline fn Walk.reach(edit self, index: Size) {
   match @statuses[index] {
-    :unseen => {
+    :unseen | :presumed_changed => {
       @statuses[index] = :reached
       @visits.push(u32(index))
     }
-    :unseen_leaf => @statuses[index] = :reached
+    :unseen_leaf | :presumed => @statuses[index] = :reached
     :freed | :reached => {}
   }
 }
@@ -81,6 +95,10 @@ inline fn Walk.follow(edit self, graph: Graph, holder: Size, offset: Size, point
   if 0 <= index < @statuses.size
       and @statuses[index] is not :freed
       and offset_of(pointer) <= graph.spans[index].size {
+    if @keeps_links {
+      @links.push(Link { holder: u32(holder), target: u32(index) })
+    }
+
     @reach(index)
   } else {
     @bad_fields.push(address_of(holder) + offset)

@@ -492,8 +492,6 @@ test "so do calls that are mostly valid" (_round: u8) {
 
 // Few of those give a root anything to reach. These build a tree of nodes with five slots each, and
 // then change it.
-const node_size: u8 = 4
-
 fn any_block() -> Pointer {
   Pointer { age: u8(Sim.below(256)), nudge: :exact, may_be_old: true }
 }
@@ -513,7 +511,10 @@ fn any_layout() -> List<Field> {
 
 const newest = Pointer { age: 0, nudge: :exact }
 
-fn new_node() -> List<Call> { [:allocate(node_size, any_label()), :fill(newest, 8, 0)] }
+// A node has 40 bytes or 250, so a write may or may not touch its neighbors' pages.
+fn new_node() -> List<Call> {
+  [:allocate(sim.one_of([4, 5]), any_label()), :fill(newest, 8, 0)]
+}
 
 fn any_change() -> List<Call> {
   match Sim.below(14) {

@@ -443,3 +443,50 @@ test "the report counts the blocks that were cut off, and doesn't call them leak
   expect "{report.groups()[1]}"
     == "cut off: \"node\", with no failure\n  lost 48 bytes in 2 blocks\n  replay :clean"
 }
+
+// Four nodes in a list, with a page between each two, so that a write to one leaves the others out
+// of the run's walk. The last two point at each other, and a second root may point at the third.
+fn spread_out_start(has_second_root: Bool) -> (TestHeap, List<Address>) {
+  var heap = TestHeap.new(4096)
+  heap.set_layout("node", [:single(next_field), :single(name_field)])
+  nodes = List.filled_by(5, _ => {
+    _ = heap.allocate(512, "spacer")
+    new_node(edit heap, null, null)
+  })
+
+  for (from, to) in [(0, 1), (1, 2), (2, 3), (3, 2), (4, 2)] {
+    heap.store_int(nodes[from], nodes[to])
+  }
+
+  heap.declare_root(nodes[0])
+  if has_second_root { heap.declare_root(nodes[4]) }
+  (heap, nodes)
+}
+
+test "a cycle that's cut off doesn't keep itself reached, even if the run wrote to it" {
+  (start, nodes) = spread_out_start(false)
+  written = each(1, 2, 3)
+  problems = found(start, (edit heap) => {
+    heap.store_int(nodes[0] + next_field, null)
+    heap.store_int(nodes[written] + number_field, 1)
+  }, approve)
+
+  expect problems == ["clean: cut_off node, lost 72 bytes in 3 blocks"]
+}
+
+test "a pointer that the run didn't touch still reaches a block, or dangles" {
+  (start, nodes) = spread_out_start(true)
+  expect found(start, (edit heap) => heap.store_int(nodes[4] + next_field, null), approve) == []
+  expect found(start, (edit heap) => heap.free(nodes[3]), approve) == [
+    "clean: dangling_pointer node, the field at offset 0 points to offset 0 of a freed block of size 24",
+  ]
+}
+
+test "a pointer that's wild at the start is judged by each run's blocks" {
+  var (start, nodes) = spread_out_start(false)
+  var trial = start.duplicate()
+  start.store_int(nodes[3] + name_field, trial.allocate(5, "name"))
+  expect found(start, (edit heap) => _ = heap.allocate(5, "name"), approve)
+      .map(line => line.cut(',').0)
+    == ["once(1): wild_pointer node", "permanent(1): wild_pointer node"]
+}
