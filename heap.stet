@@ -61,7 +61,7 @@ spec fn total_size(spans: [Span]) -> Int { spans.sum(span => Int(span.size)) }
 
 // This is all that a declaration needs. If the roots don't reach it at the end of a run, a block
 // that `must_be_freed` is a leak, and one that `must_be_reached` is cut off.
-type Mark = freed | must_be_freed | must_be_reached | kept | root
+type Mark = freed | must_be_freed | kept | must_be_reached | root
 
 // This is for reports. `label` is a position in the heap's list of labels.
 type Block { size: u32, label: u32 }
@@ -76,7 +76,10 @@ type Checkpoint {
   marks: List<Mark> = [],
   layouts: List<List<Field>> = [],
   root_count: Size = 0,
-  route: Route = Route {},
+
+  // There's none without roots. It can be large, so the heap's duplicates share it.
+  route: Frozen<Route>? = none,
+
   blocks: ProofOnly<List<Block>> = proof_only([]),
   spans: ProofOnly<List<Span>> = proof_only([]),
 }

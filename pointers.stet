@@ -33,12 +33,13 @@ fn TestHeap.follow_pointers(self) -> Walk {
   if @roots.is_empty() { return Walk { sure_count: @saved.block_count } }
 
   // Retracing a page's blocks takes about as long as following 16 pointers.
-  has_changed_much = @pages.touched.size + @remarked.size > 8 + @saved.route.links.size / 16
-  if @saved.root_count == 0 or @has_new_layouts or has_changed_much {
-    return Walk.of_all(@graph(), @roots)
+  if @saved.route is some(route)
+      and not @has_new_layouts
+      and @pages.touched.size + @remarked.size <= 8 + route.links.size / 16 {
+    return route.retrace(@graph(), @roots, @changed_blocks())
   }
 
-  @saved.route.retrace(@graph(), @roots, @changed_blocks())
+  Walk.of_all(@graph(), @roots)
 }
 
 // Lists the checkpoint's blocks that have been freed since, or that lie on a page that was written.
@@ -61,6 +62,8 @@ type BadFields { first: Address, count: Int = 0 }
 
 // Records a problem for each kind of bad pointer, and each label whose blocks hold one.
 fn TestHeap.report_bad_pointers(edit self, walk: Walk) {
+  if walk.bad_fields.is_empty() { return }
+
   // Sorting also keeps the report from depending on the route that the walk took.
   var fields = walk.bad_fields.sorted()
   fields.dedup()

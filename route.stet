@@ -9,10 +9,10 @@ type LinkRange { first: u32, end: u32 }
 
 // What the walk of the starting heap found. The blocks that it reached are `presumed`.
 type Route {
-  statuses: List<Status> = [],
-  links: List<Link> = [],
-  ranges: List<LinkRange> = [],
-  bad_fields: List<Address> = [],
+  statuses: List<Status>,
+  links: List<Link>,
+  ranges: List<LinkRange>,
+  bad_fields: List<Address>,
 }
 
 fn Route.of(graph: Graph, roots: [Size]) -> Route {
@@ -36,7 +36,7 @@ fn Route.of(graph: Graph, roots: [Size]) -> Route {
 // to list each of its blocks that may have been written or freed.
 fn Route.retrace(self, graph: Graph, roots: [Size], take changed: List<Size>) -> Walk {
   var walk = Walk { statuses: copy @statuses, sure_count: @statuses.size }
-  for index in @statuses.size..graph.marks.size { walk.statuses.push(graph.first_status(index)) }
+  walk.add_new_blocks(graph)
 
   // A bad pointer has to be judged again, since a new block may have its address.
   for field in @bad_fields { changed.push((field >> 32) - 1) }

@@ -20,12 +20,23 @@ pub inline fn TestHeap.declare_result(edit self, address: Address) {
   }
 
   if @index_at(address) is some(index) {
-    mark = @marks[index]
-    if mark is :must_be_freed | :must_be_reached { @marks[index] = :kept }
-    if mark is :must_be_reached and index < @saved.block_count { @remarked.push(index) }
+    // A branch between these two would be hard to predict, and a check may come here for each
+    // block.
+    if @marks[index] is :must_be_freed | :kept {
+      @marks[index] = :kept
+    } else {
+      @keep_reached(index)
+    }
   } else if address != null {
     @report_bad_result(address)
   }
+}
+
+fn TestHeap.keep_reached(edit self, index: Size) {
+  hint.no_inline()
+  if @marks[index] is not :must_be_reached { return }
+  @marks[index] = :kept
+  if index < @saved.block_count { @remarked.push(index) }
 }
 
 fn TestHeap.report_bad_result(edit self, address: Address) {
@@ -44,10 +55,19 @@ fn TestHeap.checkpoint(edit self) {
 
   @pages.checkpoint()
   @roots.retain(index => @marks[index] is :root)
-  route = if @roots.is_empty() { Route {} } else { Route.of(@graph(), @roots) }
+  route: Frozen<Route>? = if @roots.is_empty() {
+    none
+  } else {
+    Frozen.of(Route.of(@graph(), @roots))
+  }
+
   for index, edit mark in @marks {
     if mark is :freed | :root { continue }
-    mark = if route.statuses.get(index) is some(:presumed) { :must_be_reached } else { :kept }
+    mark = if route is some(found) and found.statuses[index] is :presumed {
+      :must_be_reached
+    } else {
+      :kept
+    }
   }
 
   @saved = Checkpoint {
@@ -290,7 +310,7 @@ fn TestHeap.losses_by_label(self, walk: Walk) -> Map<(Kind, u32), Loss> {
   claim @has_summed(result, @blocks.size)
 
   var losses = Map<(Kind, u32), Loss>()
-  for index in walk.sure_count..@marks.size {
+  for index in walk.first_unreached()..@marks.size {
     invariant @has_summed(losses, index)
 
     mark = @marks[index]

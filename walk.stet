@@ -2,6 +2,8 @@
 
 part of heap
 
+import hint
+
 const junk_pointer: Address = Int.wrap(u64(junk) * 0x0101_0101_0101_0101)
 
 // All that a walk needs to know of a heap.
@@ -18,11 +20,6 @@ type Status = freed | unseen | presumed_changed | unseen_leaf | presumed | reach
 
 // One block's pointer to another.
 type Link { holder: u32, target: u32 }
-
-inline fn Graph.first_status(self, index: Size) -> Status {
-  if @marks[index] is :freed { return :freed }
-  if @fields_of(index).is_empty() { :unseen_leaf } else { :unseen }
-}
 
 // A walk goes breadth first, so a long list takes no stack.
 type Walk {
@@ -44,26 +41,38 @@ type Walk {
 }
 
 fn Walk.of_all(graph: Graph, roots: [Size], keeps_links: Bool = false) -> Walk {
-  statuses = List.filled_by(graph.marks.size, index => graph.first_status(index))
-  var walk = Walk { statuses, keeps_links }
+  var walk = Walk { keeps_links }
+  walk.add_new_blocks(graph)
   for root in roots { walk.reach(root) }
   walk.spread(graph)
   walk
+}
+
+// Gives a status to each block that has none yet.
+fn Walk.add_new_blocks(edit self, graph: Graph) {
+  first = @statuses.size
+  @statuses.grow_to(graph.marks.size, :freed)
+  for index in first..graph.marks.size {
+    if graph.marks[index] is :freed { continue }
+    @statuses[index] = if graph.fields_of(index).is_empty() { :unseen_leaf } else { :unseen }
+  }
 }
 
 fn Walk.has_reached(self, index: Size) -> Bool {
   @statuses.get(index) is some(:presumed | :reached)
 }
 
+// Nearly every block is reached as a rule, and a search passes over those faster than a loop can.
+fn Walk.first_unreached(self) -> Size {
+  rest = @statuses.last_items(max(0, @statuses.size - @sure_count))
+  @sure_count + min(rest.find(:unseen) else rest.size, rest.find(:unseen_leaf) else rest.size)
+}
+
 inline fn Walk.reach(edit self, index: Size) {
-  match @statuses[index] {
-    :unseen | :presumed_changed => {
-      @statuses[index] = :reached
-      @visits.push(u32(index))
-    }
-    :unseen_leaf | :presumed => @statuses[index] = :reached
-    :freed | :reached => {}
-  }
+  status = @statuses[index]
+  if status is :freed { return }
+  @statuses[index] = :reached
+  if status is :unseen | :presumed_changed { @visits.push(u32(index)) }
 }
 
 // Reads the fields of each block that's waiting, and of each that those lead to.
@@ -77,15 +86,27 @@ fn Walk.spread(edit self, graph: Graph) {
         :single(offset) => if offset <= contents.size - 8 {
           @follow(graph, holder, offset, Int.wrap(contents.load_le64(offset)))
         }
-        :repeating(first, step) => for offset in first..contents.size - 7 by step {
-          // An array has spare slots, which were never written.
-          pointer = Int.wrap(contents.load_le64(offset))
-          if pointer != junk_pointer { @follow(graph, holder, offset, pointer) }
-        }
+        :repeating(first, step) => @follow_array(graph, holder, contents, first, step)
       }
     }
 
     @done += 1
+  }
+}
+
+fn Walk.follow_array(
+  edit self,
+  graph: Graph,
+  holder: Size,
+  contents: [u8],
+  first: layout.Offset,
+  step: layout.Step,
+) {
+  hint.no_inline()
+  for offset in first..contents.size - 7 by step {
+    // An array has spare slots, which were never written.
+    pointer = Int.wrap(contents.load_le64(offset))
+    if pointer != junk_pointer { @follow(graph, holder, offset, pointer) }
   }
 }
 
@@ -94,13 +115,14 @@ inline fn Walk.follow(edit self, graph: Graph, holder: Size, offset: Size, point
   index = (pointer >> 32) - 1
   if 0 <= index < @statuses.size
       and @statuses[index] is not :freed
-      and offset_of(pointer) <= graph.spans[index].size {
+      and (offset_of(pointer) == 0 or offset_of(pointer) <= graph.spans[index].size) {
     if @keeps_links {
       @links.push(Link { holder: u32(holder), target: u32(index) })
     }
 
     @reach(index)
   } else {
+    hint.cold_path()
     @bad_fields.push(address_of(holder) + offset)
   }
 }
