@@ -5,6 +5,7 @@
 // or strays by under 2 GiB, never lands in a neighbor, and is pinned on the block it was meant for.
 
 part access, memory, pointers, reach, route, runs, walk
+part proofs/reach, proofs/route, proofs/walk
 
 import ./fault { Fault }
 import ./labels { Labels }
@@ -57,11 +58,27 @@ spec fn lie_in_order(spans: [Span], end: Int) -> Bool {
   }
 }
 
+// The list has each root, and otherwise only blocks that have been freed.
+spec fn are_roots(roots: [Size], marks: [Mark]) -> Bool {
+  (every root in roots { marks.get(root) is some(:root | :freed) })
+    and every index, mark in marks { mark is not :root or roots.has(index) }
+}
+
 spec fn total_size(spans: [Span]) -> Int { spans.sum(span => Int(span.size)) }
 
 // This is all that a declaration needs. If the roots don't reach it at the end of a run, a block
 // that `must_be_freed` is a leak, and one that `must_be_reached` is cut off.
 type Mark = freed | must_be_freed | kept | must_be_reached | root
+
+// A block can be declared or freed, and neither is ever taken back in the same run.
+spec fn may_become(earlier: Mark, later: Mark) -> Bool {
+  later == earlier or match later {
+    :freed => true
+    :root => earlier is not :freed
+    :kept => earlier is :must_be_freed | :must_be_reached
+    :must_be_freed | :must_be_reached => false
+  }
+}
 
 // This is for reports. `label` is a position in the heap's list of labels.
 type Block { size: u32, label: u32 }
@@ -135,7 +152,7 @@ pub type TestHeap {
   internal readonly tally: Tally = Tally.new(),
   no_copy: NoCopy<Text>? = none,
 }
-  claim @spans.size == @blocks.size and @marks.size == @blocks.size
+  claim @spans.size == @blocks.size and @marks.size == @blocks.size and @blocks.size < 1 << 31
   claim @saved.block_count <= @blocks.size and @saved.blocks.size == @saved.block_count
   claim @saved.spans.size == @saved.block_count and @saved.marks.size == @saved.block_count
   claim every block in @blocks { block.label < @labels.texts.size }
@@ -158,8 +175,22 @@ pub type TestHeap {
   claim lie_in_order(@spans, @pages.bytes.size) and lie_in_order(@saved.spans, @pages.saved_size)
   claim every index in @saved.block_count..@spans.size { @spans[index].start >= @pages.saved_size }
 
-  // Only the end of a run reports leaks.
-  claim @stage is :setup or every label: Text? { @tally.find(:leak, label, :operation) is none }
+  // Only the end of a run reports lost blocks and bad pointers.
+  claim @stage is :setup or every key: (Kind, Text?) {
+    key.0 is not :leak | :cut_off | :dangling_pointer | :wild_pointer
+      or @tally.find(key.0, key.1, :operation) is none
+  }
+
+  // The list of roots agrees with the marks, and its first part with the checkpoint's.
+  claim are_roots(@roots, @marks) and @saved.root_count <= @roots.size
+  claim are_roots(@roots[..@saved.root_count], @saved.marks)
+  claim @has_new_layouts or @layouts == @saved.layouts
+
+  // The route is the checkpoint's, and has each block that can be cut off.
+  claim if @saved.route is some(route) { @saved.root_count > 0 and route.is_of(@saved_graph()) }
+  claim every index, mark in @saved.marks {
+    mark is not :must_be_reached or (@saved.route is some(route) and route.has(index))
+  }
 
   // The count of bytes in use is right, and positions stay within their limit.
   claim @used == total_size(@spans) and @used <= @capacity
@@ -173,15 +204,14 @@ pub type TestHeap {
     @saved.marks[index] is not :must_be_freed
       and @blocks[index] == @saved.blocks[index]
       and @spans[index].start == @saved.spans[index].start
-      and @marks[index] is not :must_be_freed
+      and may_become(@saved.marks[index], @marks[index])
       and (@marks[index] == @saved.marks[index] or @remarked.has(index))
   }
 
-  // A declaration lasts until the block is freed or the heap is restored.
+  // A declaration, of a result or of a root, lasts until the block is freed or the heap is
+  // restored.
   claim every pub method except [restore] {
-    every index, mark in old @marks {
-      index < @marks.size and (@marks[index] is not :must_be_freed or mark is :must_be_freed)
-    }
+    every index, mark in old @marks { index < @marks.size and may_become(mark, @marks[index]) }
   }
 
   // Drilled code can't change its fault or its stage, and only its allocations are counted.
@@ -213,7 +243,8 @@ pub type TestHeap {
     if fails { @has_reported_bad_access(old self) } else { identical(@tally, old @tally) }
   }
 
-  // A block keeps its size and its label.
+  // A block keeps its size and its label, and a label keeps its layout until it's given another.
+  claim every pub method except [restore, set_layout] { @layouts == old @layouts }
   claim every pub method except [restore] { (old @blocks).is_prefix_of(@blocks) }
 
   // The methods that are left out say for themselves what they do to the marks and the contents.
@@ -520,14 +551,14 @@ fn describe_wild(address: Address) -> Text {
 }
 
 internal fn TestHeap.report(edit self, kind: Kind, take label: Text?, take detail: Text) {
-  proved require kind is not :leak
+  proved require kind is not :leak | :cut_off | :dangling_pointer | :wild_pointer
   claim @tally.has_added(old @tally, kind, @stage) and @tally.count_of(kind, @stage) > 0
 
   @tally.add(Problem { kind, label, stage: @stage, count: 1, detail })
 }
 
 fn TestHeap.report_block(edit self, kind: Kind, block: Block, take detail: Text) {
-  proved require kind is not :leak
+  proved require kind is not :leak | :cut_off | :dangling_pointer | :wild_pointer
 
   @report(kind, @labels.texts[block.label], detail)
 }

@@ -18,7 +18,9 @@ internal type History {
   claim @run_count == @runs.size
   claim @findings == @runs.flat_map(each => findings_in(each.after))
   claim every each in @runs {
-    each.before.is_at_checkpoint() and each.after.has_reported_all_losses()
+    each.before.is_at_checkpoint()
+      and each.after.has_reported_all_losses()
+      and each.after.has_reported_bad_pointers()
   }
 
 internal spec fn History.faults(self) -> [Fault] { @runs.map(each => each.after.fault) }

@@ -95,7 +95,9 @@ pub fn replay<R: Owned, E: Shown>(
     check,
   ]
   claim result.findings == run.findings_in(result.heap)
-  claim result.heap.fault == fault and result.heap.has_reported_all_losses()
+  claim result.heap.fault == fault
+    and result.heap.has_reported_all_losses()
+    and result.heap.has_reported_bad_pointers()
 
   var heap = start.copy_for_runs()
   run.run(edit heap, fault, none, operation, check)

@@ -5,6 +5,12 @@ part of heap
 // Says where the pointers are in each block that has this label, old or new. This replaces any
 // earlier layout of the label. A label without a layout holds no pointers.
 pub fn TestHeap.set_layout(edit self, label: Str, fields: [Field]) {
+  claim @labels.texts.has(label)
+  claim every number, text in @labels.texts {
+    layout_in(@layouts, number)
+      == if text == label { fields } else { layout_in(old @layouts, number) }
+  }
+
   number = @labels.number(label)
   if @layouts.get(number) is some(earlier) and earlier == fields { return }
   @layouts.grow_to(Int(number) + 1, [])
@@ -15,6 +21,19 @@ pub fn TestHeap.set_layout(edit self, label: Str, fields: [Field]) {
 // Says that pointers are to be followed from this block, for as long as it's live. No block that
 // they reach is a leak. It does nothing for null.
 pub fn TestHeap.declare_root(edit self, address: Address) {
+  claim @marks
+    == if (old self).index_at(address) is some(index) {
+      (old @marks).with_item_at(index, :root)
+    } else {
+      old @marks
+    }
+
+  claim if address == null or (old self).index_at(address) is not none {
+    identical(@tally, old @tally)
+  } else {
+    @tally.has_added(old @tally, :bad_result, @stage)
+  }
+
   if @index_at(address) is some(index) {
     if @marks[index] is :root { return }
     @marks[index] = :root
@@ -30,23 +49,47 @@ fn TestHeap.graph(self) -> Graph {
 }
 
 fn TestHeap.follow_pointers(self) -> Walk {
-  if @roots.is_empty() { return Walk { sure_count: @saved.block_count } }
+  claim @is_walked(result)
+
+  if @roots.is_empty() {
+    proof @graph().reaches_nothing()
+    return Walk { sure_count: @saved.block_count }
+  }
 
   // Retracing a page's blocks takes about as long as following 16 pointers.
   if @saved.route is some(route)
       and not @has_new_layouts
       and @pages.touched.size + @remarked.size <= 8 + route.links.size / 16 {
-    return route.retrace(@graph(), @roots, @changed_blocks())
+    changed = @changed_blocks(route)
+    proof route.still_fits(@saved_graph(), @graph(), changed)
+    return route.retrace(@graph(), @roots, changed)
   }
 
   Walk.of_all(@graph(), @roots)
 }
 
 // Lists the checkpoint's blocks that have been freed since, or that lie on a page that was written.
-fn TestHeap.changed_blocks(self) -> List<Size> {
+fn TestHeap.changed_blocks(self, route: Route) -> List<Size> {
+  proved require route.is_of(@saved_graph())
+  claim route.lists_changes(@saved_graph(), @graph(), result)
+
   var changed = @remarked.filter(index => @marks[index] is :freed)
+
+  // A bad pointer has to be judged again, since a new block may have its address.
+  for field in route.bad_fields { changed.push((field >> 32) - 1) }
+
   spans = @spans[..@saved.block_count]
-  for page in @pages.touched {
+  spec listed = changed
+  for done, page in @pages.touched {
+    invariant listed.is_prefix_of(changed) and every index in changed { index < spans.size }
+    invariant every earlier in @pages.touched[..done] {
+      every index, span in spans {
+        changed.has(index)
+          or span.start + span.size <= earlier * page_size
+          or span.start >= (earlier + 1) * page_size
+      }
+    }
+
     first = spans.partition_point(span => Int(span.start) + span.size <= page * page_size)
     for index in first..spans.size {
       if spans[index].start >= (page + 1) * page_size { break }
@@ -62,19 +105,31 @@ type BadFields { first: Address, count: Int = 0 }
 
 // Records a problem for each kind of bad pointer, and each label whose blocks hold one.
 fn TestHeap.report_bad_pointers(edit self, walk: Walk) {
-  if walk.bad_fields.is_empty() { return }
-
-  // Sorting also keeps the report from depending on the route that the walk took.
-  var fields = walk.bad_fields.sorted()
-  fields.dedup()
-
-  var groups = Map<(Kind, u32), BadFields>()
-  for field in fields {
-    key = (@bad_pointer_kind(@pointer_in(field)), @blocks[(field >> 32) - 1].label)
-    groups.get_or_insert(key, BadFields { first: field }).count += 1
+  proved require walk.is_complete(@graph())
+  proved require @stage is :setup and every key: (Kind, Text?) {
+    key.0 is not :dangling_pointer | :wild_pointer or @tally.find(key.0, key.1, :operation) is none
   }
 
+  claim @has_reported_bad_pointers()
+  claim @tally.has_all_of(old @tally)
+    and @tally.differs_only_in(old @tally, :dangling_pointer, :wild_pointer)
+
+  if walk.bad_fields.is_empty() { return }
+
+  groups = @bad_fields_by_label(walk)
   for (kind, label), group in groups {
+    invariant @tally.has_all_of(old @tally)
+      and @tally.differs_only_in(old @tally, :dangling_pointer, :wild_pointer)
+    invariant every key: (Kind, Text) {
+      key.0 is not :dangling_pointer | :wild_pointer
+        or @tally.find(key.0, key.1, :operation) is none
+        or any field: Address { @has_bad_pointer(field, key.0, key.1) }
+    }
+
+    invariant every key, _ in groups {
+      _rest.has(key) or @tally.find(key.0, @labels.texts[key.1], :operation) is not none
+    }
+
     target = @describe_place(@pointer_in(group.first))
     @tally.add(Problem {
       kind,
@@ -83,6 +138,43 @@ fn TestHeap.report_bad_pointers(edit self, walk: Walk) {
       count: group.count,
       detail: "the field at offset {offset_of(group.first)} points to {target}",
     })
+  }
+}
+
+fn TestHeap.bad_fields_by_label(self, walk: Walk) -> Map<(Kind, u32), BadFields> {
+  proved require walk.is_complete(@graph())
+  claim @are_bad_groups(result)
+  claim every field in walk.bad_fields { @has_group_of(result, field) }
+
+  // Sorting also keeps the report from depending on the route that the walk took.
+  var fields = walk.bad_fields.sorted()
+  fields.dedup()
+
+  var groups = Map<(Kind, u32), BadFields>()
+  for done, field in fields {
+    invariant @are_bad_groups(groups)
+    invariant every earlier in fields[..done] { @has_group_of(groups, earlier) }
+
+    prove @graph().is_bad_field(field)
+    key = (@bad_pointer_kind(@pointer_in(field)), @blocks[(field >> 32) - 1].label)
+    prove @has_bad_pointer(field, key.0, @labels.texts[key.1])
+    groups.get_or_insert(key, BadFields { first: field }).count += 1
+  }
+
+  groups
+}
+
+spec fn TestHeap.are_bad_groups(self, groups: Map<(Kind, u32), BadFields>) -> Bool {
+  every (kind, label), group in groups {
+    group.count > 0
+      and label < @labels.texts.size
+      and @has_bad_pointer(group.first, kind, @labels.texts[label])
+  }
+}
+
+spec fn TestHeap.has_group_of(self, groups: Map<(Kind, u32), BadFields>, field: Int) -> Bool {
+  any (kind, label), _ in groups {
+    @has_bad_pointer(field, kind, @labels.texts.get(label) else "")
   }
 }
 

@@ -78,6 +78,15 @@ internal spec fn Tally.has_all_of(self, earlier: Tally) -> Bool {
   }
 }
 
+// Since `earlier`, only the operation's problems of these two kinds can have changed.
+internal spec fn Tally.differs_only_in(self, earlier: Tally, one: Kind, other: Kind) -> Bool {
+  every key: (Kind, Text?, Stage) {
+    (kind, label, stage) = key
+    ((kind == one or kind == other) and stage is :operation)
+      or @find(kind, label, stage) == earlier.find(kind, label, stage)
+  }
+}
+
 // Each problem that `earlier` has from the setup is still here.
 internal spec fn Tally.has_setup_of(self, earlier: Tally) -> Bool {
   every key: (Kind, Text?) {

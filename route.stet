@@ -14,12 +14,32 @@ type Route {
   ranges: List<LinkRange>,
   bad_fields: List<Address>,
 }
+  claim @ranges.size == @statuses.size
+  claim every status in @statuses { status is not :presumed_changed | :reached }
+  claim every range in @ranges { range.end <= @links.size }
+  claim every at, link in @links {
+    @statuses.get(link.holder) is some(:presumed)
+      and @statuses.get(link.target) is some(:presumed)
+      and @ranges[link.holder].first <= at < @ranges[link.holder].end
+  }
 
 fn Route.of(graph: Graph, roots: [Size]) -> Route {
+  proved require are_roots(roots, graph.marks)
+  claim result.is_of(graph)
+
   Walk { statuses, links, bad_fields, .. } = Walk.of_all(graph, roots, keeps_links: true)
   var ranges =
     List.filled(statuses.size, LinkRange { first: u32(links.size), end: u32(links.size) })
   for at, link in links {
+    invariant ranges.size == statuses.size and every index, range in ranges {
+      range.end <= links.size
+        and (range.first == links.size or links.get(range.first)?.holder == index)
+    }
+
+    invariant every earlier, other in links[..at] {
+      ranges[other.holder].first <= earlier < ranges[other.holder].end
+    }
+
     edit range = ranges[link.holder]
     range = LinkRange { first: min(range.first, u32(at)), end: u32(at + 1) }
   }
@@ -33,47 +53,107 @@ fn Route.of(graph: Graph, roots: [Size]) -> Route {
 }
 
 // Reaches the same blocks as `Walk.of_all`. The layouts have to be the route's, and `changed` has
-// to list each of its blocks that may have been written or freed.
+// to list each block that may have been written or freed, or that had a bad pointer.
 fn Route.retrace(self, graph: Graph, roots: [Size], take changed: List<Size>) -> Walk {
-  var walk = Walk { statuses: copy @statuses, sure_count: @statuses.size }
-  walk.add_new_blocks(graph)
-
-  // A bad pointer has to be judged again, since a new block may have its address.
-  for field in @bad_fields { changed.push((field >> 32) - 1) }
-  for index in changed {
-    if graph.marks[index] is :freed {
-      walk.statuses[index] = :freed
-      walk.sure_count = 0
-    } else if walk.statuses[index] is :presumed {
-      walk.statuses[index] = :presumed_changed
-    }
-  }
-
-  for root in roots { walk.reach(root) }
-  walk.spread(graph)
+  proved require are_roots(roots, graph.marks) and @fits(graph, changed)
+  claim result.is_complete(graph)
+  claim result.sure_count <= @statuses.size
+  claim every index in 0..result.sure_count { not @has(index) or result.has_reached(index) }
 
   // In the route's order, a block comes after those that first led to it. So if it's still presumed
   // at its turn, it really is reached.
   changed.sort_by_int(index => Int(@ranges[index].first))
   changed.dedup()
-  for index in changed {
+
+  var walk = @presume(graph, changed)
+  walk.reach_roots(graph, roots)
+  for done, index in changed {
+    invariant @is_tracked(walk, graph) and walk.has_reached_roots(graph)
+    invariant @is_supported(walk, graph, changed[done..])
+
     if walk.statuses[index] is :presumed_changed {
+      proof @presumes_rightly(walk, graph, changed[done..], index)
       walk.reach(index)
       walk.spread(graph)
     }
 
+    prove @is_tracked(walk, graph) and @is_supported(walk, graph, changed[done..])
     @doubt_targets(edit walk, index)
   }
 
+  prove every index, status in walk.statuses {
+    if status is :presumed { graph.reaches(index) }
+  } by {
+    @presumes_rightly(walk, graph, [], index)
+  }
+
   if walk.sure_count == 0 { @reread_holders(edit walk, graph) }
+  proof @is_retraced(walk, graph)
+  walk
+}
+
+// Starts a walk that presumes all of the route's live blocks.
+fn Route.presume(self, graph: Graph, changed: [Size]) -> Walk {
+  proved require @fits(graph, changed)
+  claim @is_tracked(result, graph) and @is_supported(result, graph, changed)
+
+  var walk = Walk { statuses: copy @statuses, sure_count: @statuses.size }
+  for done, index in changed {
+    invariant walk.statuses.size == @statuses.size
+      and (walk.sure_count == 0 or walk.sure_count == @statuses.size)
+    invariant every other, status in @statuses {
+      if not changed[..done].has(other) {
+        walk.statuses[other] == status
+      } else if graph.is_live(other) {
+        walk.statuses[other] == if status is :presumed { Status.presumed_changed } else { status }
+      } else {
+        walk.statuses[other] is :freed and (status is not :presumed or walk.sure_count == 0)
+      }
+    }
+
+    if graph.marks[index] is :freed {
+      if @statuses[index] is :presumed { walk.sure_count = 0 }
+      walk.statuses[index] = :freed
+    } else if walk.statuses[index] is :presumed {
+      walk.statuses[index] = :presumed_changed
+    }
+  }
+
+  walk.add_new_blocks(graph)
   walk
 }
 
 // Stops presuming the blocks that a changed one led to, if nothing has been seen to point at them.
 fn Route.doubt_targets(self, edit walk: Walk, changed: Size) {
+  proved require changed < @statuses.size <= walk.statuses.size
+  claim walk.has_only_doubted(old walk)
+  claim every at, link in @links {
+    if @supports(walk, at) {
+      link.holder != changed and walk.statuses[link.holder] == (old walk).statuses[link.holder]
+    }
+  }
+
   var doubted = List<Size>(), holder = changed
   loop {
+    invariant walk.has_only_doubted(old walk) and holder < @statuses.size
+    invariant every index in doubted { index < @statuses.size }
+    invariant every at, link in @links {
+      if @supports(walk, at) and link.holder != holder and not doubted.has(link.holder) {
+        link.holder != changed and walk.statuses[link.holder] == (old walk).statuses[link.holder]
+      }
+    }
+
     for at in Int(@ranges[holder].first)..@ranges[holder].end {
+      invariant walk.has_only_doubted(old walk)
+      invariant every index in doubted { index < @statuses.size }
+      invariant every other, link in @links {
+        if @supports(walk, other)
+            and (link.holder != holder or other < at)
+            and not doubted.has(link.holder) {
+          link.holder != changed and walk.statuses[link.holder] == (old walk).statuses[link.holder]
+        }
+      }
+
       target = @links[at].target
 
       // A block whose own links come first was reached some other way.
@@ -90,10 +170,32 @@ fn Route.doubt_targets(self, edit walk: Walk, changed: Size) {
 
 // A block that hasn't changed may still point at one that's been doubted or freed.
 fn Route.reread_holders(self, edit walk: Walk, graph: Graph) {
-  for link in @links {
+  proved require @is_tracked(walk, graph)
+  proved require every index, status in walk.statuses {
+    status is not :presumed_changed and (status is not :presumed or graph.reaches(index))
+  }
+
+  claim @is_tracked(walk, graph) and @has_no_loose_ends(walk) and walk.extends(old walk)
+
+  for done, link in @links {
+    invariant walk.is_sound(graph) and walk.has_read_visits(graph) and walk.extends(old walk)
+    invariant every index in 0..walk.statuses.size {
+      walk.has_reached(index) == (old walk).has_reached(index)
+    }
+
+    invariant every earlier in @links[..done] {
+      not walk.has_reached(earlier.holder)
+        or walk.has_queued(earlier.holder)
+        or walk.has_reached(earlier.target)
+    }
+
     if walk.statuses[link.target] is :unseen | :freed
-        and walk.statuses[link.holder] is :presumed | :reached {
-      if walk.visits.last() != link.holder { walk.visits.push(link.holder) }
+        and walk.has_reached(link.holder)
+        and walk.visits.last() != link.holder {
+      spec before = walk
+      walk.statuses[link.holder] = :reached
+      walk.visits.push(link.holder)
+      proof walk.keeps_followed(before, graph)
     }
   }
 

@@ -53,14 +53,10 @@ fn TestHeap.checkpoint(edit self) {
   proved require @pages.bytes.size <= @max_position / 2
   claim @is_at_checkpoint() and @starts_like(old self)
 
+  spec before = @graph()
+  roots = @roots.filter(index => @marks[index] is :root)
+  route: Frozen<Route>? = if roots.is_empty() { none } else { Frozen.of(Route.of(@graph(), roots)) }
   @pages.checkpoint()
-  @roots.retain(index => @marks[index] is :root)
-  route: Frozen<Route>? = if @roots.is_empty() {
-    none
-  } else {
-    Frozen.of(Route.of(@graph(), @roots))
-  }
-
   for index, edit mark in @marks {
     if mark is :freed | :root { continue }
     mark = if route is some(found) and found.statuses[index] is :presumed {
@@ -70,6 +66,9 @@ fn TestHeap.checkpoint(edit self) {
     }
   }
 
+  spec after = Graph { ..before, marks: @marks }
+  proof if route is some(found) { found.is_of_like(before, after) } else { after.reaches_nothing() }
+  @roots = roots
   @saved = Checkpoint {
     block_count: @blocks.size,
     used: @used,
@@ -116,6 +115,7 @@ fn TestHeap.packed_copy(self) -> TestHeap {
     pages,
     spans,
     saved: Checkpoint {},
+    has_new_layouts: true,
     remarked: [],
     garbage: 0,
     no_copy: none,
@@ -206,7 +206,7 @@ internal fn TestHeap.begin_check(edit self, fault: Fault) {
 // Whatever uses the heap next is the setup for another run.
 internal fn TestHeap.end_run(edit self, fault: Fault) {
   claim @fault == fault and @stage is :setup
-  claim @has_reported_all_losses()
+  claim @has_reported_all_losses() and @has_reported_bad_pointers()
 
   if @stage is not :check or @fault != fault { panic("the check replaced its heap with another") }
   @stage = :setup
@@ -234,11 +234,23 @@ fn TestHeap.report_losses(edit self, walk: Walk) {
     kind is not :leak | :cut_off or @tally.find(kind, label, :operation) is none
   }
 
+  proved require @is_walked(walk)
   claim @has_reported_all_losses()
-  claim @tally.has_all_of(old @tally)
+  claim @tally.has_all_of(old @tally) and @tally.differs_only_in(old @tally, :leak, :cut_off)
 
   losses = @losses_by_label(walk)
   for (kind, label), loss in losses {
+    invariant @tally.has_all_of(old @tally) and @tally.differs_only_in(old @tally, :leak, :cut_off)
+    invariant every key: (Kind, Text) {
+      key.0 is not :leak | :cut_off
+        or @tally.find(key.0, key.1, :operation) is none
+        or @has_reported_losses(key.0, key.1)
+    }
+
+    invariant every key, _ in losses {
+      _rest.has(key) == (@tally.find(key.0, @labels.texts[key.1], :operation) is none)
+    }
+
     @tally.add(Problem {
       kind,
       label: @labels.texts[label],
@@ -247,6 +259,17 @@ fn TestHeap.report_losses(edit self, walk: Walk) {
       detail: loss.describe(),
     })
   }
+
+  prove every key: (Kind, Text) {
+    if key.0 is :leak | :cut_off and @tally.find(key.0, key.1, :operation) is none {
+      @lost_count(key.0, key.1, @blocks.size) == 0
+    }
+  } by {
+    prove every index in 0..@blocks.size { not @is_lost(index, key.0, key.1) }
+  }
+
+  prove every label: Text { @has_reported_losses(:leak, label) }
+  prove every label: Text { @has_reported_losses(:cut_off, label) }
 }
 
 // The block has this label, and the roots don't reach it, although it was the operation's to free
@@ -291,6 +314,8 @@ fn Loss.describe(self) -> Text {
 }
 
 fn TestHeap.losses_by_label(self, walk: Walk) -> Map<(Kind, u32), Loss> {
+  proved require @is_walked(walk)
+
   // A label is named for a leak only if a block that's newer than the checkpoint was never
   // declared.
   claim every (kind, label), _ in result {
@@ -299,14 +324,14 @@ fn TestHeap.losses_by_label(self, walk: Walk) -> Map<(Kind, u32), Loss> {
     }
   }
 
-  // No leak in the whole heap is left out.
+  // No lost block in the whole heap is left out.
   claim every index, mark in @marks {
-    if mark is :must_be_freed and not @graph().reaches(index) {
-      result.has((:leak, @blocks[index].label))
+    if mark is :must_be_freed | :must_be_reached and not @graph().reaches(index) {
+      result.has((if mark is :must_be_freed { :leak } else { :cut_off }, @blocks[index].label))
     }
   }
 
-  claim every _, loss in result { loss.count > 0 }
+  claim every (_, label), loss in result { label < @labels.texts.size and loss.count > 0 }
   claim @has_summed(result, @blocks.size)
 
   var losses = Map<(Kind, u32), Loss>()

@@ -8,6 +8,8 @@ const junk_pointer: Address = Int.wrap(u64(junk) * 0x0101_0101_0101_0101)
 
 // All that a walk needs to know of a heap.
 type Graph { bytes: [u8], blocks: [Block], spans: [Span], marks: [Mark], layouts: [List<Field>] }
+  claim @spans.size == @blocks.size and @marks.size == @blocks.size and @blocks.size < 1 << 31
+  claim every span in @spans { span.start + span.size <= @bytes.size }
 
 fn Graph.fields_of(self, index: Size) -> [Field] {
   label = @blocks[index].label
@@ -41,15 +43,54 @@ type Walk {
 }
 
 fn Walk.of_all(graph: Graph, roots: [Size], keeps_links: Bool = false) -> Walk {
+  proved require are_roots(roots, graph.marks)
+  claim result.is_complete(graph) and result.sure_count == 0
+  claim result.is_sound(graph) and result.has_found_all(graph) and result.keeps_links == keeps_links
+  claim every index, status in result.statuses {
+    status is not :presumed | :presumed_changed
+      and (status is not :reached or result.has_read(graph, index))
+  }
+
   var walk = Walk { keeps_links }
   walk.add_new_blocks(graph)
-  for root in roots { walk.reach(root) }
-  walk.spread(graph)
+  spec first = walk
+  walk.reach_roots(graph, roots)
+  prove every index, status in walk.statuses {
+    status is not :reached or walk.has_read(graph, index)
+  }
+
+  proof graph.reaches_only(walk.statuses.map(status => status is :reached))
   walk
+}
+
+fn Walk.reach_roots(edit self, graph: Graph, roots: [Size]) {
+  proved require are_roots(roots, graph.marks) and @is_ready(graph)
+  claim @is_ready(graph) and @extends(old self)
+  claim every index, status in @statuses { status is :reached or not graph.is_root(index) }
+
+  for done, root in roots {
+    invariant @is_sound(graph)
+      and @has_found_all(graph)
+      and @extends(old self)
+      and @done == old @done
+    invariant every earlier in roots[..done] { @statuses[earlier] is :reached | :freed }
+
+    proof if graph.is_root(root) { graph.reaches_root(root) }
+    @reach(root)
+  }
+
+  proof @keeps_followed(old self, graph)
+  @spread(graph)
 }
 
 // Gives a status to each block that has none yet.
 fn Walk.add_new_blocks(edit self, graph: Graph) {
+  proved require @statuses.size <= graph.marks.size
+  claim @statuses.size == graph.marks.size and (old @statuses).is_prefix_of(@statuses)
+  claim every index in (old @statuses).size..@statuses.size {
+    graph.may_start_as(index, @statuses[index])
+  }
+
   first = @statuses.size
   @statuses.grow_to(graph.marks.size, :freed)
   for index in first..graph.marks.size {
@@ -77,20 +118,49 @@ inline fn Walk.reach(edit self, index: Size) {
 
 // Reads the fields of each block that's waiting, and of each that those lead to.
 fn Walk.spread(edit self, graph: Graph) {
+  proved require @is_sound(graph) and @has_found_all(graph) and @has_read_visits(graph)
+  claim @is_ready(graph) and @extends(old self)
+
   while @done < @visits.size {
-    holder = @visits[@done]
-    span = graph.spans[holder]
-    contents = graph.bytes[span.start..Int(span.start) + span.size]
-    for field in graph.fields_of(holder) {
-      match field {
-        :single(offset) => if offset <= contents.size - 8 {
-          @follow(graph, holder, offset, Int.wrap(contents.load_le64(offset)))
-        }
-        :repeating(first, step) => @follow_array(graph, holder, contents, first, step)
-      }
+    invariant @is_sound(graph) and @has_found_all(graph) and @has_read_visits(graph)
+    invariant @extends(old self)
+
+    spec before = self
+    @read_block(graph, @visits[@done])
+    proof @keeps_followed(before, graph)
+    @done += 1
+  }
+}
+
+inline fn Walk.read_block(edit self, graph: Graph, holder: Size) {
+  proved require @is_sound(graph)
+    and @has_found_all(graph)
+    and @statuses.get(holder) is some(:reached)
+  claim @is_sound(graph) and @has_found_all(graph) and @extends(old self) and @done == old @done
+  claim @has_read(graph, holder)
+
+  span = graph.spans[holder]
+  contents = graph.bytes[span.start..Int(span.start) + span.size]
+  for done, field in graph.fields_of(holder) {
+    invariant @is_sound(graph)
+      and @has_found_all(graph)
+      and @extends(old self)
+      and @done == old @done
+    invariant every earlier in graph.layout_of(holder)[..done] {
+      @has_read_field(graph, holder, earlier)
     }
 
-    @done += 1
+    spec before = self
+    match field {
+      :single(offset) => if offset <= contents.size - 8 {
+        pointer = Int.wrap(contents.load_le64(offset))
+        prove pointer == graph.pointer_at(holder, offset)
+        @follow(graph, holder, offset, pointer)
+      }
+      :repeating(first, step) => @follow_array(graph, holder, contents, first, step)
+    }
+
+    proof @keeps_followed(before, graph)
   }
 }
 
@@ -102,20 +172,56 @@ fn Walk.follow_array(
   first: layout.Offset,
   step: layout.Step,
 ) {
+  proved require @is_sound(graph)
+    and @has_found_all(graph)
+    and @statuses.get(holder) is some(:reached)
+  proved require graph.layout_of(holder).has(:repeating(first, step))
+  proved require contents
+    == graph.bytes[graph.spans[holder].start..graph.spans[holder].start + graph.spans[holder].size]
+  claim @is_sound(graph) and @has_found_all(graph) and @extends(old self) and @done == old @done
+  claim @has_read_field(graph, holder, :repeating(first, step))
+
   hint.no_inline()
   for offset in first..contents.size - 7 by step {
+    invariant @is_sound(graph)
+      and @has_found_all(graph)
+      and @extends(old self)
+      and @done == old @done
+    invariant every earlier in 0..offset {
+      if graph.has_pointer_in(holder, :repeating(first, step), earlier) {
+        @has_followed(graph, holder, earlier)
+      }
+    }
+
+    spec before = self
+    prove every later in offset + 1..offset + step { (later - first) % step != 0 } by {
+      lies_between_steps(offset - first, later - first, step)
+    }
+
     // An array has spare slots, which were never written.
     pointer = Int.wrap(contents.load_le64(offset))
+    prove pointer == graph.pointer_at(holder, offset)
     if pointer != junk_pointer { @follow(graph, holder, offset, pointer) }
+    proof @keeps_followed(before, graph)
   }
 }
 
 inline fn Walk.follow(edit self, graph: Graph, holder: Size, offset: Size, pointer: Address) {
+  proved require @is_sound(graph)
+    and @has_found_all(graph)
+    and @statuses.get(holder) is some(:reached)
+  proved require pointer == graph.pointer_at(holder, offset)
+  proved require pointer == null or graph.has_pointer(holder, offset)
+  claim @is_sound(graph) and @has_found_all(graph) and @extends(old self) and @done == old @done
+  claim pointer == null or @has_followed(graph, holder, offset)
+
   if pointer == null { return }
   index = (pointer >> 32) - 1
   if 0 <= index < @statuses.size
       and @statuses[index] is not :freed
       and (offset_of(pointer) == 0 or offset_of(pointer) <= graph.spans[index].size) {
+    prove graph.is_good(pointer) and index == block_index(pointer)
+    proof graph.reaches_next(holder, index)
     if @keeps_links {
       @links.push(Link { holder: u32(holder), target: u32(index) })
     }
@@ -123,6 +229,7 @@ inline fn Walk.follow(edit self, graph: Graph, holder: Size, offset: Size, point
     @reach(index)
   } else {
     hint.cold_path()
+    prove not graph.is_good(pointer)
     @bad_fields.push(address_of(holder) + offset)
   }
 }
