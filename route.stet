@@ -31,11 +31,6 @@ fn Route.of(graph: Graph, roots: [Size]) -> Route {
   var ranges =
     List.filled(statuses.size, LinkRange { first: u32(links.size), end: u32(links.size) })
   for at, link in links {
-    invariant ranges.size == statuses.size and every index, range in ranges {
-      range.end <= links.size
-        and (range.first == links.size or links.get(range.first)?.holder == index)
-    }
-
     invariant every earlier, other in links[..at] {
       ranges[other.holder].first <= earlier < ranges[other.holder].end
     }
@@ -77,10 +72,10 @@ fn Route.retrace(self, graph: Graph, roots: [Size], take changed: List<Size>) ->
       walk.spread(graph)
     }
 
-    prove @is_tracked(walk, graph) and @is_supported(walk, graph, changed[done..])
     @doubt_targets(edit walk, index)
   }
 
+  // Every changed block has had its turn, so whatever is still presumed is reached.
   prove every index, status in walk.statuses {
     if status is :presumed { graph.reaches(index) }
   } by {
@@ -135,17 +130,7 @@ fn Route.doubt_targets(self, edit walk: Walk, changed: Size) {
 
   var doubted = List<Size>(), holder = changed
   loop {
-    invariant walk.has_only_doubted(old walk) and holder < @statuses.size
-    invariant every index in doubted { index < @statuses.size }
-    invariant every at, link in @links {
-      if @supports(walk, at) and link.holder != holder and not doubted.has(link.holder) {
-        link.holder != changed and walk.statuses[link.holder] == (old walk).statuses[link.holder]
-      }
-    }
-
     for at in Int(@ranges[holder].first)..@ranges[holder].end {
-      invariant walk.has_only_doubted(old walk)
-      invariant every index in doubted { index < @statuses.size }
       invariant every other, link in @links {
         if @supports(walk, other)
             and (link.holder != holder or other < at)
@@ -179,10 +164,6 @@ fn Route.reread_holders(self, edit walk: Walk, graph: Graph) {
 
   for done, link in @links {
     invariant walk.is_sound(graph) and walk.has_read_visits(graph) and walk.extends(old walk)
-    invariant every index in 0..walk.statuses.size {
-      walk.has_reached(index) == (old walk).has_reached(index)
-    }
-
     invariant every earlier in @links[..done] {
       not walk.has_reached(earlier.holder)
         or walk.has_queued(earlier.holder)
@@ -192,10 +173,8 @@ fn Route.reread_holders(self, edit walk: Walk, graph: Graph) {
     if walk.statuses[link.target] is :unseen | :freed
         and walk.has_reached(link.holder)
         and walk.visits.last() != link.holder {
-      spec before = walk
       walk.statuses[link.holder] = :reached
       walk.visits.push(link.holder)
-      proof walk.keeps_followed(before, graph)
     }
   }
 

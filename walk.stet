@@ -53,7 +53,6 @@ fn Walk.of_all(graph: Graph, roots: [Size], keeps_links: Bool = false) -> Walk {
 
   var walk = Walk { keeps_links }
   walk.add_new_blocks(graph)
-  spec first = walk
   walk.reach_roots(graph, roots)
   prove every index, status in walk.statuses {
     status is not :reached or walk.has_read(graph, index)
@@ -68,18 +67,7 @@ fn Walk.reach_roots(edit self, graph: Graph, roots: [Size]) {
   claim @is_ready(graph) and @extends(old self)
   claim every index, status in @statuses { status is :reached or not graph.is_root(index) }
 
-  for done, root in roots {
-    invariant @is_sound(graph)
-      and @has_found_all(graph)
-      and @extends(old self)
-      and @done == old @done
-    invariant every earlier in roots[..done] { @statuses[earlier] is :reached | :freed }
-
-    proof if graph.is_root(root) { graph.reaches_root(root) }
-    @reach(root)
-  }
-
-  proof @keeps_followed(old self, graph)
+  for root in roots { @reach(root) }
   @spread(graph)
 }
 
@@ -123,11 +111,8 @@ fn Walk.spread(edit self, graph: Graph) {
 
   while @done < @visits.size {
     invariant @is_sound(graph) and @has_found_all(graph) and @has_read_visits(graph)
-    invariant @extends(old self)
 
-    spec before = self
     @read_block(graph, @visits[@done])
-    proof @keeps_followed(before, graph)
     @done += 1
   }
 }
@@ -142,25 +127,17 @@ inline fn Walk.read_block(edit self, graph: Graph, holder: Size) {
   span = graph.spans[holder]
   contents = graph.bytes[span.start..Int(span.start) + span.size]
   for done, field in graph.fields_of(holder) {
-    invariant @is_sound(graph)
-      and @has_found_all(graph)
-      and @extends(old self)
-      and @done == old @done
     invariant every earlier in graph.layout_of(holder)[..done] {
       @has_read_field(graph, holder, earlier)
     }
 
-    spec before = self
     match field {
       :single(offset) => if offset <= contents.size - 8 {
         pointer = Int.wrap(contents.load_le64(offset))
-        prove pointer == graph.pointer_at(holder, offset)
         @follow(graph, holder, offset, pointer)
       }
       :repeating(first, step) => @follow_array(graph, holder, contents, first, step)
     }
-
-    proof @keeps_followed(before, graph)
   }
 }
 
@@ -183,26 +160,19 @@ fn Walk.follow_array(
 
   hint.no_inline()
   for offset in first..contents.size - 7 by step {
-    invariant @is_sound(graph)
-      and @has_found_all(graph)
-      and @extends(old self)
-      and @done == old @done
     invariant every earlier in 0..offset {
       if graph.has_pointer_in(holder, :repeating(first, step), earlier) {
         @has_followed(graph, holder, earlier)
       }
     }
 
-    spec before = self
     prove every later in offset + 1..offset + step { (later - first) % step != 0 } by {
       lies_between_steps(offset - first, later - first, step)
     }
 
     // An array has spare slots, which were never written.
     pointer = Int.wrap(contents.load_le64(offset))
-    prove pointer == graph.pointer_at(holder, offset)
     if pointer != junk_pointer { @follow(graph, holder, offset, pointer) }
-    proof @keeps_followed(before, graph)
   }
 }
 
@@ -220,7 +190,6 @@ inline fn Walk.follow(edit self, graph: Graph, holder: Size, offset: Size, point
   if 0 <= index < @statuses.size
       and @statuses[index] is not :freed
       and (offset_of(pointer) == 0 or offset_of(pointer) <= graph.spans[index].size) {
-    prove graph.is_good(pointer) and index == block_index(pointer)
     proof graph.reaches_next(holder, index)
     if @keeps_links {
       @links.push(Link { holder: u32(holder), target: u32(index) })
@@ -229,7 +198,6 @@ inline fn Walk.follow(edit self, graph: Graph, holder: Size, offset: Size, point
     @reach(index)
   } else {
     hint.cold_path()
-    prove not graph.is_good(pointer)
     @bad_fields.push(address_of(holder) + offset)
   }
 }

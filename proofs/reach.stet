@@ -10,8 +10,6 @@ proof fn Graph.reaches_in(self, index: Int, hops: Hops) {
 proof fn Graph.reaches_root(self, index: Int) {
   require @is_root(index)
   claim @reaches(index)
-
-  @reaches_in(index, Hops { count: 0 })
 }
 
 proof fn Graph.reaches_next(self, holder: Int, target: Int) {
@@ -109,6 +107,7 @@ proof fn Graph.reaches_like(self, other: Graph) {
     other.reaches_root(index)
   }
 
+  // What the other heap reaches is closed under this one's pointers.
   prove every holder in 0..@marks.size {
     every target in 0..@marks.size {
       if other.reaches(holder) and @points_at(holder, target) { other.reaches(target) }
@@ -117,6 +116,7 @@ proof fn Graph.reaches_like(self, other: Graph) {
     other.reaches_next(holder, target)
   }
 
+  // So it includes all that this one reaches.
   @reaches_only(range_list(0, @marks.size).map(index => other.reaches(index)))
 }
 

@@ -101,7 +101,6 @@ proof fn Route.presumes_rightly(self, walk: Walk, graph: Graph, pending: [Size],
   prove every at, link in @links {
     if link.target == index and at < @ranges[index].first { graph.reaches(index) }
   } by {
-    prove @supports(walk, at) and not pending.has(link.holder)
     if walk.statuses[link.holder] is :presumed {
       @presumes_rightly(walk, graph, pending, link.holder)
     }
@@ -135,12 +134,6 @@ proof fn Route.is_retraced(self, walk: Walk, graph: Graph) {
           walk.has_followed(graph, holder, offset)
         }
       }
-    }
-  } by {
-    if walk.has_queued(holder) {
-      prove walk.has_read(graph, holder)
-    } else if walk.has_reached(holder) and graph.has_pointer(holder, offset) {
-      prove @describes(graph, holder)
     }
   }
 
@@ -233,7 +226,6 @@ proof fn Route.still_fits(self, start: Graph, graph: Graph, changed: [Size]) {
       graph.pointer_at(index, offset) == start.pointer_at(index, offset)
     }
 
-    prove graph.layout_of(index) == start.layout_of(index)
     prove every offset: Int {
       graph.has_pointer(index, offset) == start.has_pointer(index, offset)
     }
@@ -245,9 +237,7 @@ proof fn Route.still_fits(self, start: Graph, graph: Graph, changed: [Size]) {
       }
     } by {
       spec field = (index + 1) * addresses_per_block + offset
-      prove block_index(field) == index and field % addresses_per_block == offset
       prove not @bad_fields.has(field)
-      prove not start.is_bad_field(field)
     }
   }
 }

@@ -81,15 +81,6 @@ spec fn Walk.has_queued(self, index: Int) -> Bool {
   any visit in @visits { visit == index }
 }
 
-proof fn Walk.keeps_followed(self, earlier: Walk, graph: Graph) {
-  require @extends(earlier)
-  claim every holder: Int {
-    every offset: Int {
-      if earlier.has_followed(graph, holder, offset) { @has_followed(graph, holder, offset) }
-    }
-  }
-}
-
 // The walk is right so far, and no block is waiting to be read.
 spec fn Walk.is_ready(self, graph: Graph) -> Bool {
   @is_sound(graph) and @has_found_all(graph) and @has_read_visits(graph) and @done == @visits.size
