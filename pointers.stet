@@ -85,15 +85,28 @@ fn TestHeap.changed_blocks(self, route: Route) -> List<Size> {
     invariant every earlier in @pages.touched[..done] {
       every index, span in spans {
         changed.has(index)
+          or span.size == 0
           or span.start + span.size <= earlier * page_size
           or span.start >= (earlier + 1) * page_size
       }
     }
 
-    first = spans.partition_point(span => Int(span.start) + span.size <= page * page_size)
-    for index in first..spans.size {
-      if spans[index].start >= (page + 1) * page_size { break }
+    // Each block is searched for, since any number of freed ones may lie at one position.
+    var at = page * page_size
+    spec before = changed
+    loop {
+      invariant before.is_prefix_of(changed) and every index in changed { index < spans.size }
+      invariant every index, span in spans {
+        changed.has(index)
+          or span.size == 0
+          or span.start + span.size <= page * page_size
+          or span.start + span.size > at
+      }
+
+      index = spans.partition_point(span => Int(span.start) + span.size <= at)
+      if index == spans.size or spans[index].start >= (page + 1) * page_size { break }
       changed.push(index)
+      at = Int(spans[index].start) + spans[index].size
     }
   }
 

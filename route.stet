@@ -16,7 +16,7 @@ type Route {
 }
   claim @ranges.size == @statuses.size
   claim every status in @statuses { status is not :presumed_changed | :reached }
-  claim every range in @ranges { range.end <= @links.size }
+  claim every range in @ranges { range.first <= range.end <= @links.size }
   claim every at, link in @links {
     @statuses.get(link.holder) is some(:presumed)
       and @statuses.get(link.target) is some(:presumed)
@@ -92,7 +92,9 @@ fn Route.presume(self, graph: Graph, changed: [Size]) -> Walk {
   proved require @fits(graph, changed)
   claim @is_tracked(result, graph) and @is_supported(result, graph, changed)
 
-  var walk = Walk { statuses: copy @statuses, sure_count: @statuses.size }
+  var walk = Walk { sure_count: @statuses.size }
+  walk.statuses.reserve(graph.marks.size)
+  walk.statuses.extend(@statuses)
   for done, index in changed {
     invariant walk.statuses.size == @statuses.size
       and (walk.sure_count == 0 or walk.sure_count == @statuses.size)
@@ -130,7 +132,10 @@ fn Route.doubt_targets(self, edit walk: Walk, changed: Size) {
 
   var doubted = List<Size>(), holder = changed
   loop {
-    for at in Int(@ranges[holder].first)..@ranges[holder].end {
+    // As a rule there's nothing to doubt, and this search is faster than the loop.
+    (first, end) = (Int(@ranges[holder].first), Int(@ranges[holder].end))
+    unsure = @links[first..end].find_where(link => walk.statuses[link.target] is not :reached)
+    for at in first + (unsure else end - first)..end {
       invariant every other, link in @links {
         if @supports(walk, other)
             and (link.holder != holder or other < at)

@@ -52,6 +52,7 @@ fn Walk.of_all(graph: Graph, roots: [Size], keeps_links: Bool = false) -> Walk {
   }
 
   var walk = Walk { keeps_links }
+  if keeps_links { walk.links.reserve(graph.marks.size) }
   walk.add_new_blocks(graph)
   walk.reach_roots(graph, roots)
   prove every index, status in walk.statuses {
