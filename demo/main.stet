@@ -17,6 +17,11 @@ fn new_list(edit heap: TestHeap) -> Address {
   list = heap.allocate(header_size, "header")
   heap.store_int(list + length_field, 0)
   heap.store_int(list + first_field, null)
+
+  // Whatever the list reaches is meant to stay.
+  heap.set_layout("header", [:single(first_field)])
+  heap.set_layout("node", [:single(next_field), :single(name_field), :single(phone_field)])
+  heap.declare_root(list)
   list
 }
 
@@ -70,13 +75,10 @@ fn add_carefully(edit heap: TestHeap, list: Address, name: Str, phone: Str) {
   link(edit heap, list, node)
 }
 
-// The check. Whatever the list holds is meant to stay, so it's declared on the way.
+// The check.
 fn has_length(edit heap: TestHeap, list: Address, expected: Int) -> Bool {
   var node = heap.load_int(list + first_field), nodes = 0
   while node != null and nodes <= expected {
-    heap.declare_result(node)
-    heap.declare_result(heap.load_int(node + name_field))
-    heap.declare_result(heap.load_int(node + phone_field))
     node = heap.load_int(node + next_field)
     nodes += 1
   }
