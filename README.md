@@ -1,50 +1,92 @@
 # Out of Memory Drills
 
-`oomdrill` is a test allocator for Stet. Give it an operation and a check of your data. It runs the operation once cleanly, and then again with its first allocation failing, its second, and so on. It reports the leaks, bad frees and half-finished changes on those recovery paths.
+`oomdrill` is a test allocator for Stet. Give it an operation and a check of your data. It runs the operation once cleanly, and then again with its first allocation failing, its second, and so on. It reports the leaks, bad frees, bad pointers, cut-off data and half-finished changes on those recovery paths.
 
 Add it to your project with `stet add PATH/TO/THIS/FOLDER local/oomdrill`.
 
 ```stet
-import local/oomdrill { TestHeap }
+import local/oomdrill { Address, TestHeap, null }
 
-// Stores a new pair of blocks in `slot`. It forgets the key if the value can't be allocated.
-fn set_pair(edit heap: TestHeap, slot: oomdrill.Address) {
-  key = heap.allocate(8, "key")
-  value = heap.allocate(32, "value")
-  heap.store_int(slot, key)
-  heap.store_int(slot + 8, value)
-}
+// Puts a named node at the front of a list. It has a bug: it links the node in too early.
+fn push(edit heap: TestHeap, list: Address) {
+  node = heap.allocate(16, "node")
+  heap.store_int(node, heap.load_int(list))
+  heap.store_int(list, node)
+  name = heap.allocate(5, "name") catch e {
+    heap.free(node)
+    fail e
+  }
 
-// Whatever the slot holds is meant to stay. It has to be full just if the operation succeeded.
-fn is_sound(edit heap: TestHeap, slot: oomdrill.Address, has_succeeded: Bool) -> Bool {
-  pair = [heap.load_int(slot), heap.load_int(slot + 8)]
-  for block in pair { heap.declare_result(block) }
-  pair.all(block => (block != oomdrill.null) == has_succeeded)
+  heap.store_int(node + 8, name)
 }
 
 fn main() {
+  // Say once where the pointers are, and where to follow them from.
   var start = TestHeap.new(4096)
-  slot = start.allocate(16, "slot")
-  start.fill(slot, 16, 0)
+  start.set_layout("list", [:single(0)])
+  start.set_layout("node", [:single(0), :single(8)])
+  list = start.allocate(8, "list")
+  start.store_int(list, null)
+  start.declare_root(list)
+  push(edit start, list)
 
+  // The check: the list has a new first node only if the operation succeeded.
+  first = start.load_int(list)
   report = oomdrill.drill(
     start,
-    (edit heap) => set_pair(edit heap, slot),
-    (edit heap, result) => is_sound(edit heap, slot, result is not none),
+    (edit heap) => push(edit heap, list),
+    (edit heap, result) => result is not none or heap.load_int(list) == first,
   )
 
   Console.print("{report}")
 }
 ```
 ```text
-Drilled 2 of 2 allocations in 5 runs: 1 problem.
+Drilled 2 of 2 allocations in 5 runs: 4 problems.
 
-leak: "key", when "value" fails
-  lost 8 bytes in 1 block
+half-finished change, when "name" fails
+  in the check: it returned false, after the operation failed
+  replay :once(2) (first of 2 runs)
+
+dangling pointer: "list", when "name" fails
+  the field at offset 0 points to offset 0 of a freed block of size 16
+  replay :once(2) (first of 2 runs)
+
+cut off: "node", when "name" fails
+  lost 16 bytes in 1 block
+  replay :once(2) (first of 2 runs)
+
+cut off: "name", when "name" fails
+  lost 5 bytes in 1 block
   replay :once(2) (first of 2 runs)
 ```
 
 In a test, write `expect report.is_clean()`, or `expect report.groups() == []` to be shown what was found. demo/main.stet drills a buggy linked list and a mended one.
+
+## Layouts and roots
+
+Say once where your pointers are, and every run follows them. The check then needn't walk your data or declare anything, and may be just `(edit _, _) => true`.
+
+| Call | What it does |
+|-|-|
+| `heap.set_layout(label, fields)` | Lists the 8-byte pointer fields of each block with this label, old or new, in place of any earlier list. A label without a layout holds no pointers. |
+| `:single(offset)` | A field with one pointer. |
+| `:repeating(offset, step)` | A field with a pointer at that offset, and after each step to the block's end, such as `:repeating(0, 8)` for an array. |
+| `heap.declare_root(address)` | Makes a block a root until it's freed, even if it's resized. Takes a block's start, or `null`. |
+
+Offsets needn't be aligned, and one that's named twice counts once. A field that doesn't fit wholly in a block is skipped. A negative offset or a step under 8 doesn't compile, or panics if it's worked out at run time.
+
+You can give layouts and roots in the setup, the operation or the check. They belong to the heap, so a duplicate and a replay's heap keep them, but those from one run of a drill don't carry into the next.
+
+After each run's check, even one that objected or failed, pointers are followed from the roots. A pointer reaches a live block anywhere from its start to just past its end. Then:
+
+- A block is a **leak** if the operation allocated it, and it's live, isn't reached, and wasn't declared as a result.
+- A block is **cut off** if the starting heap's roots reached it, and it's live, isn't reached, and wasn't declared as a result in that run. A resized block is still the same block.
+- A reached block's field is bad if it's neither null nor reaches a live block. It's a **dangling pointer** if reading there would be a use after free, and otherwise a **wild pointer**. The problem has the label of the block that holds the field.
+
+A single field that was never written is wild. In a repeating field, a slot that was never written is skipped. But **a spare slot that still holds an address is followed too**, since the heap doesn't know your array's length. It keeps its block from being called a leak, and dangles once that's freed. So store `null` in a slot when you vacate it.
+
+For a block that's meant to stay although no root reaches it, call `declare_result` in the operation or the check. That covers just the block itself, and not what it points at.
 
 ## Drills
 
@@ -58,8 +100,6 @@ In a test, write `expect report.is_clean()`, or `expect report.groups() == []` t
 | `report.groups()` | The findings, grouped by kind, by the label of the block, and by the label of the allocation that failed. |
 
 The check gets the operation's result, or none if it failed. It objects by returning false or by failing. The report prints its failure, so the failure types of both closures have to be printable (`Shown`). The check may use the heap freely, and its allocations are never made to fail.
-
-A block is a **leak** if the operation allocated it, and after the check it's neither freed nor declared with `declare_result`. Declare each block that's meant to stay, since pointers aren't followed. The check is usually the best place, as it walks the data anyway.
 
 ## The heap
 
@@ -77,9 +117,10 @@ Addresses are never reused, so a stale one is caught however old it is. A bad re
 | A problem's `kind` | Meaning |
 |-|-|
 | `leak`, `broken_data` | A leak, or a half-finished change that the check objected to |
+| `cut_off`, `dangling_pointer`, `wild_pointer` | Found by following pointers, as above. They count as the operation's |
 | `double_free`, `interior_free`, `wild_free` | A free of a freed block, of an address past or before a block's start, or of one in no block |
 | `use_after_free`, `out_of_bounds`, `wild_access` | The same three, for a read or a write |
-| `bad_result` | A declared address wasn't the start of a live block |
+| `bad_result` | A declared result or root wasn't the start of a live block |
 | `heap_full` | The heap really ran out, so the drill may have missed allocations. Give it more capacity |
 | `not_repeatable` | A run didn't ask for the clean run's sizes and labels, as far as its failure. The operation probably keeps state outside the heap, which isn't restored |
 
@@ -100,7 +141,19 @@ bench/table.stet adds 2,000 entries to a hash table of 3,000, and walks the whol
 | 1 GiB | 1,000 | 2,001 | 0.35 s |
 | 1 MiB | 10,000 | 20,001 | 5 s |
 
-A drill keeps one more copy of the starting bytes, a backup of each page that some run has written, and about 80 bytes for each allocation of a run. A parallel drill also keeps those for each core.
+With roots, the starting heap is walked once, and each run rereads the blocks that it changed. These are from bench/roots.stet, which has a linked list, and from bench/table.stet with the argument `roots`:
+
+| Drill | With roots | With a check that walks and declares |
+|-|-|-|
+| Adding 300 nodes to 10,000 | 14 ms | 80 ms |
+| Removing 1 node of 10,000, in 201 runs | 3 ms | 12 ms |
+| Adding 1 node to 1,000,000 | 60 ms | 60 ms |
+| The hash table above, which is rehashed in half of its runs | 3.7 s | 3.6 s |
+| Adding 1,000 nodes to an empty list | 130 ms | 105 ms |
+
+So roots are slower if a run makes or changes most of what they reach: by about a fifth for new nodes or for a large array that's written to, and by up to three times if it changes a layout or cuts off most of the data. Give layouts in the setup if you can. Each run also copies a byte for each block ever allocated, which takes 0.05 ms for a million, however few the roots reach.
+
+A drill keeps one more copy of the starting bytes, a backup of each page that some run has written, and about 80 bytes for each allocation of a run. A parallel drill also keeps those for each core. With roots, a drill also keeps 8 bytes for each pointer and 10 for each block of the starting heap, and takes about 24 for each bad pointer.
 
 The report has a finding for each label that leaks in each run, so label a kind of block (`"node"`) and not each block (`"node {i}"`). With a label each, 2,000 leaked blocks make 4 million findings and take 1.8 GB to print.
 
@@ -110,19 +163,21 @@ A parallel drill splits its runs into at most 64 batches, and copies the heap fo
 
 Proved of `drill`, `drill_in_parallel` and `replay`:
 - A drill makes the clean run, and then one run for each allocation within the limit in each chosen mode, once and in order. A replay makes one run, with the fault that it's given.
-- Every run starts with the blocks, labels and bytes of the heap that you passed in, even if that had to be packed. For a drill, this is provided that no run swaps its heap for another. No call on a heap does that.
+- Every run starts with the blocks, labels, layouts, roots and bytes of the heap that you passed in, even if that had to be packed. For a drill, this is provided that no run swaps its heap for another. No call on a heap does that.
 - The copy that the runs start from has at most twice the live bytes, plus 32 for each block ever allocated, plus 4 KiB.
 - The report has each problem that was on a run's heap at its end, under that run's fault, and nothing else. Those of the setup are listed under the clean run alone. Its counts of runs, allocations and drilled allocations are right. `groups()` loses no finding, and has one group for each kind and pair of labels. `is_clean()` is true just if there are no groups.
-- A run ends by reporting just the labels that are on leaked blocks, each with its count of blocks and of bytes.
+- A run ends by reporting just the labels that are on leaked blocks, and just those on blocks that were cut off, each with its count of blocks and of bytes. A block is neither if some chain of pointer fields leads to it from a root, and no other bytes count. Only a block that was reached at the run's start can be cut off.
+- It reports a dangling or a wild pointer under a label just if a reached block with that label has one. Following changes no block and no byte.
 - A check that returns false or fails is recorded, and so is an operation that never reaches the allocation that was to fail, or asks for other sizes or labels on the way.
 
 Proved of each call on a heap, whatever came before it:
 - The operation's allocations are numbered in order. One fails just if it doesn't fit or the run's fault refuses it. A fault refuses its own allocation and no earlier one, and later ones just if it's permanent.
 - A new block is full of junk, has the size and the label that it was given, and overlaps no live block. `used` is the sum of the live blocks' sizes, and their positions fit in 32 bits.
 - A read or a write succeeds just if it's of 0 bytes or lies inside one live block. A read returns what's there, and a write changes just its own bytes. A resize keeps as much as fits. Nothing else changes a live block, even when the heap is compacted.
-- Only a block that the operation allocates can be a leak, and not once it's declared or freed. A resized block is a leak just if the old one would have been.
+- Only a block that the operation allocates can be a leak. None is a leak or cut off once it's declared or freed. A resized block takes over whether the old one was a root, and whether it could be a leak or be cut off.
+- A root stays one until it's freed or resized. `set_layout` changes its label's layout and no other, and no other call changes any.
 - A bad free, read, write or declaration is recorded, and so is a full heap, even if you catch the failure. No later call takes that back, and a good call records nothing.
-- A restore brings back every byte, every block and the count of bytes in use, with no condition.
+- A restore brings back every byte, block, layout and root, and the count of bytes in use, with no condition.
 
 The proofs are about calls that return. Stet proves the three generic functions for the closures that this package passes them, and their claims rely on nothing about those.
 
@@ -134,6 +189,7 @@ Only tested, on examples and by comparing generated programs with plain models:
 - That a replay gives the same findings as its run of the drill, and a parallel drill the same report as a serial one. The proofs only say that their runs start alike.
 - That a run calls the operation and then the check, once each, hands on the result and doesn't restore the heap before it looks for leaks, and that the sizes and labels that it's compared with are the clean run's.
 - Which kind and label a bad free or a bad access is given.
+- How many bad pointers a problem counts, and which one's offset it tells.
 - That a run reuses the bytes that it frees.
 - `pages_restored`, and the wording of the report.
 
