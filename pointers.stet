@@ -45,6 +45,10 @@ pub fn TestHeap.declare_root(edit self, address: Address) {
 }
 
 fn TestHeap.graph(self) -> Graph {
+  // The claims about pointers look at the heap through this too, so a slip here would fool them.
+  claim result.bytes == @pages.bytes and result.blocks == @blocks and result.spans == @spans
+  claim result.marks == @marks and result.layouts == @layouts
+
   Graph { bytes: @pages.bytes, blocks: @blocks, spans: @spans, marks: @marks, layouts: @layouts }
 }
 

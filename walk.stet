@@ -6,6 +6,8 @@ import hint
 
 const junk_pointer: Address = Int.wrap(u64(junk) * 0x0101_0101_0101_0101)
 
+claim u64.wrap(junk_pointer).le_bytes() == [junk; 8]
+
 // All that a walk needs to know of a heap.
 type Graph { bytes: [u8], blocks: [Block], spans: [Span], marks: [Mark], layouts: [List<Field>] }
   claim @spans.size == @blocks.size and @marks.size == @blocks.size and @blocks.size < 1 << 31
