@@ -147,6 +147,7 @@ fn TestHeap.report_bad_pointers(edit self, walk: Walk) {
       _rest.has(key) or @tally.find(key.0, @labels.texts[key.1], :operation) is not none
     }
 
+    spec before = @tally
     target = @describe_place(@pointer_in(group.first))
     @tally.add(Problem {
       kind,
@@ -155,6 +156,13 @@ fn TestHeap.report_bad_pointers(edit self, walk: Walk) {
       count: group.count,
       detail: "the field at offset {offset_of(group.first)} points to {target}",
     })
+
+    // This group is now reported, and the earlier ones still are.
+    prove @tally.find(kind, @labels.texts[label], :operation) is not none
+      and every key: (Kind, Text?) {
+        before.find(key.0, key.1, :operation) is none
+          or @tally.find(key.0, key.1, :operation) is not none
+      }
   }
 }
 

@@ -79,6 +79,7 @@ fn Route.retrace(self, graph: Graph, roots: [Size], take changed: List<Size>) ->
   prove every index, status in walk.statuses {
     if status is :presumed { graph.reaches(index) }
   } by {
+    // This goes by induction along the route.
     @presumes_rightly(walk, graph, [], index)
   }
 

@@ -7,11 +7,6 @@ proof fn Graph.reaches_in(self, index: Int, hops: Hops) {
   claim @reaches(index)
 }
 
-proof fn Graph.reaches_root(self, index: Int) {
-  require @is_root(index)
-  claim @reaches(index)
-}
-
 proof fn Graph.reaches_next(self, holder: Int, target: Int) {
   require @reaches(holder), @points_at(holder, target)
   claim @reaches(target)
@@ -100,11 +95,8 @@ proof fn Graph.reaches_like(self, other: Graph) {
   require @is_like(other)
   claim every index: Int { other.reaches(index) or not @reaches(index) }
 
-  @reads_like(other)
   prove every index in 0..@marks.size {
     if @is_root(index) { other.reaches(index) }
-  } by {
-    other.reaches_root(index)
   }
 
   // What the other heap reaches is closed under this one's pointers.
