@@ -67,8 +67,9 @@ spec fn are_roots(roots: [Size], marks: [Mark]) -> Bool {
 spec fn total_size(spans: [Span]) -> Int { spans.sum(span => Int(span.size)) }
 
 // This is all that a declaration needs. If the roots don't reach it at the end of a run, a block
-// that `must_be_freed` is a leak, and one that `must_be_reached` is cut off.
-type Mark = freed | must_be_freed | kept | must_be_reached | root
+// that `must_be_freed` is a leak, and one that `must_be_reached` is cut off. With the first two
+// cases in this place, `declare_result` tests for both in one comparison.
+type Mark = must_be_freed | kept | must_be_reached | root | freed
 
 // A block can be declared or freed, and neither is ever taken back in the same run.
 spec fn may_become(earlier: Mark, later: Mark) -> Bool {

@@ -34,14 +34,7 @@ pub fn TestHeap.declare_root(edit self, address: Address) {
     @tally.has_added(old @tally, :bad_result, @stage)
   }
 
-  if @index_at(address) is some(index) {
-    if @marks[index] is :root { return }
-    @marks[index] = :root
-    @roots.push(index)
-    if index < @saved.block_count { @remarked.push(index) }
-  } else if address != null {
-    @report_bad_result(address)
-  }
+  if address != null { @declare(address, :root) }
 }
 
 fn TestHeap.graph(self) -> Graph {

@@ -19,28 +19,27 @@ pub inline fn TestHeap.declare_result(edit self, address: Address) {
     @tally.has_added(old @tally, :bad_result, @stage)
   }
 
-  if @index_at(address) is some(index) {
-    // A branch between these two would be hard to predict, and a check may come here for each
-    // block.
-    if @marks[index] is :must_be_freed | :kept {
-      @marks[index] = :kept
-    } else {
-      @keep_reached(index)
-    }
+  // A check may come here for each block, so the usual case takes just one look at its mark.
+  index = (address >> 32) - 1
+  if 0 <= index < @marks.size
+      and offset_of(address) == 0
+      and @marks[index] is :must_be_freed | :kept {
+    @marks[index] = :kept
   } else if address != null {
-    @report_bad_result(address)
+    @declare(address, :kept)
   }
 }
 
-fn TestHeap.keep_reached(edit self, index: Size) {
-  hint.no_inline()
-  if @marks[index] is not :must_be_reached { return }
-  @marks[index] = :kept
-  if index < @saved.block_count { @remarked.push(index) }
-}
+// Gives a block this mark, unless it's a root already.
+fn TestHeap.declare(edit self, address: Address, mark: Mark) {
+  proved require mark is :kept | :root
 
-fn TestHeap.report_bad_result(edit self, address: Address) {
-  if @index_near(address) is some(index) {
+  if @index_at(address) is some(index) {
+    if @marks[index] is :root { return }
+    @marks[index] = mark
+    if mark is :root { @roots.push(index) }
+    if index < @saved.block_count { @remarked.push(index) }
+  } else if @index_near(address) is some(index) {
     offset = address - address_of(index)
     @report_block(:bad_result, @blocks[index], "declared offset {offset} of {@describe(index)}")
   } else {

@@ -2,8 +2,6 @@
 
 part of heap
 
-import hint
-
 const junk_pointer: Address = Int.wrap(u64(junk) * 0x0101_0101_0101_0101)
 
 claim u64.wrap(junk_pointer).le_bytes() == [junk; 8]
@@ -161,7 +159,6 @@ fn Walk.follow_array(
   claim @is_sound(graph) and @has_found_all(graph) and @extends(old self) and @done == old @done
   claim @has_read_field(graph, holder, :repeating(first, step))
 
-  hint.no_inline()
   for offset in first..contents.size - 7 by step {
     invariant every earlier in 0..offset {
       if graph.has_pointer_in(holder, :repeating(first, step), earlier) {
@@ -200,7 +197,6 @@ inline fn Walk.follow(edit self, graph: Graph, holder: Size, offset: Size, point
 
     @reach(index)
   } else {
-    hint.cold_path()
     @bad_fields.push(address_of(holder) + offset)
   }
 }
