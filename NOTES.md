@@ -1,9 +1,8 @@
 # Notes
 
 ## Open questions about the spec
-- **How is a bad layout "refused"?** By its types, as a bad capacity is. A negative offset or a step under 8 doesn't compile if it's a literal, and panics otherwise. A failure could be caught inside an operation, and the drill would then pass with no layout.
-- **Is junk wild at an offset that's named by both a single and a repeating field?** We say yes, and it counts once. Skipping it could hide a pointer that was never set.
-- **Whose problem is a bad pointer that the setup left?** Every run's that still has it, as the operation's, since pointers are only judged after a run.
+- **Is it a repeat if a failure run loses another block with the same label?** We say no, even if the counts and the sizes match. A recovery path that forgets a "buffer" which the clean run frees is a bug of its own, and rules 4 and 8 say to report it. So a finding is left out only if the clean run lost each of its blocks too.
+- **Which block is which, once an allocation has failed?** The two runs part there, so the numbers no longer match. We take a block that's allocated after the failure for one that the clean run allocated from that point on and lost, if it has the same label and size, one for one. So a recovery path's own leak can be left out if it looks just like a later leak of the clean run, until that one is mended.
 
 ## Rules that must always hold
 1. Every allocation that my operation reaches in the clean run gets its turn to fail, unless I set a limit. If one didn't, the report says so. An allocation is known by its number, its size and its label.
@@ -14,8 +13,15 @@
 6. The heap never damages my data: a block holds what I last stored in it until I free it.
 7. A block that my roots reach is never called a leak or cut off.
 8. No leak, cut-off block or bad pointer goes unreported, whatever numbers I store outside my pointer fields.
+9. Leaving out repeats never makes a drill pass: if any run has a problem, so does the report. For rules 4 and 8, a block that the clean run loses too is reported with the clean run.
+10. A parallel drill gives the same report as a serial one.
 
 ## Other rules
+- A repeat has the kind and the label of one of the clean run's findings, and no more blocks or bytes. So a block that the clean run also lost is reported again if a resize there gave it another label, or made that finding smaller than this one.
+- A finding that has any new loss stays whole, and counts its repeated blocks too.
+- A bad layout is refused by its types, as a bad capacity is, and not by a failure that an operation could catch.
+- Junk at an offset that both a single and a repeating field name is wild, and counts once.
+- A bad pointer that the setup left is reported in every run that still has it, as the operation's.
 - A declared result covers only itself. Its pointers are followed and judged only if a root reaches it.
 - Only a declaration in the same run keeps a block from being cut off. One in the setup, or in the replay that the heap came from, doesn't.
 - A bad pointer's problem tells the lowest offset in the oldest block that has one. A resize makes a block new.
