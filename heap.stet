@@ -4,7 +4,7 @@
 // half is an offset from that block's start. No number is used twice, so an address that's stale,
 // or strays by under 2 GiB, never lands in a neighbor, and is pinned on the block it was meant for.
 
-part access, memory, pointers, reach, route, runs, walk
+part access, lost, memory, pointers, reach, route, runs, walk
 part proofs/reach, proofs/route, proofs/walk
 
 import ./fault { Fault }
@@ -122,6 +122,9 @@ pub type TestHeap {
   // stops at the first that's made to fail, or else a loop that retries would fill real memory.
   request_count: Int = 0,
   internal readonly requests: List<Request> = [],
+
+  // How many blocks there were when the run's fault first refused an allocation, once it has.
+  blocks_at_failure: Size? = none,
 
   pages: Pages = Pages.new(),
 
@@ -316,7 +319,10 @@ fn TestHeap.add_block(edit self, size: Size, label_index: u32) -> Address fails 
       @requests.push(Request { size, label: label_index })
     }
 
-    if @fault.refuses(@request_count) { fail OutOfMemory {} }
+    if @fault.refuses(@request_count) {
+      if @blocks_at_failure is none { @blocks_at_failure = @blocks.size }
+      fail OutOfMemory {}
+    }
   }
 
   if size > @capacity - @used {

@@ -2,7 +2,8 @@
 
 import parallel
 import ./fault { Fault, Options, planned_faults }
-import ./heap { Request, TestHeap }
+import ./heap { Request, TestHeap, Walk }
+import ./repeats { CleanLosses }
 import ./report { Report }
 import ./run { Finding, findings_in }
 
@@ -55,19 +56,20 @@ internal spec fn History.is_drill_of(
     and report.drilled == min(report.allocations, options.limit else report.allocations)
 }
 
-// Makes the clean run.
+// Makes the clean run, and also returns what it lost.
 internal fn History.begin<R: Owned, E: Shown>(
   edit heap: TestHeap,
   operation: fn(edit TestHeap) -> R fails E,
   check: fn(edit TestHeap, R?) -> Bool fails E,
-) -> History {
+) -> (History, CleanLosses) {
   proved require heap.is_at_checkpoint()
-  claim result.runs.size == 1 and identical(result.runs[0], Run { before: old heap, after: heap })
+  claim result.0.runs.size == 1
+    and identical(result.0.runs[0], Run { before: old heap, after: heap })
   claim heap.fault is :clean
 
   var history = History {}
-  history.add_run(edit heap, :clean, none, operation, check)
-  history
+  walk = history.add_run(edit heap, :clean, none, CleanLosses.empty(), operation, check)
+  (history, CleanLosses.of(heap, walk))
 }
 
 // Makes a run for each fault, with a restore before it.
@@ -75,6 +77,7 @@ internal fn History.of_runs<R: Owned, E: Shown>(
   edit heap: TestHeap,
   faults: [Fault],
   clean_requests: [Request],
+  clean_losses: CleanLosses,
   operation: fn(edit TestHeap) -> R fails E,
   check: fn(edit TestHeap, R?) -> Bool fails E,
 ) -> History {
@@ -89,7 +92,7 @@ internal fn History.of_runs<R: Owned, E: Shown>(
     }
 
     history.pages_restored += heap.restore()
-    history.add_run(edit heap, fault, clean_requests, operation, check)
+    _ = history.add_run(edit heap, fault, clean_requests, clean_losses, operation, check)
   }
 
   history
@@ -121,6 +124,7 @@ fn runs_per_batch(heap: TestHeap, runs: Size) -> Size {
 internal fn History.of_parallel_runs<R: Owned, E: Shown>(
   heap: TestHeap,
   faults: [Fault],
+  clean_losses: CleanLosses,
   operation: pure fn(edit TestHeap) -> R fails E,
   check: pure fn(edit TestHeap, R?) -> Bool fails E,
 ) -> History {
@@ -130,7 +134,8 @@ internal fn History.of_parallel_runs<R: Owned, E: Shown>(
   batch_size = runs_per_batch(heap, faults.size)
   batches = parallel.filled_by(faults.size.ceil_div(batch_size), number => {
     start = number * batch_size
-    History.of_batch(heap, faults, start, min(start + batch_size, faults.size), operation, check)
+    end = min(start + batch_size, faults.size)
+    History.of_batch(heap, faults, start, end, clean_losses, operation, check)
   })
 
   prove every number, batch in batches {
@@ -158,6 +163,7 @@ fn History.of_batch<R: Owned, E: Shown>(
   faults: [Fault],
   start: Size,
   end: Size,
+  clean_losses: CleanLosses,
   operation: fn(edit TestHeap) -> R fails E,
   check: fn(edit TestHeap, R?) -> Bool fails E,
 ) -> History {
@@ -170,7 +176,8 @@ fn History.of_batch<R: Owned, E: Shown>(
 
   // A serial drill restores once between each two runs, so each of those is counted just once.
   if start > 0 { _ = own.restore() }
-  var history = History.of_runs(edit own, faults[start..end], heap.requests, operation, check)
+  var history =
+    History.of_runs(edit own, faults[start..end], heap.requests, clean_losses, operation, check)
   if end < faults.size { history.pages_restored += own.restore() }
   history
 }
@@ -180,18 +187,20 @@ fn History.add_run<R: Owned, E: Shown>(
   edit heap: TestHeap,
   fault: Fault,
   clean_requests: [Request]?,
+  clean_losses: CleanLosses,
   operation: fn(edit TestHeap) -> R fails E,
   check: fn(edit TestHeap, R?) -> Bool fails E,
-) {
+) -> Walk {
   proved require heap.is_at_checkpoint()
   claim identical(@runs, old @runs + [Run { before: old heap, after: heap }])
     and heap.fault == fault
 
   spec before = heap
-  run.run(edit heap, fault, clean_requests, operation, check)
-  @findings.append(run.findings_of(heap))
+  walk = run.run(edit heap, fault, clean_requests, operation, check)
+  @findings.append(clean_losses.new_findings(heap, walk))
   @run_count += 1
   @runs = proof_only(@runs + [Run { before, after: heap }])
+  walk
 }
 
 internal fn History.append(edit self, take later: History) {

@@ -39,6 +39,8 @@ pub const junk: u8 = heap.junk
 // After each run, `check` gets the heap and the operation's result, which is none if it failed. It
 // objects to the data by returning false or by failing. Its own allocations are never made to fail.
 //
+// A leak or a cut-off finding is left out if it only repeats what the clean run lost.
+//
 // Only the heap is restored, so whatever the operation changes has to be in the heap.
 pub fn drill<R: Owned, E: Shown>(
   start: TestHeap,
@@ -51,10 +53,10 @@ pub fn drill<R: Owned, E: Shown>(
   } except [operation, check]
 
   var heap = start.copy_for_runs()
-  var history = History.begin(edit heap, operation, check)
+  var (history, clean_losses) = History.begin(edit heap, operation, check)
   clean_requests = copy heap.requests
   faults = fault.schedule(clean_requests.size, options)
-  history.append(History.of_runs(edit heap, faults, clean_requests, operation, check))
+  history.append(History.of_runs(edit heap, faults, clean_requests, clean_losses, operation, check))
   history.into_report(clean_requests.size, options)
 }
 
@@ -71,9 +73,9 @@ pub fn drill_in_parallel<R: Owned, E: Shown>(
   } except [operation, check]
 
   var heap = start.copy_for_runs()
-  var history = History.begin(edit heap, operation, check)
+  var (history, clean_losses) = History.begin(edit heap, operation, check)
   faults = fault.schedule(heap.requests.size, options)
-  history.append(History.of_parallel_runs(heap, faults, operation, check))
+  history.append(History.of_parallel_runs(heap, faults, clean_losses, operation, check))
   history.into_report(heap.requests.size, options)
 }
 
@@ -100,6 +102,6 @@ pub fn replay<R: Owned, E: Shown>(
     and result.heap.has_reported_bad_pointers()
 
   var heap = start.copy_for_runs()
-  run.run(edit heap, fault, none, operation, check)
+  _ = run.run(edit heap, fault, none, operation, check)
   Replay { findings: run.findings_of(heap), heap }
 }

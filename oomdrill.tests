@@ -331,9 +331,12 @@ test "the report groups problems by the labels involved" {
 
 test "leaks of one label are kept apart if different allocations cause them" {
   report = drill(TestHeap.new(64), (edit heap) => {
-    _ = heap.allocate(8, "lock")
+    // The clean run frees this lock and loses another, so the failure runs don't repeat its leak.
+    lock = heap.allocate(8, "lock")
     heap.free(heap.allocate(8, "key"))
     heap.free(heap.allocate(8, "value"))
+    _ = heap.allocate(8, "lock") catch _ { null }
+    heap.free(lock)
   }, accept)
 
   expect report.groups().map(group => group.first.failed_label) == [none, "key", "value"]

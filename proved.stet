@@ -32,7 +32,7 @@ pub fn run_any_calls(
   claim heap.has_checkpoint_of(old heap)
 
   _ = heap.restore()
-  run.run(
+  _ = run.run(
     edit heap,
     fault,
     none,

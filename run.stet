@@ -1,22 +1,22 @@
 // One run of an operation and its check.
 
 import ./fault { Fault }
-import ./heap { Request, TestHeap }
+import ./heap { Request, TestHeap, Walk }
 import ./problem { Problem }
 
 // A problem, and the run that had it. Pass `fault` to `replay` to see it again. `failed_label` is
 // the label of the first allocation that was made to fail, or none if none was.
 pub data Finding { fault: Fault, failed_label: Text?, problem: Problem }
 
-// Leaves the problems recorded on the heap. `clean_requests` is what the clean run asked for, if
-// that's known.
+// Leaves the problems recorded on the heap, and returns what the roots reach. `clean_requests` is
+// what the clean run asked for, if that's known.
 internal fn run<R: Owned, E: Shown>(
   edit heap: TestHeap,
   fault: Fault,
   clean_requests: [Request]?,
   operation: fn(edit TestHeap) -> R fails E,
   check: fn(edit TestHeap, R?) -> Bool fails E,
-) {
+) -> Walk {
   proved require heap.is_at_checkpoint()
   claim heap.fault == fault and heap.has_reported_all_losses() and heap.has_reported_bad_pointers()
 

@@ -189,6 +189,7 @@ internal fn TestHeap.begin_operation(edit self, fault: Fault) {
   @fault = fault
   @request_count = 0
   @requests.clear()
+  @blocks_at_failure = none
   @stage = :operation
 }
 
@@ -202,8 +203,8 @@ internal fn TestHeap.begin_check(edit self, fault: Fault) {
   @stage = :check
 }
 
-// Whatever uses the heap next is the setup for another run.
-internal fn TestHeap.end_run(edit self, fault: Fault) {
+// Returns what the roots reach. Whatever uses the heap next is the setup for another run.
+internal fn TestHeap.end_run(edit self, fault: Fault) -> Walk {
   claim @fault == fault and @stage is :setup
   claim @has_reported_all_losses() and @has_reported_bad_pointers()
 
@@ -212,6 +213,7 @@ internal fn TestHeap.end_run(edit self, fault: Fault) {
   walk = @follow_pointers()
   @report_bad_pointers(walk)
   @report_losses(walk)
+  walk
 }
 
 // The label of the first allocation that the fault refused, if the operation got that far.
@@ -337,9 +339,7 @@ fn TestHeap.losses_by_label(self, walk: Walk) -> Map<(Kind, u32), Loss> {
   for index in walk.first_unreached()..@marks.size {
     invariant @has_summed(losses, index)
 
-    mark = @marks[index]
-    if mark is not :must_be_freed | :must_be_reached or walk.has_reached(index) { continue }
-    kind: Kind = if mark is :must_be_freed { :leak } else { :cut_off }
+    kind = @loss_at(index, walk) else continue
     block = @blocks[index]
     edit loss = losses.get_or_insert((kind, block.label), Loss {})
     loss.count += 1

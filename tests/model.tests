@@ -57,7 +57,14 @@ fn is_sound(edit heap: TestHeap, guarded: Address, has_succeeded: Bool) -> Bool 
 
 // The model.
 
-data PlainBlock { label: Text, is_excused: Bool, is_freed: Bool = false, is_changed: Bool = false }
+// `number` is that of the allocation that made the block, or 0 for an earlier block.
+data PlainBlock {
+  label: Text,
+  is_excused: Bool,
+  number: Int = 0,
+  is_freed: Bool = false,
+  is_changed: Bool = false,
+}
 
 data PlainRun {
   blocks: List<PlainBlock>,
@@ -77,9 +84,21 @@ fn plain_run(program: Program, should_fail: fn(Int) -> Bool) -> PlainRun {
     }
   }
 
-  leaked = run.blocks.filter(block => not block.is_freed and not block.is_excused)
-  for block in leaked { run.problems.push((:leak, block.label)) }
+  for block in run.leaked() { run.problems.push((:leak, block.label)) }
   run
+}
+
+fn PlainRun.leaked(self) -> List<PlainBlock> {
+  @blocks.filter(block => not block.is_freed and not block.is_excused)
+}
+
+// The clean run leaked each block that this run, which failed from `failure`, leaked with this
+// label.
+fn PlainRun.repeats(self, clean: PlainRun, failure: Int, label: Text?) -> Bool {
+  theirs = clean.leaked().filter(block => block.label == label)
+  @leaked().filter(block => block.label == label).all(block => {
+    block.number < failure and theirs.any(other => other.number == block.number)
+  })
 }
 
 // Returns whether the program ran to its end.
@@ -102,7 +121,7 @@ fn PlainRun.operate(edit self, program: Program, should_fail: fn(Int) -> Bool) -
           continue
         }
 
-        var block = PlainBlock { label: label.name, is_excused: false }
+        var block = PlainBlock { label: label.name, is_excused: false, number: @requests.size }
         if step.action is :resize(_) and held is some(index) {
           block.is_excused = @blocks[index].is_excused
           @blocks[index].is_freed = true
@@ -134,18 +153,18 @@ fn PlainRun.mistake(self, action: Action, held: Int?) -> Kind? {
 }
 
 // Has a line for each time that something goes wrong, in each run.
-fn plain_drill(program: Program, limit: Size?) -> List<Text> {
+fn plain_drill(program: Program, limit: Size?, has_repeats: Bool = false) -> List<Text> {
   clean = plain_run(program, _ => false)
   var lines = clean.problems.map(((kind, label)) => line(:clean, none, kind, label))
   for index, failed_label in clean.requests {
     number = index + 1
     if limit is some(most) and number > most { break }
-    for (kind, label) in plain_run(program, n => n == number).problems {
-      lines.push(line(:once(number), failed_label, kind, label))
-    }
-
-    for (kind, label) in plain_run(program, n => n >= number).problems {
-      lines.push(line(:permanent(number), failed_label, kind, label))
+    for fault in [Fault.once(number), :permanent(number)] {
+      run = plain_run(program, n => if fault is :once(_) { n == number } else { n >= number })
+      for (kind, label) in run.problems {
+        if not has_repeats and kind is :leak and run.repeats(clean, number, label) { continue }
+        lines.push(line(fault, failed_label, kind, label))
+      }
     }
   }
 
@@ -203,7 +222,7 @@ test "a parallel drill gives the same report" (
   )
 }
 
-test "a replay finds just what its run of the drill did" (program: Program) {
+test "a replay finds just what its run of the drill did, and the repeats too" (program: Program) {
   (start, slots) = starting_heap()
   report = drill(
     start,
@@ -213,6 +232,7 @@ test "a replay finds just what its run of the drill did" (program: Program) {
 
   var faults: List<Fault> = [:clean]
   for number in 1..=report.allocations { faults.extend([:once(number), :permanent(number)]) }
+  var replayed = List<Finding>()
   for fault in faults {
     again = replay(
       start,
@@ -220,6 +240,10 @@ test "a replay finds just what its run of the drill did" (program: Program) {
       (edit heap) => execute(edit heap, program, slots),
       (edit heap, result) => is_sound(edit heap, slots[1], result is not none),
     )
-    expect again.findings == report.findings.filter(finding => finding.fault == fault)
+    replayed.extend(again.findings)
   }
+
+  expect lines_of(replayed) == plain_drill(program, none, has_repeats: true)
+  expect report.findings == replayed.filter(finding => report.findings.has(finding))
+  expect lines_of(report.findings) == plain_drill(program, none)
 }

@@ -104,7 +104,9 @@ fn counting_bytes(count: u8) -> List<u8> { List.filled_by(count, i => u8(i)) }
 // The plain version.
 
 // `start` is where the block would be if all were packed in one list, which decides its pages.
+// `number` counts the operation's allocations up to this one. The setup's count down from 0.
 data PlainBlock {
+  number: Int,
   bytes: List<u8>,
   start: Int,
   label: Text,
@@ -128,6 +130,7 @@ data PlainHeap {
   touched_pages: Set<Int> = Set(),
   end: Int = 0,
   garbage: Int = 0,
+  lost: List<PlainBlock> = [],
 }
 
 fn PlainHeap.used(self) -> Int {
@@ -190,7 +193,8 @@ fn PlainHeap.allocate(edit self, size: Size, label: Str) -> Address {
 
   @pack_if_wasteful()
   is_new = @stage is :operation
-  @blocks.push(PlainBlock { bytes: List.filled(size, junk), start: @end, label, is_new })
+  number = if @stage is :setup { -@blocks.size } else { @requests.size }
+  @blocks.push(PlainBlock { number, bytes: List.filled(size, junk), start: @end, label, is_new })
   @end += size
   @blocks.size << 32
 }
@@ -213,7 +217,14 @@ fn PlainHeap.resize(edit self, address: Address, size: Size, label: Str) -> Addr
   before = copy @blocks[index]
   @store(moved, min(size, before.bytes.size), i => before.bytes[i])
   edit block = @blocks[@blocks.size - 1]
-  block = PlainBlock { ..before, bytes: block.bytes, start: block.start, label }
+  block = PlainBlock {
+    ..before,
+    number: block.number,
+    bytes: block.bytes,
+    start: block.start,
+    label,
+  }
+
   @release(index)
   moved
 }
@@ -407,7 +418,24 @@ fn PlainHeap.after_run(
     })
   }
 
+  heap.lost = lost
   heap
+}
+
+fn PlainHeap.blocks_of(self, problem: Problem) -> List<PlainBlock> {
+  @lost.filter(block => {
+    block.label == problem.label and problem.kind == if block.is_new { :leak } else { :cut_off }
+  })
+}
+
+// Says whether a problem of this run only repeats what the clean run lost.
+fn PlainHeap.repeats(self, clean: PlainHeap, problem: Problem) -> Bool {
+  failure = @fault.number() else return false
+  if problem.kind is not :leak | :cut_off { return false }
+  theirs = clean.blocks_of(problem)
+  @blocks_of(problem).all(block => {
+    block.number < failure and theirs.any(other => other.number == block.number)
+  })
 }
 
 data Script { setup: List<Call>, operation: List<Call>, check: List<Call> }
@@ -447,7 +475,9 @@ fn expect_same_drill(script: Script) {
   expect report.pages_restored == runs[..runs.size - 1].sum(run => run.touched_pages.size)
   expect report.findings == runs.flat_map(run => {
     failed_label = run.fault.number().map(number => run.requests[number - 1])
-    run.problems.map(problem => Finding { fault: run.fault, failed_label, problem })
+    run.problems
+      .filter(problem => not run.repeats(runs[0], problem))
+      .map(problem => Finding { fault: run.fault, failed_label, problem })
   })
 }
 

@@ -95,7 +95,21 @@ test "running out of positions changes no finding of a drill or a replay" (_roun
 
   for fault in [oomdrill.Fault.clean, :once(3), :permanent(9)] {
     again = replay(cramped, fault, (edit heap) => execute(edit heap, steps, slots), show_contents)
-    expect again.findings == expected.findings.filter(finding => finding.fault == fault)
+    expect again.findings
+      == replay(
+        roomy,
+        fault,
+        (edit heap) => execute(edit heap, steps, slots),
+        show_contents,
+      ).findings
+
+    // The drill leaves out the leaks that repeat the clean run's. model.tests checks which those
+    // are.
+    reported = expected.findings.filter(finding => finding.fault == fault)
+    expect reported == again.findings.filter(finding => {
+      fault is :clean or finding.problem.kind is not :leak or reported.has(finding)
+    })
+
     expect positions_taken(again.heap) <= 2 * capacity
   }
 }

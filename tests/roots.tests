@@ -47,6 +47,7 @@ fn push(edit heap: TestHeap, list: Address) {
 }
 
 // Returns what a drill finds, once a parallel drill and a replay of each run have agreed with it.
+// So no failure run may repeat a loss of the clean run.
 fn found<E: Shown>(
   start: TestHeap,
   operation: pure fn(edit TestHeap) fails E,
@@ -61,7 +62,11 @@ fn found<E: Shown>(
     replay(start, fault, operation, (edit heap, _) => check(edit heap)).findings
   })
 
-  report.findings.map(finding => {
+  lines_of(report.findings)
+}
+
+fn lines_of(findings: [oomdrill.Finding]) -> List<Text> {
+  findings.map(finding => {
     problem = finding.problem
     "{finding.fault}: {problem.kind} {problem.label else "-"}, {problem.detail}"
   })
@@ -93,20 +98,27 @@ test "layouts do nothing without a root" {
     == ["clean: leak node, lost 24 bytes in 1 block", "clean: leak name, lost 5 bytes in 1 block"]
 }
 
+fn lose_cycle(edit heap: TestHeap, start: Start) {
+  first = new_node(edit heap, null, null)
+  second = new_node(edit heap, first, null)
+  heap.store_int(first + next_field, second)
+  heap.store_int(start.node + number_field, first)
+}
+
 test "a cycle is a leak, even if a number holds its address" {
   start = rooted_start()
-  problems = found(start.heap, (edit heap) => {
-    first = new_node(edit heap, null, null)
-    second = new_node(edit heap, first, null)
-    heap.store_int(first + next_field, second)
-    heap.store_int(start.node + number_field, first)
-  }, approve)
+  report = drill(start.heap, (edit heap) => lose_cycle(edit heap, start), (edit _, _) => true)
+  expect lines_of(report.findings) == ["clean: leak node, lost 48 bytes in 2 blocks"]
+  expect report == drill_in_parallel(
+    start.heap,
+    (edit heap) => lose_cycle(edit heap, start),
+    (edit _, _) => true,
+  )
 
-  expect problems == [
-    "clean: leak node, lost 48 bytes in 2 blocks",
-    "once(2): leak node, lost 24 bytes in 1 block",
-    "permanent(2): leak node, lost 24 bytes in 1 block",
-  ]
+  fault = each(Fault.once(2), :permanent(2))
+  again =
+    replay(start.heap, fault, (edit heap) => lose_cycle(edit heap, start), (edit _, _) => true)
+  expect lines_of(again.findings) == ["{fault}: leak node, lost 24 bytes in 1 block"]
 }
 
 test "a cycle that the roots reach is followed once" {

@@ -1,0 +1,200 @@
+// A failure run's losses are left out of a drill's report if they only repeat the clean run's.
+
+import oomdrill {
+  Address, Modes, Options, Report, TestHeap, drill, drill_in_parallel, null, replay,
+}
+
+// Returns a drill's report, once a parallel drill has agreed with it.
+fn drilled_from<E: Shown>(
+  start: TestHeap,
+  operation: pure fn(edit TestHeap) fails E,
+  options: Options = Options {},
+) -> Report {
+  report = drill(start, operation, (edit _, _) => true, options)
+  expect drill_in_parallel(start, operation, (edit _, _) => true, options) == report
+  report
+}
+
+fn drilled<E: Shown>(
+  operation: pure fn(edit TestHeap) fails E,
+  options: Options = Options {},
+) -> Report {
+  drilled_from(TestHeap.new(1 << 16), operation, options)
+}
+
+fn lines(findings: [oomdrill.Finding]) -> List<Text> {
+  findings.map(finding => {
+    problem = finding.problem
+    "{finding.fault}: {problem.kind} {problem.label else "-"}, {problem.detail}"
+  })
+}
+
+fn one_leak(fault: oomdrill.Fault, label: Str) -> Text {
+  "{fault}: leak {label}, lost 8 bytes in 1 block"
+}
+
+fn borrow(edit heap: TestHeap, label: Str) { heap.free(heap.allocate(8, label)) }
+
+fn lose(edit heap: TestHeap, label: Str, count: Size = 1) {
+  for _ in 0..count { _ = heap.allocate(8, label) }
+}
+
+fn lose_log(edit heap: TestHeap) {
+  lose(edit heap, "log")
+  borrow(edit heap, "a")
+  borrow(edit heap, "b")
+}
+
+test "a leak that needs no failure is reported once" {
+  report = drilled(lose_log)
+  expect lines(report.findings) == [one_leak(:clean, "log")]
+  expect "{report}" == """
+    Drilled 3 of 3 allocations in 7 runs: 1 problem.
+
+    leak: "log", with no failure
+      lost 8 bytes in 1 block
+      replay :clean
+    """
+}
+
+test "a replay still shows it" {
+  again = replay(TestHeap.new(64), :once(2), lose_log, (edit _, _) => true)
+  expect lines(again.findings) == [one_leak(:once(2), "log")]
+}
+
+test "a repeat may be smaller, in any mode and under a limit" {
+  (modes, limit, runs) =
+    each<(Modes, Size?, Int)>((:both, none, 7), (:both, 2, 5), (:once, none, 4), (:permanent, 2, 3))
+
+  report = drilled((edit heap) => lose(edit heap, "item", 3), Options { modes, limit })
+  expect lines(report.findings) == ["clean: leak item, lost 24 bytes in 3 blocks"]
+  expect report.runs == runs and report.allocations == 3
+}
+
+test "thousands of repeats leave one finding" {
+  set_time_limit(120s)
+  report = drilled((edit heap) => lose(edit heap, "item", 2000))
+  expect lines(report.findings) == ["clean: leak item, lost 16,000 bytes in 2,000 blocks"]
+  expect report.runs == 4001
+}
+
+// Loses a log, and also the key if the value fails.
+fn forget_key(edit heap: TestHeap, key_label: Str) {
+  lose(edit heap, "log")
+  key = heap.allocate(8, key_label)
+  borrow(edit heap, "value")
+  heap.free(key)
+}
+
+test "a recovery path's own leak stays" {
+  report = drilled((edit heap) => forget_key(edit heap, "key"))
+  expect report.groups().size == 2
+  expect lines(report.findings)
+    == [one_leak(:clean, "log"), one_leak(:once(3), "key"), one_leak(:permanent(3), "key")]
+}
+
+test "a finding with a new block stays whole" {
+  expect lines(drilled((edit heap) => forget_key(edit heap, "log")).findings) == [
+    one_leak(:clean, "log"),
+    "once(3): leak log, lost 16 bytes in 2 blocks",
+    "permanent(3): leak log, lost 16 bytes in 2 blocks",
+  ]
+}
+
+test "a leak of another block stays, although its label and its size are the clean run's" {
+  report = drilled((edit heap) => {
+    first = heap.allocate(8, "buffer")
+    lose(edit heap, "buffer")
+    heap.free(first)
+  })
+
+  expect lines(report.findings)
+    == [one_leak(:clean, "buffer"), one_leak(:once(2), "buffer"), one_leak(:permanent(2), "buffer")]
+}
+
+test "other problems are reported however often they repeat" {
+  report = drill(TestHeap.new(64), lose_log, (edit _, _) => false)
+  expect report.groups().size == 5
+  expect lines(report.findings).map(line => line.cut(',').0) == [
+    "clean: broken_data -",
+    "clean: leak log",
+    "once(1): broken_data -",
+    "permanent(1): broken_data -",
+    "once(2): broken_data -",
+    "permanent(2): broken_data -",
+    "once(3): broken_data -",
+    "permanent(3): broken_data -",
+  ]
+}
+
+test "even under the label of a repeated leak" {
+  report = drilled((edit heap) => {
+    heap.free(heap.allocate(8, "log") + 1)
+    borrow(edit heap, "a")
+  })
+
+  expect lines(report.findings).map(line => line.cut(',').0) == [
+    "clean: interior_free log",
+    "clean: leak log",
+    "once(2): interior_free log",
+    "permanent(2): interior_free log",
+  ]
+}
+
+// A root with a pointer to each of some nodes.
+fn list_of(count: Size) -> (TestHeap, Address) {
+  var heap = TestHeap.new(256)
+  heap.set_layout("list", [:repeating(0, 8)])
+  list = heap.allocate(8 * count, "list")
+  heap.declare_root(list)
+  for slot in 0..count { heap.store_int(list + 8 * slot, heap.allocate(8, "node")) }
+  (heap, list)
+}
+
+const cut_off_node = "cut_off node, lost 8 bytes in 1 block"
+
+test "a block that's cut off with no failure is reported once" {
+  (start, list) = list_of(1)
+  report = drilled_from(start, (edit heap) => {
+    heap.store_int(list, null)
+    borrow(edit heap, "scratch")
+  })
+
+  expect report.runs == 3 and lines(report.findings) == ["clean: {cut_off_node}"]
+}
+
+// Takes the first node out of the list, and puts it back unless the allocation fails.
+fn unlink_briefly(edit heap: TestHeap, list: Address) {
+  node = heap.load_int(list)
+  heap.store_int(list, null)
+  borrow(edit heap, "scratch")
+  heap.store_int(list, node)
+}
+
+const cut_off_by_failure: List<Text> = ["once(1): {cut_off_node}", "permanent(1): {cut_off_node}"]
+
+test "one that only a failure cuts off is reported in each such run" {
+  (start, list) = list_of(1)
+  report = drilled_from(start, (edit heap) => unlink_briefly(edit heap, list))
+  expect lines(report.findings) == cut_off_by_failure
+}
+
+test "even if the clean run cuts off another like it" {
+  (start, list) = list_of(2)
+  report = drilled_from(start, (edit heap) => {
+    unlink_briefly(edit heap, list)
+    heap.store_int(list + 8, null)
+  })
+
+  expect lines(report.findings) == ["clean: {cut_off_node}"] + cut_off_by_failure
+}
+
+test "or leaks one" {
+  (start, list) = list_of(1)
+  report = drilled_from(start, (edit heap) => {
+    unlink_briefly(edit heap, list)
+    lose(edit heap, "node")
+  })
+
+  expect lines(report.findings) == [one_leak(:clean, "node")] + cut_off_by_failure
+}
