@@ -87,6 +87,9 @@ type Block { size: u32, label: u32 }
 // An allocation that an operation asked for. It needn't fit, so its size may be past a u32's.
 internal data Request { size: Size, label: u32 }
 
+// A resize, by the indexes of the old block and the new one.
+type Move { from: u32, to: u32 }
+
 // What a restore needs apart from the bytes. The proof-only lists are for claims to compare with.
 type Checkpoint {
   block_count: Size = 0,
@@ -125,6 +128,9 @@ pub type TestHeap {
 
   // How many blocks there were when the run's fault first refused an allocation, once it has.
   blocks_at_failure: Size? = none,
+
+  // The run's resizes, in order.
+  moves: List<Move> = [],
 
   pages: Pages = Pages.new(),
 
@@ -418,6 +424,10 @@ pub fn TestHeap.resize(edit self, address: Address, size: Size, label: Str) -> A
   // It's still the same block to its owner, so moving it neither makes a leak nor excuses one.
   @marks[@marks.size - 1] = @marks[index]
   if @marks[index] is :root { @roots.push(@marks.size - 1) }
+  if @stage is not :setup {
+    @moves.push(Move { from: u32(index), to: u32(@marks.size - 1) })
+  }
+
   @release(index)
   moved
 }

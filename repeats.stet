@@ -8,15 +8,19 @@ import ./problem { Kind, Problem }
 import ./run { Finding }
 
 // The blocks of one of the clean run's findings.
-type CleanLoss { origins: Set<Size> }
+type CleanLoss { origins: Set<Size>, bytes: Int }
 
 fn CleanLoss.of(blocks: [LostBlock]) -> CleanLoss {
-  CleanLoss { origins: Set.of(blocks.map(block => block.origin)) }
+  CleanLoss {
+    origins: Set.of(blocks.map(block => block.origin)),
+    bytes: blocks.sum(block => block.size),
+  }
 }
 
 // The two runs have the same first `shared` blocks.
 fn CleanLoss.covers(self, lost: [LostBlock], shared: Size) -> Bool {
-  lost.all(block => block.origin < shared and @origins.has(block.origin))
+  lost.sum(block => block.size) <= @bytes
+    and lost.all(block => block.origin < shared and @origins.has(block.origin))
 }
 
 internal type CleanLosses { by_label: Map<(Kind, Text), CleanLoss> = Map() }

@@ -190,6 +190,7 @@ internal fn TestHeap.begin_operation(edit self, fault: Fault) {
   @request_count = 0
   @requests.clear()
   @blocks_at_failure = none
+  @moves.clear()
   @stage = :operation
 }
 

@@ -57,7 +57,7 @@ fn is_sound(edit heap: TestHeap, guarded: Address, has_succeeded: Bool) -> Bool 
 
 // The model.
 
-// `number` is that of the allocation that made the block, or 0 for an earlier block.
+// `number` is that of the allocation that first made the block, or 0 for an earlier block.
 data PlainBlock {
   label: Text,
   is_excused: Bool,
@@ -123,7 +123,7 @@ fn PlainRun.operate(edit self, program: Program, should_fail: fn(Int) -> Bool) -
 
         var block = PlainBlock { label: label.name, is_excused: false, number: @requests.size }
         if step.action is :resize(_) and held is some(index) {
-          block.is_excused = @blocks[index].is_excused
+          (block.is_excused, block.number) = (@blocks[index].is_excused, @blocks[index].number)
           @blocks[index].is_freed = true
         }
 

@@ -104,7 +104,7 @@ fn counting_bytes(count: u8) -> List<u8> { List.filled_by(count, i => u8(i)) }
 // The plain version.
 
 // `start` is where the block would be if all were packed in one list, which decides its pages.
-// `number` counts the operation's allocations up to this one. The setup's count down from 0.
+// `number` counts the operation's allocations up to its first. The setup's count down from 0.
 data PlainBlock {
   number: Int,
   bytes: List<u8>,
@@ -217,13 +217,7 @@ fn PlainHeap.resize(edit self, address: Address, size: Size, label: Str) -> Addr
   before = copy @blocks[index]
   @store(moved, min(size, before.bytes.size), i => before.bytes[i])
   edit block = @blocks[@blocks.size - 1]
-  block = PlainBlock {
-    ..before,
-    number: block.number,
-    bytes: block.bytes,
-    start: block.start,
-    label,
-  }
+  block = PlainBlock { ..before, bytes: block.bytes, start: block.start, label }
 
   @release(index)
   moved
@@ -433,7 +427,9 @@ fn PlainHeap.repeats(self, clean: PlainHeap, problem: Problem) -> Bool {
   failure = @fault.number() else return false
   if problem.kind is not :leak | :cut_off { return false }
   theirs = clean.blocks_of(problem)
-  @blocks_of(problem).all(block => {
+  ours = @blocks_of(problem)
+  if ours.sum(block => block.bytes.size) > theirs.sum(block => block.bytes.size) { return false }
+  ours.all(block => {
     block.number < failure and theirs.any(other => other.number == block.number)
   })
 }

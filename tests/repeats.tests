@@ -112,6 +112,31 @@ test "a leak of another block stays, although its label and its size are the cle
     == [one_leak(:clean, "buffer"), one_leak(:once(2), "buffer"), one_leak(:permanent(2), "buffer")]
 }
 
+// Resizes one block to each size in turn, and never frees it.
+fn lose_resized(edit heap: TestHeap, sizes: [Size]) {
+  var block = null
+  for size in sizes { block = heap.resize(block, size, "items") }
+}
+
+test "a resized block is the same block" {
+  report = drilled((edit heap) => lose_resized(edit heap, [8, 16, 32, 64]))
+  expect lines(report.findings) == ["clean: leak items, lost 64 bytes in 1 block"]
+}
+
+test "but losing more bytes of it isn't a repeat" {
+  expect lines(drilled((edit heap) => lose_resized(edit heap, [9, 8])).findings) == [
+    one_leak(:clean, "items"),
+    "once(2): leak items, lost 9 bytes in 1 block",
+    "permanent(2): leak items, lost 9 bytes in 1 block",
+  ]
+}
+
+test "nor is losing it under another label" {
+  report = drilled((edit heap) => _ = heap.resize(heap.allocate(8, "draft"), 8, "final"))
+  expect lines(report.findings)
+    == [one_leak(:clean, "final"), one_leak(:once(2), "draft"), one_leak(:permanent(2), "draft")]
+}
+
 test "other problems are reported however often they repeat" {
   report = drill(TestHeap.new(64), lose_log, (edit _, _) => false)
   expect report.groups().size == 5
@@ -161,6 +186,17 @@ test "a block that's cut off with no failure is reported once" {
   })
 
   expect report.runs == 3 and lines(report.findings) == ["clean: {cut_off_node}"]
+}
+
+test "so is one that's resized on the way" {
+  (start, list) = list_of(1)
+  report = drilled_from(start, (edit heap) => {
+    node = heap.load_int(list)
+    heap.store_int(list, null)
+    _ = heap.resize(heap.resize(node, 8, "node"), 8, "node")
+  })
+
+  expect lines(report.findings) == ["clean: {cut_off_node}"]
 }
 
 // Takes the first node out of the list, and puts it back unless the allocation fails.
