@@ -8,19 +8,34 @@ import ./problem { Kind, Problem }
 import ./run { Finding }
 
 // The blocks of one of the clean run's findings.
-type CleanLoss { origins: Set<Size>, bytes: Int }
+type CleanLoss { blocks: List<LostBlock>, origins: Set<Size>, bytes: Int }
 
-fn CleanLoss.of(blocks: [LostBlock]) -> CleanLoss {
-  CleanLoss {
-    origins: Set.of(blocks.map(block => block.origin)),
-    bytes: blocks.sum(block => block.size),
-  }
+fn CleanLoss.of(take blocks: List<LostBlock>) -> CleanLoss {
+  origins = Set.of(blocks.map(block => block.origin))
+  bytes = blocks.sum(block => block.size)
+  CleanLoss { blocks, origins, bytes }
 }
 
-// The two runs have the same first `shared` blocks.
+// The two runs have the same first `shared` blocks. They part there, so a later block can only be
+// paired with one of the clean run's later ones that has its size.
 fn CleanLoss.covers(self, lost: [LostBlock], shared: Size) -> Bool {
-  lost.sum(block => block.size) <= @bytes
-    and lost.all(block => block.origin < shared and @origins.has(block.origin))
+  if lost.sum(block => block.size) > @bytes { return false }
+  if lost.any(block => block.origin < shared and not @origins.has(block.origin)) { return false }
+
+  ours = later_sizes(lost, shared)
+  if ours.is_empty() { return true }
+  theirs = later_sizes(@blocks, shared)
+  ours.all((size, count) => count <= (theirs.get(size) else 0))
+}
+
+// Counts the blocks of each size, apart from the shared ones.
+fn later_sizes(blocks: [LostBlock], shared: Size) -> Map<Size, Int> {
+  var counts = Map<Size, Int>()
+  for block in blocks {
+    if block.origin >= shared { counts.increment(block.size) }
+  }
+
+  counts
 }
 
 internal type CleanLosses { by_label: Map<(Kind, Text), CleanLoss> = Map() }
@@ -30,7 +45,7 @@ internal fn CleanLosses.empty() -> CleanLosses { CleanLosses {} }
 
 internal fn CleanLosses.of(heap: TestHeap, walk: Walk) -> CleanLosses {
   var losses = CleanLosses {}
-  for key, blocks in heap.lost_blocks(walk) { losses.by_label[key] = CleanLoss.of(blocks) }
+  for key, blocks in take heap.lost_blocks(walk) { losses.by_label[key] = CleanLoss.of(blocks) }
   losses
 }
 

@@ -112,6 +112,60 @@ test "a leak of another block stays, although its label and its size are the cle
     == [one_leak(:clean, "buffer"), one_leak(:once(2), "buffer"), one_leak(:permanent(2), "buffer")]
 }
 
+test "a run that goes on can repeat a later leak, however many allocations it makes on the way" {
+  extra = each(0, 1, 2, 3)
+  report = drilled((edit heap) => {
+    {
+      borrow(edit heap, "a")
+      borrow(edit heap, "b")
+    } catch _ {
+      for _ in 0..extra { borrow(edit heap, "fallback") }
+    }
+
+    lose(edit heap, "log")
+  })
+
+  expect lines(report.findings) == [one_leak(:clean, "log")]
+}
+
+test "so can one that retries" {
+  report = drilled((edit heap) => {
+    for _ in 0..3 {
+      lose(edit heap, "item") catch _ { lose(edit heap, "item") }
+    }
+  })
+
+  expect lines(report.findings) == ["clean: leak item, lost 24 bytes in 3 blocks"]
+}
+
+test "a block that a recovery path makes isn't taken for an earlier one of the clean run" {
+  report = drilled((edit heap) => {
+    text = heap.allocate(8, "text")
+    borrow(edit heap, "a") catch _ {
+      heap.free(text)
+      lose(edit heap, "text")
+    }
+  })
+
+  expect lines(report.findings) == [one_leak(:clean, "text"), one_leak(:once(2), "text")]
+}
+
+test "nor for one of another size, and two aren't taken for one" {
+  (size, count) = each<(Size, Size)>((4, 1), (8, 2))
+  report = drilled((edit heap) => {
+    borrow(edit heap, "a") catch e {
+      for _ in 0..count { _ = heap.allocate(size, "text") }
+      fail e
+    }
+
+    lose(edit heap, "text")
+    _ = heap.allocate(100, "text")
+  })
+
+  expect report.findings.map(finding => (finding.fault, finding.problem.count))
+    == [(:clean, 2), (:once(1), count)]
+}
+
 // Resizes one block to each size in turn, and never frees it.
 fn lose_resized(edit heap: TestHeap, sizes: [Size]) {
   var block = null
