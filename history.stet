@@ -69,7 +69,13 @@ internal fn History.begin<R: Owned, E: Shown>(
 
   var history = History {}
   walk = history.add_run(edit heap, :clean, none, CleanLosses.empty(), operation, check)
-  (history, CleanLosses.of(heap, walk))
+  losses = if history.findings.is_empty() {
+    CleanLosses.empty()
+  } else {
+    CleanLosses.of(heap, walk)
+  }
+
+  (history, losses)
 }
 
 // Makes a run for each fault, with a restore before it.
