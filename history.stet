@@ -3,12 +3,13 @@
 import parallel
 import ./fault { Fault, Options, planned_faults }
 import ./heap { Request, TestHeap, Walk }
-import ./repeats { CleanLosses }
+import ./repeats { CleanLosses, new_findings_in }
 import ./report { Report }
 import ./run { Finding, findings_in }
 
-// The heap as a run got it, and as the run left it.
-spec data Run { before: TestHeap, after: TestHeap }
+// The heap as a run got it, and as the run left it. `clean` is the heap as the clean run left it,
+// or none if this is that run.
+spec data Run { before: TestHeap, after: TestHeap, clean: TestHeap? }
 
 internal type History {
   run_count: Int = 0,
@@ -17,7 +18,7 @@ internal type History {
   runs: ProofOnly<List<Run>> = proof_only([]),
 }
   claim @run_count == @runs.size
-  claim @findings == @runs.flat_map(each => findings_in(each.after))
+  claim @findings == @runs.flat_map(each => new_findings_in(each.after, each.clean))
   claim every each in @runs {
     each.before.is_at_checkpoint()
       and each.after.has_reported_all_losses()
@@ -36,6 +37,10 @@ internal spec fn History.began_at_checkpoint_of(self, heap: TestHeap) -> Bool {
   every each in @runs { each.before.has_checkpoint_of(heap) }
 }
 
+internal spec fn History.was_compared_with(self, clean: TestHeap?) -> Bool {
+  every each in @runs { identical(each.clean, clean) }
+}
+
 // This is what a drill has to do, and the report that it has to give.
 internal spec fn History.is_drill_of(
   self,
@@ -49,7 +54,10 @@ internal spec fn History.is_drill_of(
   @faults() == [Fault.clean] + planned_faults(clean.after.requests.size, options)
     // Each starts from the heap that was passed in.
     and (not @has_no_swaps() or every each in @runs { each.before.starts_like(start) })
-    // The report has each problem of each run, under that run's fault, and nothing else.
+    // The report has each problem of each run, under that run's fault, and nothing else. It leaves
+    // out just those of the later runs that repeat the clean run's losses.
+    and clean.clean is none
+    and (every each in @runs[1..] { identical(each.clean, some(clean.after)) })
     and report.findings == @findings
     and report.runs == @runs.size
     and report.allocations == clean.after.requests.size
@@ -64,18 +72,13 @@ internal fn History.begin<R: Owned, E: Shown>(
 ) -> (History, CleanLosses) {
   proved require heap.is_at_checkpoint()
   claim result.0.runs.size == 1
-    and identical(result.0.runs[0], Run { before: old heap, after: heap })
+    and identical(result.0.runs[0], Run { before: old heap, after: heap, clean: none })
+  claim identical(result.1.clean, some(heap))
   claim heap.fault is :clean
 
   var history = History {}
   walk = history.add_run(edit heap, :clean, none, CleanLosses.empty(), operation, check)
-  losses = if history.findings.is_empty() {
-    CleanLosses.empty()
-  } else {
-    CleanLosses.of(heap, walk)
-  }
-
-  (history, losses)
+  (history, CleanLosses.of(heap, walk))
 }
 
 // Makes a run for each fault, with a restore before it.
@@ -87,12 +90,12 @@ internal fn History.of_runs<R: Owned, E: Shown>(
   operation: fn(edit TestHeap) -> R fails E,
   check: fn(edit TestHeap, R?) -> Bool fails E,
 ) -> History {
-  claim result.faults() == faults
+  claim result.faults() == faults and result.was_compared_with(clean_losses.clean)
   claim if result.has_no_swaps() { result.began_at_checkpoint_of(old heap) }
 
   var history = History {}
   for done, fault in faults {
-    invariant history.faults() == faults[..done]
+    invariant history.faults() == faults[..done] and history.was_compared_with(clean_losses.clean)
     invariant if history.has_no_swaps() {
       history.began_at_checkpoint_of(old heap) and heap.has_checkpoint_of(old heap)
     }
@@ -134,7 +137,7 @@ internal fn History.of_parallel_runs<R: Owned, E: Shown>(
   operation: pure fn(edit TestHeap) -> R fails E,
   check: pure fn(edit TestHeap, R?) -> Bool fails E,
 ) -> History {
-  claim result.faults() == faults
+  claim result.faults() == faults and result.was_compared_with(clean_losses.clean)
   claim if result.has_no_swaps() { result.began_at_checkpoint_of(heap) }
 
   batch_size = runs_per_batch(heap, faults.size)
@@ -152,10 +155,13 @@ internal fn History.of_parallel_runs<R: Owned, E: Shown>(
     if batch.has_no_swaps() { batch.began_at_checkpoint_of(heap) }
   }
 
+  prove every batch in batches { batch.was_compared_with(clean_losses.clean) }
+
   var history = History {}
   history.findings.reserve_exact(batches.sum(batch => batch.findings.size))
   for done, batch in take batches {
     invariant history.faults() == faults[..min(done * batch_size, faults.size)]
+    invariant history.was_compared_with(clean_losses.clean)
     invariant if history.has_no_swaps() { history.began_at_checkpoint_of(heap) }
 
     history.append(batch)
@@ -174,7 +180,7 @@ fn History.of_batch<R: Owned, E: Shown>(
   check: fn(edit TestHeap, R?) -> Bool fails E,
 ) -> History {
   require start <= end <= faults.size
-  claim result.faults() == faults[start..end]
+  claim result.faults() == faults[start..end] and result.was_compared_with(clean_losses.clean)
   claim if result.has_no_swaps() { result.began_at_checkpoint_of(heap) }
 
   // This copy is as large as the clean run left it, so its lists seldom have to grow.
@@ -198,14 +204,17 @@ fn History.add_run<R: Owned, E: Shown>(
   check: fn(edit TestHeap, R?) -> Bool fails E,
 ) -> Walk {
   proved require heap.is_at_checkpoint()
-  claim identical(@runs, old @runs + [Run { before: old heap, after: heap }])
-    and heap.fault == fault
+  claim identical(
+    @runs,
+    old @runs + [Run { before: old heap, after: heap, clean: clean_losses.clean }],
+  )
+  claim heap.fault == fault and heap.is_walked(result)
 
   spec before = heap
   walk = run.run(edit heap, fault, clean_requests, operation, check)
   @findings.append(clean_losses.new_findings(heap, walk))
   @run_count += 1
-  @runs = proof_only(@runs + [Run { before, after: heap }])
+  @runs = proof_only(@runs + [Run { before, after: heap, clean: clean_losses.clean }])
   walk
 }
 

@@ -97,6 +97,8 @@ internal spec fn Tally.has_setup_of(self, earlier: Tally) -> Bool {
 
 internal fn Tally.new() -> Tally { Tally {} }
 
+internal fn Tally.is_empty(self) -> Bool { @problems.is_empty() }
+
 internal fn Tally.add(edit self, problem: Problem) {
   proved require problem.count > 0
   claim if (old self).find(problem.kind, problem.label, problem.stage) is none {

@@ -5,10 +5,40 @@
 
 import ./heap { LostBlock, TestHeap, Walk }
 import ./problem { Kind, Problem }
-import ./run { Finding }
+import ./run { Finding, findings_in }
+
+internal spec fn new_findings_in(ended: TestHeap, clean: TestHeap?) -> [Finding] {
+  findings_in(ended)
+    .filter(finding => not (clean is some(heap) and is_repeat(finding.problem, ended, heap)))
+}
+
+// The problem of the run that left `ended` only repeats a loss of the run that left `clean`.
+spec fn is_repeat(problem: Problem, ended: TestHeap, clean: TestHeap) -> Bool {
+  label = problem.label else return false
+  (ours, theirs) = (ended.lost(problem.kind, label), clean.lost(problem.kind, label))
+  ours.size > 0 and theirs.size > 0 and are_among(ours, theirs, ended.shared_block_count())
+}
+
+spec fn are_among(ours: [LostBlock], theirs: [LostBlock], shared: Int) -> Bool {
+  ours.sum(block => block.size) <= theirs.sum(block => block.size) and every block in ours {
+    if block.origin < shared {
+      any other in theirs { other.origin == block.origin }
+    } else {
+      later_count(ours, block.size, shared) <= later_count(theirs, block.size, shared)
+    }
+  }
+}
+
+spec fn later_count(blocks: [LostBlock], size: Int, shared: Int) -> Int {
+  blocks.count(block => block.origin >= shared and block.size == size)
+}
 
 // The blocks of one of the clean run's findings.
 type CleanLoss { blocks: List<LostBlock>, origins: Set<Size>, bytes: Int }
+  claim @bytes == @blocks.sum(block => block.size)
+  claim every origin: Size {
+    @origins.has(origin) == any block in @blocks { block.origin == origin }
+  }
 
 fn CleanLoss.of(take blocks: List<LostBlock>) -> CleanLoss {
   origins = Set.of(blocks.map(block => block.origin))
@@ -19,6 +49,8 @@ fn CleanLoss.of(take blocks: List<LostBlock>) -> CleanLoss {
 // The two runs have the same first `shared` blocks. They part there, so a later block can only be
 // paired with one of the clean run's later ones that has its size.
 fn CleanLoss.covers(self, lost: [LostBlock], shared: Size) -> Bool {
+  claim result == are_among(lost, @blocks, shared)
+
   if lost.sum(block => block.size) > @bytes { return false }
   if lost.any(block => block.origin < shared and not @origins.has(block.origin)) { return false }
 
@@ -30,6 +62,10 @@ fn CleanLoss.covers(self, lost: [LostBlock], shared: Size) -> Bool {
 
 // Counts the blocks of each size, apart from the shared ones.
 fn later_sizes(blocks: [LostBlock], shared: Size) -> Map<Size, Int> {
+  claim every size: Size {
+    (result.get(size) else 0) == later_count(blocks, size, shared)
+  }
+
   var counts = Map<Size, Int>()
   for block in blocks {
     if block.origin >= shared { counts.increment(block.size) }
@@ -38,25 +74,67 @@ fn later_sizes(blocks: [LostBlock], shared: Size) -> Map<Size, Int> {
   counts
 }
 
-internal type CleanLosses { by_label: Map<(Kind, Text), CleanLoss> = Map() }
+// What the clean run lost. `clean` is the heap as it left it.
+internal type CleanLosses {
+  by_label: Map<(Kind, Text), CleanLoss> = Map(),
+  internal readonly clean: ProofOnly<TestHeap?> = proof_only(none),
+}
+  claim if @clean is some(heap) { are_losses_of(@by_label, heap) } else { @by_label.is_empty() }
+
+spec fn are_losses_of(losses: Map<(Kind, Text), CleanLoss>, heap: TestHeap) -> Bool {
+  every key: (Kind, Text) {
+    blocks = heap.lost(key.0, key.1)
+    if losses.get(key) is some(loss) {
+      loss.blocks == blocks and blocks.size > 0
+    } else {
+      blocks.size == 0
+    }
+  }
+}
 
 // There's nothing for the clean run itself to repeat.
 internal fn CleanLosses.empty() -> CleanLosses { CleanLosses {} }
 
 internal fn CleanLosses.of(heap: TestHeap, walk: Walk) -> CleanLosses {
-  var losses = CleanLosses {}
-  for key, blocks in take heap.lost_blocks(walk) { losses.by_label[key] = CleanLoss.of(blocks) }
-  losses
+  proved require heap.is_walked(walk) and heap.has_reported_all_losses()
+  claim identical(result.clean, some(heap))
+
+  var by_label = Map<(Kind, Text), CleanLoss>()
+  if not heap.tally.is_empty() {
+    lost = heap.lost_blocks(walk)
+    for key, blocks in lost {
+      invariant every other: (Kind, Text) {
+        if by_label.get(other) is some(loss) {
+          lost.get(other) == loss.blocks
+        } else {
+          _rest.has(other) or not lost.has(other)
+        }
+      }
+
+      by_label[key] = CleanLoss.of(blocks)
+    }
+  }
+
+  CleanLosses { by_label, clean: proof_only(some(heap)) }
 }
 
 // Returns the findings of the run that has just ended on this heap, without the repeats.
 internal fn CleanLosses.new_findings(self, heap: TestHeap, walk: Walk) -> List<Finding> {
-  var findings = run.findings_of(heap)
+  proved require heap.is_walked(walk)
+  claim result == new_findings_in(heap, @clean)
+
+  findings = run.findings_of(heap)
   if @by_label.is_empty() or findings.is_empty() { return findings }
 
   lost = heap.lost_blocks(walk)
-  findings.retain(finding => not @covers(finding.problem, lost, heap.shared_block_count()))
-  findings
+  var kept = List<Finding>()
+  for finding in findings {
+    is_covered = @covers(finding.problem, lost, heap.shared_block_count())
+    prove is_covered == (@clean is some(clean) and is_repeat(finding.problem, heap, clean))
+    if not is_covered { kept.push(finding) }
+  }
+
+  kept
 }
 
 fn CleanLosses.covers(

@@ -19,6 +19,7 @@ internal fn run<R: Owned, E: Shown>(
 ) -> Walk {
   proved require heap.is_at_checkpoint()
   claim heap.fault == fault and heap.has_reported_all_losses() and heap.has_reported_bad_pointers()
+  claim heap.is_walked(result)
 
   // If the allocation that was to fail never came, or the run strayed before it, that's reported.
   claim before TestHeap.begin_check(ended, _) {

@@ -207,7 +207,7 @@ internal fn TestHeap.begin_check(edit self, fault: Fault) {
 // Returns what the roots reach. Whatever uses the heap next is the setup for another run.
 internal fn TestHeap.end_run(edit self, fault: Fault) -> Walk {
   claim @fault == fault and @stage is :setup
-  claim @has_reported_all_losses() and @has_reported_bad_pointers()
+  claim @has_reported_all_losses() and @has_reported_bad_pointers() and @is_walked(result)
 
   if @stage is not :check or @fault != fault { panic("the check replaced its heap with another") }
   @stage = :setup
