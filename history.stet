@@ -1,9 +1,11 @@
 // The runs of a drill so far, and what they found.
 
+part proofs/history
+
 import parallel
 import ./fault { Fault, Options, planned_faults }
 import ./heap { Request, TestHeap, Walk }
-import ./repeats { CleanLosses, new_findings_in }
+import ./repeats { CleanLosses, is_repeat, new_findings_in }
 import ./report { Report }
 import ./run { Finding, findings_in }
 

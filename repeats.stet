@@ -13,7 +13,7 @@ internal spec fn new_findings_in(ended: TestHeap, clean: TestHeap?) -> [Finding]
 }
 
 // The problem of the run that left `ended` only repeats a loss of the run that left `clean`.
-spec fn is_repeat(problem: Problem, ended: TestHeap, clean: TestHeap) -> Bool {
+internal spec fn is_repeat(problem: Problem, ended: TestHeap, clean: TestHeap) -> Bool {
   label = problem.label else return false
   (ours, theirs) = (ended.lost(problem.kind, label), clean.lost(problem.kind, label))
   ours.size > 0 and theirs.size > 0 and are_among(ours, theirs, ended.shared_block_count())
