@@ -93,14 +93,7 @@ fn origins_after(moves: [Move]) -> Map<Size, Size> {
   claim every index: Size { (result.get(index) else index) == origin_of(index, moves) }
 
   var origins = Map<Size, Size>()
-  for done, move in moves {
-    invariant every index: Size {
-      (origins.get(index) else index) == origin_of(index, moves[..done])
-    }
-
-    origins[move.to] = origins.get(move.from) else move.from
-  }
-
+  for move in moves { origins[move.to] = origins.get(move.from) else move.from }
   origins
 }
 

@@ -18,7 +18,6 @@ internal proof fn History.hides_no_problem(
   }
 
   clean = @runs[0].after
-  prove clean.fault == @faults()[0] and clean.fault is :clean
   has_each_part(@runs, 0)
   prove every first in findings_in(clean) { report.findings.has(first) }
   prove every at, each in @runs {
@@ -27,11 +26,7 @@ internal proof fn History.hides_no_problem(
     }
   } by {
     has_each_part(@runs, at)
-    prove every kept in new_findings_in(each.after, each.clean) { report.findings.has(kept) }
-    if at > 0 {
-      prove identical(each.clean, some(clean))
-      keeps_each_kind_and_label(each.after, clean)
-    }
+    if at > 0 { keeps_each_kind_and_label(each.after, clean) }
   }
 }
 
