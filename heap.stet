@@ -129,8 +129,9 @@ pub type TestHeap {
   // How many blocks there were when the run's fault first refused an allocation, once it has.
   blocks_at_failure: Size? = none,
 
-  // The run's resizes, in order.
+  // The run's resizes, in order. They're only noted if its losses may be compared with another's.
   moves: List<Move> = [],
+  notes_moves: Bool = false,
 
   pages: Pages = Pages.new(),
 
@@ -424,7 +425,7 @@ pub fn TestHeap.resize(edit self, address: Address, size: Size, label: Str) -> A
   // It's still the same block to its owner, so moving it neither makes a leak nor excuses one.
   @marks[@marks.size - 1] = @marks[index]
   if @marks[index] is :root { @roots.push(@marks.size - 1) }
-  if @stage is not :setup {
+  if @notes_moves {
     @moves.push(Move { from: u32(index), to: u32(@marks.size - 1) })
   }
 

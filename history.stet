@@ -95,6 +95,8 @@ internal fn History.of_runs<R: Owned, E: Shown>(
   claim result.faults() == faults and result.was_compared_with(clean_losses.clean)
   claim if result.has_no_swaps() { result.began_at_checkpoint_of(old heap) }
 
+  if clean_losses.is_empty() { heap.stop_noting_moves() }
+
   var history = History {}
   for done, fault in faults {
     invariant history.faults() == faults[..done] and history.was_compared_with(clean_losses.clean)

@@ -95,6 +95,8 @@ spec fn are_losses_of(losses: Map<(Kind, Text), CleanLoss>, heap: TestHeap) -> B
 // There's nothing for the clean run itself to repeat.
 internal fn CleanLosses.empty() -> CleanLosses { CleanLosses {} }
 
+internal fn CleanLosses.is_empty(self) -> Bool { @by_label.is_empty() }
+
 internal fn CleanLosses.of(heap: TestHeap, walk: Walk) -> CleanLosses {
   proved require heap.is_walked(walk) and heap.has_reported_all_losses()
   claim identical(result.clean, some(heap))
@@ -124,7 +126,7 @@ internal fn CleanLosses.new_findings(self, heap: TestHeap, walk: Walk) -> List<F
   claim result == new_findings_in(heap, @clean)
 
   findings = run.findings_of(heap)
-  if @by_label.is_empty() or findings.is_empty() { return findings }
+  if @is_empty() or findings.is_empty() { return findings }
 
   lost = heap.lost_blocks(walk)
   var kept = List<Finding>()

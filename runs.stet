@@ -82,6 +82,7 @@ fn TestHeap.checkpoint(edit self) {
   @remarked.clear()
   @has_new_layouts = false
   @garbage = 0
+  @notes_moves = true
 }
 
 // Returns a heap to make runs on, which has this one's blocks as its checkpoint.
