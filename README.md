@@ -95,11 +95,22 @@ For a block that's meant to stay although no root reaches it, call `declare_resu
 | `drill(start, operation, check, options)` | Makes every run from a copy of `start`, and returns a `Report`. |
 | `drill_in_parallel(…)` | Takes the same arguments and returns the same report, sharing the runs among the cores. The closures can't change a captured variable or use a port, such as `Log`. |
 | `Options { modes, limit }` | `modes` is `:once` (only allocation n fails), `:permanent` (so do all later ones) or, by default, `:both`. `limit` drills only the first so many allocations. |
-| `replay(start, fault, operation, check)` | Makes one run, such as `:once(2)`, `:permanent(2)` or `:clean`. Returns its findings, and the heap as it ended. |
-| `report.findings` | Each problem, with the `fault` that replays it. |
+| `replay(start, fault, operation, check)` | Makes one run, such as `:once(2)`, `:permanent(2)` or `:clean`. Returns all of its findings, and the heap as it ended. |
+| `report.findings` | Each problem, with the `fault` that replays it, apart from the repeats below. |
 | `report.groups()` | The findings, grouped by kind, by the label of the block, and by the label of the allocation that failed. |
 
 The check gets the operation's result, or none if it failed. It objects by returning false or by failing. The report prints its failure, so the failure types of both closures have to be printable (`Shown`). The check may use the heap freely, and its allocations are never made to fail.
+
+### The clean run's losses are told once
+
+A leak that needs no failure would show up again in most failure runs. So a failure run's leak or cut-off finding is left out of the report, with its groups, its text and its count of problems, if it only repeats what the clean run lost. **A replay still shows it.** Every other kind of problem is reported however often it repeats.
+
+A finding is a repeat if the clean run has one of the same kind and label, with at least as many bytes, and that one has each of its blocks:
+
+- A block from the starting heap, or from before the failure, has to be the very same block, even if it's been resized. So a recovery path that forgets one `"buffer"` is still reported, although the clean run loses another.
+- A block that's allocated after the failure is paired with one of the same size that the clean run allocated from that point on, one for one. That can take a recovery path's own block for a repeat, so drill again once you've mended the clean run.
+
+A finding with any other block stays as it is, and counts the repeated blocks too.
 
 ## The heap
 
@@ -153,9 +164,11 @@ With roots, the starting heap is walked once, and each run rereads the blocks th
 
 So roots are slower if a run makes or changes most of what they reach: by about a fifth for new nodes or for a large array that's written to, and by up to three times if it changes a layout or cuts off most of the data. Give layouts in the setup if you can. Each run also copies a byte for each block ever allocated, which takes 0.05 ms for a million, however few the roots reach.
 
+If the clean run loses blocks, each run's lost blocks are compared with those. That takes 7 to 30 ns for each, so 2,000 leaked items take 70 ms where they'd take 45, and a drill that cuts off a million blocks in every run is five times slower. It also takes about 70 bytes for each block that the clean run lost.
+
 A drill keeps one more copy of the starting bytes, a backup of each page that some run has written, and about 80 bytes for each allocation of a run. A parallel drill also keeps those for each core. With roots, a drill also keeps 8 bytes for each pointer and 10 for each block of the starting heap, and takes about 24 for each bad pointer.
 
-The report has a finding for each label that leaks in each run, so label a kind of block (`"node"`) and not each block (`"node {i}"`). With a label each, 2,000 leaked blocks make 4 million findings and take 1.8 GB to print.
+The report has a finding for each label that leaks in each run, apart from repeats, so label a kind of block (`"node"`) and not each block (`"node {i}"`). With a label each, 2,000 blocks that only the failure runs leak make 4 million findings and take 1.8 GB to print.
 
 A parallel drill splits its runs into at most 64 batches, and copies the heap for each. A large heap gets only 8, so it uses 8 cores at most. If the heap is large and the runs are short, `drill` is the faster one.
 
@@ -165,7 +178,8 @@ Proved of `drill`, `drill_in_parallel` and `replay`:
 - A drill makes the clean run, and then one run for each allocation within the limit in each chosen mode, once and in order. A replay makes one run, with the fault that it's given.
 - Every run starts with the blocks, labels, layouts, roots and bytes of the heap that you passed in, even if that had to be packed. For a drill, this is provided that no run swaps its heap for another. No call on a heap does that.
 - The copy that the runs start from has at most twice the live bytes, plus 32 for each block ever allocated, plus 4 KiB.
-- The report has each problem that was on a run's heap at its end, under that run's fault, and nothing else. Those of the setup are listed under the clean run alone. Its counts of runs, allocations and drilled allocations are right. `groups()` loses no finding, and has one group for each kind and pair of labels. `is_clean()` is true just if there are no groups.
+- The report has each problem that was on a run's heap at its end, under that run's fault, and nothing else, except that it leaves out just the failure runs' repeats. Those of the setup are listed under the clean run alone. Its counts of runs, allocations and drilled allocations are right. `groups()` loses no finding, and has one group for each kind and pair of labels. `is_clean()` is true just if there are no groups.
+- A finding is left out only if the report has a leak or a cut-off finding of the clean run with the same kind and label. So a report is never clean if some run had a problem.
 - A run ends by reporting just the labels that are on leaked blocks, and just those on blocks that were cut off, each with its count of blocks and of bytes. A block is neither if some chain of pointer fields leads to it from a root, and no other bytes count. Only a block that was reached at the run's start can be cut off.
 - It reports a dangling or a wild pointer under a label just if a reached block with that label has one. Following changes no block and no byte.
 - A check that returns false or fails is recorded, and so is an operation that never reaches the allocation that was to fail, or asks for other sizes or labels on the way.
@@ -186,8 +200,9 @@ Checked at run time:
 - The heap's own indexes and sums, where they aren't proved.
 
 Only tested, on examples and by comparing generated programs with plain models:
-- That a replay gives the same findings as its run of the drill, and a parallel drill the same report as a serial one. The proofs only say that their runs start alike.
+- That a replay gives the findings of its run of the drill and the repeats too, and a parallel drill the same report as a serial one. The proofs only say that their runs start alike.
 - That a run calls the operation and then the check, once each, hands on the result and doesn't restore the heap before it looks for leaks, and that the sizes and labels that it's compared with are the clean run's.
+- That the heap notes each resize, and which blocks came before the failure. The proof about repeats takes those notes as given when it asks which blocks are the same.
 - Which kind and label a bad free or a bad access is given.
 - How many bad pointers a problem counts, and which one's offset it tells.
 - That a run reuses the bytes that it frees.

@@ -84,6 +84,7 @@ pub data Replay { findings: List<Finding>, heap: TestHeap }
 
 // Runs the operation and the check once, on a copy of `start`, with the given fault. With a
 // finding's fault, it finds that again, as long as the operation and the check are deterministic.
+// It also has the losses that a drill leaves out as repeats.
 pub fn replay<R: Owned, E: Shown>(
   start: TestHeap,
   fault: Fault,

@@ -9,7 +9,8 @@ import ./run { Finding }
 //   limit.
 // - `runs`: how many runs there were, with the clean one.
 // - `pages_restored`: how many pages were copied back between runs, in all.
-// - `findings`: in the order of the runs, which starts with the clean one.
+// - `findings`: in the order of the runs, which starts with the clean one. A later run's leak or
+//   cut-off finding is left out if it only repeats what the clean run lost.
 pub data Report {
   allocations: Size,
   drilled: Size,
