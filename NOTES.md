@@ -18,6 +18,7 @@
 
 ## Other rules
 - A repeat has the kind and the label of one of the clean run's findings, and no more blocks or bytes. So a block that the clean run also lost is reported again if a resize there gave it another label, or made that finding smaller than this one.
+- Blocks from before a failure are told apart by the order that they were allocated in, even in a run that's reported as not repeatable.
 - A finding that has any new loss stays whole, and counts its repeated blocks too.
 - A bad layout is refused by its types, as a bad capacity is, and not by a failure that an operation could catch.
 - Junk at an offset that both a single and a repeating field name is wild, and counts once.
