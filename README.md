@@ -176,36 +176,39 @@ A parallel drill splits its runs into at most 64 batches, and copies the heap fo
 
 Proved of `drill`, `drill_in_parallel` and `replay`:
 - A drill makes the clean run, and then one run for each allocation within the limit in each chosen mode, once and in order. A replay makes one run, with the fault that it's given.
-- Every run starts with the blocks, labels, layouts, roots and bytes of the heap that you passed in, even if that had to be packed. For a drill, this is provided that no run swaps its heap for another. No call on a heap does that.
-- The copy that the runs start from has at most twice the live bytes, plus 32 for each block ever allocated, plus 4 KiB.
-- The report has each problem that was on a run's heap at its end, under that run's fault, and nothing else, except that it leaves out just the failure runs' repeats. Those of the setup are listed under the clean run alone. Its counts of runs, allocations and drilled allocations are right. `groups()` loses no finding, and has one group for each kind and pair of labels. `is_clean()` is true just if there are no groups.
+- Every run starts with the blocks, labels, layouts, roots and bytes of the heap that you passed in. For a drill, this is provided that no run swaps its heap for another, which no call on a heap does.
+- Freed bytes don't pile up in the copy that the runs start from. Its contents take at most twice the live bytes, plus 32 for each block ever allocated, plus 4 KiB. Its records of blocks and pointers are extra.
+- The report has each problem that a run ended with, under that run's fault, and nothing else. It leaves out the failure runs' repeats and no other finding, and lists the setup's problems under the clean run alone. Its counts of runs, allocations and drilled allocations are right.
 - A finding is left out only if the report has a leak or a cut-off finding of the clean run with the same kind and label. So a report is never clean if some run had a problem.
-- A run ends by reporting just the labels that are on leaked blocks, and just those on blocks that were cut off, each with its count of blocks and of bytes. A block is neither if some chain of pointer fields leads to it from a root, and no other bytes count. Only a block that was reached at the run's start can be cut off.
-- It reports a dangling or a wild pointer under a label just if a reached block with that label has one. Following changes no block and no byte.
-- A check that returns false or fails is recorded, and so is an operation that never reaches the allocation that was to fail, or asks for other sizes or labels on the way.
+- `groups()` has one group for each kind and pair of labels that was found, and that lists every run with such a finding. `is_clean()` is true exactly when there are no groups.
+- A run reports every block that leaked or was cut off, and no other, with a count of blocks and of bytes for each label. A block is neither if a chain of pointer fields leads to it from a root, and numbers outside those fields don't count. Only a block that was reached at the run's start can be cut off.
+- A run reports a dangling or a wild pointer under a label exactly when a reached block with that label has one. Following pointers changes no block and no byte.
+- A check that returns false or fails is recorded. So is an operation that never reaches the allocation that was to fail.
+- In a drill, an operation that asks for other sizes or labels on the way to its failure is recorded too. A replay has no clean run to compare with, so it doesn't notice that.
 
 Proved of each call on a heap, whatever came before it:
-- The operation's allocations are numbered in order. One fails just if it doesn't fit or the run's fault refuses it. A fault refuses its own allocation and no earlier one, and later ones just if it's permanent.
-- A new block is full of junk, has the size and the label that it was given, and overlaps no live block. `used` is the sum of the live blocks' sizes, and their positions fit in 32 bits.
-- A read or a write succeeds just if it's of 0 bytes or lies inside one live block. A read returns what's there, and a write changes just its own bytes. A resize keeps as much as fits. Nothing else changes a live block, even when the heap is compacted.
-- Only a block that the operation allocates can be a leak. None is a leak or cut off once it's declared or freed. A resized block takes over whether the old one was a root, and whether it could be a leak or be cut off.
-- A root stays one until it's freed or resized. `set_layout` changes its label's layout and no other, and no other call changes any.
+- The operation's allocations are numbered in order. One fails exactly when it doesn't fit or the run's fault refuses it. A fault refuses its own allocation and no earlier one. A permanent fault refuses all the later ones too, and no other fault does.
+- A new block is full of junk, has the size and the label that it was given, and overlaps no live block. `used` is the sum of the live blocks' sizes.
+- A read or a write succeeds exactly when it's of 0 bytes or lies inside one live block, which needn't be the block that you meant. A read returns what's there, and a write changes only its own bytes. A resize keeps as much as fits. Nothing else changes a live block, even when the heap reuses freed bytes.
+- Only a block that the operation allocates can be a leak. None is a leak or cut off once it's declared or freed. A resize doesn't change whether a block can be a leak or be cut off.
+- A root stays one until it's freed, even if it's resized. `set_layout` changes its label's layout and no other, and no other call changes any.
 - A bad free, read, write or declaration is recorded, and so is a full heap, even if you catch the failure. No later call takes that back, and a good call records nothing.
-- A restore brings back every byte, block, layout and root, and the count of bytes in use, with no condition.
+- The restore between two runs brings back every byte, block, layout and root, and the count of bytes in use.
 
-The proofs are about calls that return. Stet proves the three generic functions for the closures that this package passes them, and their claims rely on nothing about those.
+The proofs are about calls that return, so they don't rule out a panic or an endless loop. Stet proves `drill`, `drill_in_parallel` and `replay` with this package's own closures, but the claims assume nothing about what those do.
 
-Checked at run time:
+Checked at run time, with a panic:
 - That an operation or a check hasn't left another heap in place of its own. That misses one swap, between two runs that are nested (NOTES.md). The compiler refuses a `copy` of a heap.
 - The heap's own indexes and sums, where they aren't proved.
 
 Only tested, on examples and by comparing generated programs with plain models:
-- That a replay gives the findings of its run of the drill and the repeats too, and a parallel drill the same report as a serial one. The proofs only say that their runs start alike.
-- That a run calls the operation and then the check, once each, hands on the result and doesn't restore the heap before it looks for leaks, and that the sizes and labels that it's compared with are the clean run's.
-- That the heap notes each resize, and which blocks came before the failure. The proof about repeats takes those notes as given when it asks which blocks are the same.
+- That a replay of a deterministic operation gives the findings of its run of the drill, and the repeats too, and that a parallel drill gives the same report as a serial one. The proofs only say that their runs start alike.
+- That a run calls the operation and then the check, once each, gives the check the operation's result, and takes the check's answer. Also that it looks for leaks before the heap is restored.
+- That a check that approves is never reported as a half-finished change, or a deterministic operation as not repeatable. Also that the sizes and labels that a run is compared with are the clean run's.
+- Which blocks count as the same in two runs, through resizes and on either side of the failure. The proof about repeats trusts the heap's notes on that.
 - Which kind and label a bad free or a bad access is given.
 - How many bad pointers a problem counts, and which one's offset it tells.
 - That a run reuses the bytes that it frees.
-- `pages_restored`, and the wording of the report.
+- `pages_restored`, and the wording of the report. That includes putting a loss's counts into its `detail`, which is the only place where you see its bytes.
 
-The tests pack and compact heaps that have only 128 positions. slow/huge.stet does it at the real size, and is run by hand.
+A heap has 4 GiB for its live and freed bytes together, and drops the freed ones before it runs out. The tests try that with only 128 bytes. slow/huge.stet does it at the real size, and is run by hand.
