@@ -53,3 +53,78 @@ No report, or half of one:
 11. A recovery path passes a size that it never wrote to `allocate`. Junk is negative as an Int, so that panics, and the whole drill ends without naming the run.
 12. An operation that retries until it gets its block hangs the drill, under the default modes.
 13. If the setup and the operation each make a wild free, the clean run's group prints only the setup's. `report.findings` has both.
+
+## 2027-01-07, second review, at 8e75a3f
+
+I looked where the review above didn't, and found two bugs, both of speed. I saw no wrong report. The code hasn't changed since that review, so its bug and its list still stand.
+
+Tried, from a separate project:
+- 50,000 generated drills, of 360,000 runs, against a model that I wrote in Python. They had up to 300 linked blocks of up to 9,000 bytes, resizes under new labels, leaks on recovery paths, layouts and roots given at every stage, and chains in which a replay's heap starts the next drill. The findings, their order and their counts all matched, and so did each parallel drill. Of the details, I compared only those of losses.
+- Parallel drills inside one another, 64 at once, and with a check that recurses a million deep. Also failure types of the caller's own, and the memory that a 1,000 MiB heap takes, which is as README.md says.
+- Times, changing one thing at a time: block sizes, resizes, pages written, freed blocks in the setup, layouts and bad pointers. All are from `stet build`.
+
+### Bug 1: a buffer that's resized for each line takes minutes to drill
+
+The operation builds 400 KB of text in a 1 MiB heap, from 5,000 lines.
+
+```stet
+fn append_lines(edit heap: TestHeap) {
+  var text = null
+  for line in 0..5000 {
+    text = heap.resize(text, (line + 1) * 80, "text") catch e {
+      heap.free(text)
+      fail e
+    }
+
+    heap.fill(text + line * 80, 80, 'x')
+  }
+
+  heap.free(text)
+}
+
+report = oomdrill.drill(TestHeap.new(1 << 20), append_lines, (edit _, _) => true)
+```
+
+- **Right:** a few seconds. README.md says that the work grows with the square of the number of allocations, and gives 5 s for 10,000 in this heap. Writing each line to a scratch block of its own takes 0.6 s, and the same runs take 0.3 s with C's `realloc`. NOTES.md says that a resize always moves its block, but a caller sees only the new address, and nothing warns of this cost.
+- **Seen:** the right report, after 314 s. The time grows with the cube: 2.3 s for 1,000 lines, and 18 s for 2,000.
+
+### Bug 2: with a root, writing a few pages makes each run pay 20 times README.md's price for the setup's freed blocks
+
+The heap has one live block, and no layouts or pointers.
+
+```stet
+var start = TestHeap.new(1 << 20)
+buffer = start.allocate(4096, "buffer")
+start.declare_root(buffer)
+for _ in 0..5_000_000 { start.free(start.allocate(8, "scratch")) }
+report = oomdrill.drill(start, (edit heap) => {
+  heap.fill(buffer, 4096, 0)
+  for _ in 0..5000 { heap.free(heap.allocate(8, "scratch")) }
+}, (edit _, _) => true)
+```
+
+- **Right:** about 3 s. README.md says that the blocks ever allocated cost a run "0.05 ms for a million, however few the roots reach". Without the root, this takes 0.5 s.
+- **Seen:** the right report, after 59 s, and 62 s in another try. That's 1.2 ms for a million. It takes 5.5 s if the operation fills only 2,048 bytes, and the tenfold jump comes between 2,048 and 2,304. An operation that sets a layout pays about as much.
+
+### For the owner to decide
+
+These go on from the list above. Each follows from a rule in README.md or NOTES.md. I tried each, and it could hurt a user.
+
+A drill that says "no problems":
+
+14. An operation raises a root array's length, and then fails to allocate the item. The slot that's now in use was never written, so it's skipped as a spare one.
+15. A constructor returns a record, which the check declares as a result. A recovery path frees the record's name and leaves the pointer to it. The record has a layout, but no root reaches it, so its dangling pointer isn't seen.
+16. A constructor declares its new table as a root, fails to allocate the buckets, and stops without freeing or returning the table. A root is never a leak.
+17. A layout is given for "List", and the blocks are labelled "list". The operation frees a node that the root still points at. Nothing says that a layout matched no block.
+18. The operation fails in the clean run with an error of its own, before it allocates, and the check is README.md's `(edit _, _) => true`. The report is "0 of 0 allocations", `is_clean()` is true, and the error is never shown.
+19. A replay's operation frees a block twice, and that replay's heap is then drilled. Its `problems()` has the double free, but the drill drops it. NOTES.md says that a drill of a replay's heap reports "misuse of the heap before the drill", which holds only for misuse outside a run. The replay's own findings do have it.
+
+Problems on recovery paths that have nothing wrong with them:
+
+20. A hash table marks a deleted slot with the number 1, and the operation borrows an "a", a "b" and a "c". That gives 4 wild pointer problems, one for the clean run and one for each label. A layout can't allow such a marker, and repeated bad pointers aren't left out.
+21. An operation asks for more than the heap's capacity, and correctly falls back to a small block. That gives 2 "heap full" problems.
+
+Slow drills:
+
+22. An operation reserves a 64 MiB arena that it never touches, and makes 1,000 small allocations. That takes 23 s, against 0.07 s with 1 MiB. New bytes are junk, and README.md's "the heap's size hardly matters" holds only for the setup's blocks.
+23. Blocks are 4 GiB apart, so a table that's keyed by `(address >> 4) & mask` hashes every block to one slot. With 3,000 blocks it takes 13 s, against 0.2 s with `address >> 32`.
