@@ -112,6 +112,21 @@ test "a leak of another block stays, although its label and its size are the cle
     == [one_leak(:clean, "buffer"), one_leak(:once(2), "buffer"), one_leak(:permanent(2), "buffer")]
 }
 
+test "a recovery path's own leak stays, although it looks like a later one of the clean run" {
+  report = drilled((edit heap) => {
+    borrow(edit heap, "scratch") catch e {
+      lose(edit heap, "message")
+      fail e
+    }
+
+    for _ in 0..3 { borrow(edit heap, "row") }
+    lose(edit heap, "message")
+  })
+
+  expect report.runs == 11
+  expect lines(report.findings) == [one_leak(:clean, "message"), one_leak(:once(1), "message")]
+}
+
 test "a run that goes on can repeat a later leak, however many allocations it makes on the way" {
   extra = each(0, 1, 2, 3)
   report = drilled((edit heap) => {
