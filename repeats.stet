@@ -19,13 +19,11 @@ internal spec fn is_repeat(problem: Problem, ended: TestHeap, clean: TestHeap) -
   ours.size > 0 and theirs.size > 0 and are_among(ours, theirs, ended.shared_block_count())
 }
 
+// Each of our blocks is one of theirs. The two runs have only their first `shared` blocks in
+// common.
 spec fn are_among(ours: [LostBlock], theirs: [LostBlock], shared: Int) -> Bool {
   ours.sum(block => block.size) <= theirs.sum(block => block.size) and every block in ours {
-    if block.origin < shared {
-      any other in theirs { other.origin == block.origin }
-    } else {
-      later_count(ours, block.size, shared) <= later_count(theirs, block.size, shared)
-    }
+    block.origin < shared and any other in theirs { other.origin == block.origin }
   }
 }
 

@@ -97,12 +97,7 @@ fn PlainRun.leaked(self) -> List<PlainBlock> {
 fn PlainRun.repeats(self, clean: PlainRun, failure: Int, label: Text?) -> Bool {
   theirs = clean.leaked().filter(block => block.label == label)
   ours = @leaked().filter(block => block.label == label)
-
-  // All blocks have one size, so those that come after the failure are only counted.
-  ours.count(block => block.number > failure) <= theirs.count(block => block.number >= failure)
-    and ours.all(block => {
-      block.number > failure or theirs.any(other => other.number == block.number)
-    })
+  ours.all(block => block.number < failure and theirs.any(other => other.number == block.number))
 }
 
 // Returns whether the program ran to its end.

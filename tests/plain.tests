@@ -426,20 +426,10 @@ fn PlainHeap.blocks_of(self, problem: Problem) -> List<PlainBlock> {
 fn PlainHeap.repeats(self, clean: PlainHeap, problem: Problem) -> Bool {
   failure = @fault.number() else return false
   if problem.kind is not :leak | :cut_off { return false }
-  var theirs = clean.blocks_of(problem)
+  theirs = clean.blocks_of(problem)
   ours = @blocks_of(problem)
   if ours.sum(block => block.bytes.size) > theirs.sum(block => block.bytes.size) { return false }
-  for block in ours {
-    twin = theirs.find_where(other => if block.number < failure {
-      other.number == block.number
-    } else {
-      other.number >= failure and other.bytes.size == block.bytes.size
-    }) else return false
-
-    _ = theirs.remove(twin)
-  }
-
-  true
+  ours.all(block => block.number < failure and theirs.any(other => other.number == block.number))
 }
 
 data Script { setup: List<Call>, operation: List<Call>, check: List<Call> }
