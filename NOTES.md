@@ -1,8 +1,7 @@
 # Notes
 
 ## Open questions about the spec
-- **Is it a repeat if a failure run loses another block with the same label?** We say no, even if the counts and the sizes match. A recovery path that forgets a "buffer" which the clean run frees is a bug of its own, and rules 4 and 8 say to report it. So a finding is left out only if the clean run lost each of its blocks too.
-- **Which block is which, once an allocation has failed?** The two runs part there, so the numbers no longer match. We take a block that's allocated after the failure for one that the clean run allocated from that point on and lost, if it has the same label and size, one for one. So a recovery path's own leak can be left out if it looks just like a later leak of the clean run, until that one is mended.
+None.
 
 ## Rules that must always hold
 1. Every allocation that my operation reaches in the clean run gets its turn to fail, unless I set a limit. If one didn't, the report says so. An allocation is known by its number, its size and its label.
@@ -15,6 +14,7 @@
 8. No leak, cut-off block or bad pointer goes unreported, whatever numbers I store outside my pointer fields.
 9. Leaving out repeats never makes a drill pass: if any run has a problem, so does the report. For rules 4 and 8, a block that the clean run loses too is reported with the clean run.
 10. A parallel drill gives the same report as a serial one.
+11. A failure run's loss is left out of the report only if the clean run lost those very blocks. Another block with the same label is no repeat, and nor is any block that's first allocated after the run's failure.
 
 ## Other rules
 - A repeat has the kind and the label of one of the clean run's findings, and no more blocks or bytes. So a block that the clean run also lost is reported again if a resize there gave it another label, or made that finding smaller than this one.

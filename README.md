@@ -107,10 +107,15 @@ A leak that needs no failure would show up again in most failure runs. So a fail
 
 A finding is a repeat if the clean run has one of the same kind and label, with at least as many bytes, and that one has each of its blocks:
 
-- A block from the starting heap, or from before the failure, has to be the very same block, even if it's been resized. So a recovery path that forgets one `"buffer"` is still reported, although the clean run loses another.
-- A block that's allocated after the failure is paired with one of the same size that the clean run allocated from that point on, one for one. That can take a recovery path's own block for a repeat, so drill again once you've mended the clean run.
+- A block from the starting heap, or from before the failure, has to be the very same block, even if it's been resized since. So a recovery path that forgets one `"buffer"` is still reported, although the clean run loses another.
+- A block that's first allocated after the failure is never a repeat.
 
 A finding with any other block stays as it is, and counts the repeated blocks too.
+
+This has two limits:
+
+- A run that goes on after its failure may tell a later leak of the clean run again.
+- If a recovery path loses the very block that the clean run loses, that shows only once the clean run is mended. So drill again after you've mended it.
 
 ## The heap
 

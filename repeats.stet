@@ -28,49 +28,26 @@ spec fn are_among(ours: [LostBlock], theirs: [LostBlock], shared: Int) -> Bool {
   }
 }
 
-spec fn later_count(blocks: [LostBlock], size: Int, shared: Int) -> Int {
-  blocks.count(block => block.origin >= shared and block.size == size)
-}
-
 // The blocks of one of the clean run's findings.
-type CleanLoss { blocks: List<LostBlock>, origins: Set<Size>, bytes: Int }
+type CleanLoss { origins: Set<Size>, bytes: Int, blocks: ProofOnly<List<LostBlock>> }
   claim @bytes == @blocks.sum(block => block.size)
   claim every origin: Size {
     @origins.has(origin) == any block in @blocks { block.origin == origin }
   }
 
-fn CleanLoss.of(take blocks: List<LostBlock>) -> CleanLoss {
+fn CleanLoss.of(blocks: [LostBlock]) -> CleanLoss {
   origins = Set.of(blocks.map(block => block.origin))
   bytes = blocks.sum(block => block.size)
-  CleanLoss { blocks, origins, bytes }
+  CleanLoss { origins, bytes, blocks: proof_only(blocks) }
 }
 
-// The two runs have the same first `shared` blocks. They part there, so a later block can only be
-// paired with one of the clean run's later ones that has its size.
+// The two runs part after their first `shared` blocks, so a later block is never the clean run's,
+// whatever its index is.
 fn CleanLoss.covers(self, lost: [LostBlock], shared: Size) -> Bool {
   claim result == are_among(lost, @blocks, shared)
 
-  if lost.sum(block => block.size) > @bytes { return false }
-  if lost.any(block => block.origin < shared and not @origins.has(block.origin)) { return false }
-
-  ours = later_sizes(lost, shared)
-  if ours.is_empty() { return true }
-  theirs = later_sizes(@blocks, shared)
-  ours.all((size, count) => count <= (theirs.get(size) else 0))
-}
-
-// Counts the blocks of each size, apart from the shared ones.
-fn later_sizes(blocks: [LostBlock], shared: Size) -> Map<Size, Int> {
-  claim every size: Size {
-    (result.get(size) else 0) == later_count(blocks, size, shared)
-  }
-
-  var counts = Map<Size, Int>()
-  for block in blocks {
-    if block.origin >= shared { counts.increment(block.size) }
-  }
-
-  counts
+  lost.sum(block => block.size) <= @bytes
+    and lost.all(block => block.origin < shared and @origins.has(block.origin))
 }
 
 // What the clean run lost. `clean` is the heap as it left it.

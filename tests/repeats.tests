@@ -127,7 +127,17 @@ test "a recovery path's own leak stays, although it looks like a later one of th
   expect lines(report.findings) == [one_leak(:clean, "message"), one_leak(:once(1), "message")]
 }
 
-test "a run that goes on can repeat a later leak, however many allocations it makes on the way" {
+test "a run that goes on tells a later leak again" {
+  report = drilled((edit heap) => {
+    borrow(edit heap, "a") catch _ {}
+    lose(edit heap, "log")
+  })
+
+  expect report.runs == 5
+  expect lines(report.findings) == [one_leak(:clean, "log"), one_leak(:once(1), "log")]
+}
+
+test "it does so however many allocations it makes on the way" {
   extra = each(0, 1, 2, 3)
   report = drilled((edit heap) => {
     {
@@ -140,17 +150,31 @@ test "a run that goes on can repeat a later leak, however many allocations it ma
     lose(edit heap, "log")
   })
 
-  expect lines(report.findings) == [one_leak(:clean, "log")]
+  expect lines(report.findings)
+    == [one_leak(:clean, "log"), one_leak(:once(1), "log"), one_leak(:once(2), "log")]
 }
 
-test "so can one that retries" {
+test "so does one that retries" {
   report = drilled((edit heap) => {
     for _ in 0..3 {
       lose(edit heap, "item") catch _ { lose(edit heap, "item") }
     }
   })
 
-  expect lines(report.findings) == ["clean: leak item, lost 24 bytes in 3 blocks"]
+  expect lines(report.findings) == ["clean", "once(1)", "once(2)", "once(3)"].map(fault => {
+    "{fault}: leak item, lost 24 bytes in 3 blocks"
+  })
+}
+
+test "a block from before the failure is still itself if it's resized after it" {
+  report = drilled((edit heap) => {
+    log = heap.allocate(8, "log")
+    borrow(edit heap, "a") catch _ {}
+    _ = heap.resize(log, 16, "log")
+  })
+
+  expect report.runs == 7
+  expect lines(report.findings) == ["clean: leak log, lost 16 bytes in 1 block"]
 }
 
 test "a block that a recovery path makes isn't taken for an earlier one of the clean run" {
