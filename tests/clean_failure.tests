@@ -1,6 +1,6 @@
 // If the operation fails in the clean run, the report says how.
 
-import oomdrill { Report, TestHeap, drill, drill_in_parallel }
+import oomdrill { Options, Report, TestHeap, drill, drill_in_parallel, null }
 
 data BadLine { number: Int }
 
@@ -43,4 +43,45 @@ test "it comes ahead of the problems" {
 test "a failure in the other runs alone isn't shown" {
   report = drilled((edit heap) => heap.free(heap.allocate(8, "a")))
   expect "{report}" == "Drilled 1 of 1 allocation in 3 runs: no problems."
+}
+
+// A step can fail with the operation's own error, with a full heap or with a bad access.
+type Step = allocate(u8) | try_to_allocate(u8) | free | read | reject(u8)
+
+fn execute(edit heap: TestHeap, steps: [Step]) {
+  var block = null
+  for step in steps {
+    match step {
+      :allocate(size) => block = heap.allocate(size, "block")
+      :try_to_allocate(size) => block = heap.allocate(size, "block") catch _ { null }
+      :free => heap.free(block)
+      :read => _ = heap.load8(block)
+      :reject(number) => fail BadLine { number }
+    }
+  }
+}
+
+test "a report has the failure that the operation has outside a drill, and no other" (
+  steps: List<Step>,
+  options: Options,
+  check_fails: Bool,
+) {
+  var alone = TestHeap.new(300)
+  failure: Text? = {
+    execute(edit alone, steps)
+    none
+  } catch e {
+    "{e}"
+  }
+
+  report = drill(
+    TestHeap.new(300),
+    (edit heap) => execute(edit heap, steps),
+    (edit _, _) => if check_fails { fail BadLine { number: -1 } } else { true },
+    options,
+  )
+
+  heading = "{report}".cut_text("\n\n").0.lines()
+  expect heading.get(1) == failure.map(text => "The operation failed in the clean run: {text}")
+  expect heading.size <= 2
 }
