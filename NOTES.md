@@ -36,7 +36,7 @@ None.
 - A resize always moves its block, counts as an allocation even if it shrinks, and needs room for both sizes.
 - An allocation of 0 bytes counts, can be made to fail, and gets an address of its own.
 - A read, write, fill or move of 0 bytes is fine at any address. A negative count is a bad access.
-- An operation may fail in the clean run, or succeed despite a failure. Only the check says whether that's wrong.
+- An operation may fail in the clean run, or succeed despite a failure. Only the check says whether that's wrong. The clean run's failure is printed as it is, even if its text is empty or has several lines.
 - Blocks that the check allocates are never leaks. Leaks are still looked for after a bad access or an objection, so a block that no root reaches, and that the check didn't get to declare, shows up as one.
 - Misuse of the heap before the drill is reported with the clean run. It stays on the heap, so `problems()` shows it in every run, and a drill of a replay's heap reports it too.
 - A run has one finding for each kind of problem, label and stage (setup, operation or check), with a count.

@@ -61,7 +61,14 @@ cut off: "name", when "name" fails
   replay :once(2) (first of 2 runs)
 ```
 
-In a test, write `expect report.is_clean()`, or `expect report.groups() == []` to be shown what was found. demo/main.stet drills a buggy linked list and a mended one.
+In a test, expect two things:
+
+```stet
+expect report.clean_failure == none
+expect report.groups() == []
+```
+
+The second is `report.is_clean()`, but shows you what was found. Don't leave out the first: an operation that fails early with an error of its own never reaches its recovery paths, and its report is still clean. If yours is meant to fail, expect that failure's text instead. demo/main.stet drills a buggy linked list and a mended one.
 
 ## Layouts and roots
 
@@ -97,9 +104,10 @@ For a block that's meant to stay although no root reaches it, call `declare_resu
 | `Options { modes, limit }` | `modes` is `:once` (only allocation n fails), `:permanent` (so do all later ones) or, by default, `:both`. `limit` drills only the first so many allocations. |
 | `replay(start, fault, operation, check)` | Makes one run, such as `:once(2)`, `:permanent(2)` or `:clean`. Returns all of its findings, and the heap as it ended. |
 | `report.findings` | Each problem, with the `fault` that replays it, apart from the repeats below. |
+| `report.clean_failure` | The text of the operation's failure in the clean run, whatever its cause, or none. The report prints it on its second line. It's no finding and no problem. |
 | `report.groups()` | The findings, grouped by kind, by the label of the block, and by the label of the allocation that failed. |
 
-The check gets the operation's result, or none if it failed. It objects by returning false or by failing. The report prints its failure, so the failure types of both closures have to be printable (`Shown`). The check may use the heap freely, and its allocations are never made to fail.
+The check gets the operation's result, or none if it failed. It objects by returning false or by failing. The report prints its failure, and the operation's in the clean run, so the failure types of both closures have to be printable (`Shown`). The check may use the heap freely, and its allocations are never made to fail.
 
 ### The clean run's losses are told once
 
@@ -213,6 +221,7 @@ Only tested, on examples and by comparing generated programs with plain models:
 - Which blocks count as the same in two runs, through resizes and on either side of the failure. The proof about repeats trusts the heap's notes on that.
 - Which kind and label a bad free or a bad access is given.
 - How many bad pointers a problem counts, and which one's offset it tells.
+- That `clean_failure` is the operation's failure in the clean run.
 - That a run reuses the bytes that it frees.
 - `pages_restored`, and the wording of the report. That includes putting a loss's counts into its `detail`, which is the only place where you see its bytes.
 

@@ -17,6 +17,7 @@ internal type History {
   run_count: Int = 0,
   findings: List<Finding> = [],
   pages_restored: Int = 0,
+  clean_failure: Text? = none,
   runs: ProofOnly<List<Run>> = proof_only([]),
 }
   claim @run_count == @runs.size
@@ -78,8 +79,21 @@ internal fn History.begin<R: Owned, E: Shown>(
   claim identical(result.1.clean, some(heap))
   claim heap.fault is :clean
 
-  var history = History {}
-  walk = history.add_run(edit heap, :clean, none, CleanLosses.empty(), operation, check)
+  // Only this run's failure is put into words, since most of the others fail as a matter of course.
+  var history = History {}, failure: Text? = none
+  walk = history.add_run(
+    edit heap,
+    :clean,
+    none,
+    CleanLosses.empty(),
+    (edit own) => operation(edit own) catch e {
+      failure = "{e}"
+      fail e
+    },
+    check,
+  )
+
+  history.clean_failure = failure
   (history, CleanLosses.of(heap, walk))
 }
 
@@ -238,5 +252,6 @@ internal fn History.into_report(take self, allocations: Size, options: Options) 
     runs: @run_count,
     pages_restored: @pages_restored,
     findings: take @findings,
+    clean_failure: take @clean_failure,
   }
 }

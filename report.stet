@@ -11,12 +11,15 @@ import ./run { Finding }
 // - `pages_restored`: how many pages were copied back between runs, in all.
 // - `findings`: in the order of the runs, which starts with the clean one. A later run's leak or
 //   cut-off finding is left out if it only repeats what the clean run lost.
+// - `clean_failure`: the text of the operation's failure in the clean run, if it failed there. This
+//   is no problem, since some operations are meant to fail.
 pub data Report {
   allocations: Size,
   drilled: Size,
   runs: Int,
   pages_restored: Int,
   findings: List<Finding>,
+  clean_failure: Text? = none,
 }
 
 pub fn Report.is_clean(self) -> Bool {
@@ -99,6 +102,10 @@ pub Report is Shown {
     }
 
     var text = "Drilled {reach} in {@runs.with_noun("run", "runs")}: {verdict}."
+    if @clean_failure is some(failure) {
+      text.add("\nThe operation failed in the clean run: {failure}")
+    }
+
     for group in groups { text.add("\n\n{group}") }
     text
   }

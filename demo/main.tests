@@ -6,5 +6,5 @@ test "the careless version has three bugs" {
 
 test "the careful version has none" {
   report = drill_adding(add_carefully)
-  expect report.is_clean() and report.runs == 7
+  expect report.is_clean() and report.clean_failure is none and report.runs == 7
 }

@@ -17,7 +17,7 @@ fn drilled<E: Shown>(operation: pure fn(edit TestHeap) fails E) -> Report {
 
 test "a failure before any allocation is shown, and is no problem" {
   report = drilled((edit _) => fail BadLine { number: 3 })
-  expect report.is_clean()
+  expect report.is_clean() and report.clean_failure == "line 3 is bad"
   expect "{report}" == """
     Drilled 0 of 0 allocations in 1 run: no problems.
     The operation failed in the clean run: line 3 is bad
@@ -42,6 +42,7 @@ test "it comes ahead of the problems" {
 
 test "a failure in the other runs alone isn't shown" {
   report = drilled((edit heap) => heap.free(heap.allocate(8, "a")))
+  expect report.clean_failure is none
   expect "{report}" == "Drilled 1 of 1 allocation in 3 runs: no problems."
 }
 
@@ -80,6 +81,8 @@ test "a report has the failure that the operation has outside a drill, and no ot
     (edit _, _) => if check_fails { fail BadLine { number: -1 } } else { true },
     options,
   )
+
+  expect report.clean_failure == failure
 
   heading = "{report}".cut_text("\n\n").0.lines()
   expect heading.get(1) == failure.map(text => "The operation failed in the clean run: {text}")
