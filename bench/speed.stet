@@ -1,6 +1,6 @@
 // Large drills, each with the time that it may take. test/speed.sh runs this.
 
-import oomdrill { Options, Report, TestHeap }
+import oomdrill { Options, Report, TestHeap, null }
 
 data Wrong { name: Text }
 
@@ -38,4 +38,31 @@ fn drill_under_a_limit() {
   if report.findings.size != 5001 { fail Wrong { name: "the count of findings" } }
 }
 
-fn main() { drill_under_a_limit() }
+// Builds 400 KB of text, with a resize for each line.
+fn append_lines(edit heap: TestHeap) {
+  var text = null
+  for line in 0..5000 {
+    text = heap.resize(text, (line + 1) * 80, "text") catch e {
+      heap.free(text)
+      fail e
+    }
+
+    heap.fill(text + line * 80, 80, 'x')
+  }
+
+  heap.free(text)
+}
+
+fn drill_resizes() {
+  _ = expect_drill(
+    "a growing buffer",
+    10s,
+    "Drilled 5,000 of 5,000 allocations in 10,001 runs: no problems.",
+    () => oomdrill.drill(TestHeap.new(1 << 20), append_lines, (edit _, _) => true),
+  )
+}
+
+fn main() {
+  drill_under_a_limit()
+  drill_resizes()
+}
