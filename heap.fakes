@@ -5,3 +5,6 @@ pub fn cramped_heap(capacity: Capacity) -> TestHeap {
 
 // How many positions the heap has taken, with those of freed blocks.
 pub fn positions_taken(heap: TestHeap) -> Size { heap.pages.bytes.size }
+
+// Where a block's bytes are now.
+pub fn position_of(heap: TestHeap, block: Address) -> Size { heap.spans[(block >> 32) - 1].start }

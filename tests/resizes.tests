@@ -1,6 +1,7 @@
 // A resize looks as if it always moves its block, but in a run it mustn't cost that much.
 
 import oomdrill { Address, BadAccess, OutOfMemory, TestHeap, junk, replay }
+import ../heap { position_of }
 
 fn shrink_and_regrow(edit heap: TestHeap, small_size: Size) {
   first = heap.allocate(32, "block")
@@ -33,4 +34,60 @@ test "a resize gives a new address and new junk, and needs room for both sizes" 
   )
 
   expect ended.findings.map(finding => finding.problem.kind) == [:use_after_free, :heap_full, :leak]
+}
+
+// A program has three buffers, and may allocate other blocks between their resizes.
+type Slot = Int where 0 <= it <= 2
+type Length = Int where 0 <= it <= 80
+type Step = grow(Slot, Length) | shrink(Slot, Length) | borrow(Length) | keep(Length)
+type Round = List<Step> where it.size <= 6
+
+data Buffer { address: Address, size: Size }
+
+// Returns how many bytes the step added or dropped.
+fn take_step(edit heap: TestHeap, edit buffers: [Buffer], step: Step) -> Size {
+  match step {
+    :grow(slot, length) | :shrink(slot, length) => {
+      edit buffer = buffers[slot]
+      size = if step is :grow(_, _) { buffer.size + length } else { max(0, buffer.size - length) }
+      buffer = Buffer { address: heap.resize(buffer.address, size, "buffer"), size }
+      length
+    }
+    :borrow(length) | :keep(length) => {
+      line = heap.allocate(length, "line")
+      if step is :borrow(_) { heap.free(line) } else { heap.declare_result(line) }
+      length
+    }
+  }
+}
+
+test "a run moves bytes in proportion to those that it adds and drops" (round: Round, size: u8) {
+  var start = TestHeap.new(1 << 20)
+  first_size = 16 * Int(size)
+  earlier = List.filled_by(3, _ => Buffer {
+    address: start.allocate(first_size, "buffer"),
+    size: first_size,
+  })
+
+  var changed = 3 * first_size, moved = 0
+  ended = replay(
+    start,
+    :clean,
+    (edit heap) => {
+      var buffers = copy earlier
+      for _ in 0..200 {
+        for step in round {
+          before = buffers.map(buffer => position_of(heap, buffer.address))
+          changed += take_step(edit heap, edit buffers, step)
+          for slot, buffer in buffers {
+            if position_of(heap, buffer.address) != before[slot] { moved += buffer.size }
+          }
+        }
+      }
+    },
+    (edit _, result) => result is not none,
+  )
+
+  expect ended.findings == []
+  expect moved <= 8 * changed
 }
