@@ -15,6 +15,7 @@ None.
 9. Leaving out repeats never makes a drill pass: if any run has a problem, so does the report. For rules 4 and 8, a block that the clean run loses too is reported with the clean run.
 10. A parallel drill gives the same report as a serial one.
 11. A failure run's loss is left out of the report only if the clean run lost those very blocks. Another block with the same label is no repeat, and nor is any block that's first allocated after the run's failure.
+12. A resize keeps my bytes, gives me junk in the new ones, and leaves the old address stale.
 
 ## Other rules
 - A repeat has the kind and the label of one of the clean run's findings, and no more blocks or bytes. So a block that the clean run also lost is reported again if a resize there gave it another label, or made that finding smaller than this one.
@@ -33,7 +34,7 @@ None.
 - A heap is copied only by `duplicate()`, since putting back a plain copy would undo a run's mistakes without a trace. One swap doesn't panic: that of two heaps whose runs are both under way, at the same stage and with the same fault, which takes a drill or a replay inside another. The outer run's problems are then in the inner run's findings.
 - An address is caught if it strays by under 2 GiB. Past that, it's blamed on another block, and at about a multiple of 4 GiB it can read, write or reach that block unreported. A 32-bit index that wraps can do this.
 - A bad free frees nothing, and the code goes on. A resize of a bad address is reported as a bad free, and stops the code with `BadAccess`.
-- A resize always moves its block, counts as an allocation even if it shrinks, and needs room for both sizes.
+- A resize always changes its block's address, counts as an allocation even if it shrinks, and needs room for both sizes.
 - An allocation of 0 bytes counts, can be made to fail, and gets an address of its own.
 - A read, write, fill or move of 0 bytes is fine at any address. A negative count is a bad access.
 - An operation may fail in the clean run, or succeed despite a failure. Only the check says whether that's wrong. The clean run's failure is printed as it is, even if its text is empty or has several lines.
@@ -41,4 +42,4 @@ None.
 - Misuse of the heap before the drill is reported with the clean run. It stays on the heap, so `problems()` shows it in every run, and a drill of a replay's heap reports it too.
 - A run has one finding for each kind of problem, label and stage (setup, operation or check), with a count.
 - A duplicate that's made during a run is no part of it: its allocations aren't counted or made to fail, and its problems aren't reported.
-- `pages_restored` counts pages of the starting bytes as they lie, freed ones included. If those pass 2 GiB, or the bound in README.md (about twice the live bytes), the drill first packs the live blocks together, and counts the packed pages.
+- `pages_restored` counts pages of the starting bytes as they lie, freed ones included. If those pass 2 GiB, or the bound in README.md (about twice the live bytes), the drill first packs the live blocks together, and counts the packed pages. It also packs a heap that came from a run, if a resize there left a block's bytes in place. The spare room that a run's resizes took counts as freed bytes.

@@ -165,6 +165,12 @@ bench/table.stet adds 2,000 entries to a hash table of 3,000, and walks the whol
 | 1 GiB | 1,000 | 2,001 | 0.35 s |
 | 1 MiB | 10,000 | 20,001 | 5 s |
 
+In a run, a resize usually leaves the bytes where they are and changes only the address, so on average it takes time for just the bytes that it adds or drops. Building 400 KB of text with a resize for each of 5,000 lines takes 1.5 s for its 10,001 runs, and other blocks may be allocated or resized in between. These resizes still take time for each byte:
+
+- One of a block from the starting heap, the first time in each run.
+- One that outgrows the block's spare room, or shrinks the block to under half of that room. A block that grows is given room for half as much again, so small steps seldom do either, and a block may take up to twice its size in real memory. The heap takes the spare room back whenever it drops freed bytes, which is seldom too.
+- Each one in the setup.
+
 With roots, the starting heap is walked once, and each run rereads the blocks that it changed. These are from bench/roots.stet, which has a linked list, and from bench/table.stet with the argument `roots`:
 
 | Drill | With roots | With a check that walks and declares |
@@ -222,7 +228,7 @@ Only tested, on examples and by comparing generated programs with plain models:
 - Which kind and label a bad free or a bad access is given.
 - How many bad pointers a problem counts, and which one's offset it tells.
 - That `clean_failure` is the operation's failure in the clean run.
-- That a run reuses the bytes that it frees.
+- That a run reuses the bytes that it frees, and seldom copies a block to resize it.
 - `pages_restored`, and the wording of the report. That includes putting a loss's counts into its `detail`, which is the only place where you see its bytes.
 
 A heap has 4 GiB for its live and freed bytes together, and drops the freed ones before it runs out. The tests try that with only 128 bytes. slow/huge.stet does it at the real size, and is run by hand.

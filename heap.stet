@@ -144,6 +144,15 @@ pub type TestHeap {
   spans: List<Span> = [],
   marks: List<Mark> = [],
 
+  // A block that's resized in a run may keep spare room for its next resize. This has the room of
+  // each block after the checkpoint's, or 0 if that's just its size, and stops at the last to have
+  // any.
+  rooms: List<u32> = [],
+
+  // The blocks lie in the order of their indexes, until a resize leaves one in its old place. This
+  // is the lowest index whose place was taken over in that way.
+  first_reused: Size? = none,
+
   // Each label's pointer fields, by its number. The list stops at the last label to be given any.
   layouts: List<List<Field>> = [],
 
@@ -183,7 +192,9 @@ pub type TestHeap {
   }
 
   // Live blocks don't overlap, and the checkpoint's don't either, so that it's safe to go back.
-  claim lie_in_order(@spans, @pages.bytes.size) and lie_in_order(@saved.spans, @pages.saved_size)
+  claim @saved.block_count + @rooms.size <= @spans.size
+  claim if @first_reused is some(index) { @saved.block_count <= index < @spans.size }
+  claim @has_rooms_apart() and lie_in_order(@saved.spans, @pages.saved_size)
   claim every index in @saved.block_count..@spans.size { @spans[index].start >= @pages.saved_size }
 
   // Only the end of a run reports lost blocks and bad pointers.
@@ -281,6 +292,23 @@ pub type TestHeap {
   // No call changes what a restore goes back to.
   claim every pub method { @has_checkpoint_of(old self) }
 
+// Each block's room ends before any later block begins. From `first_reused` on, it may instead
+// begin after that one's room ends.
+spec fn TestHeap.has_rooms_apart(self) -> Bool {
+  every later in 0..@spans.size {
+    @room_end(later) <= @pages.bytes.size and every earlier in 0..later {
+      @room_end(earlier) <= @spans[later].start
+        or (@first_reused is some(first)
+          and earlier >= first
+          and @room_end(later) <= @spans[earlier].start)
+    }
+  }
+}
+
+spec fn TestHeap.room_end(self, index: Int) -> Int {
+  @spans[index].start + max(@spans[index].size, @rooms.get(index - @saved.block_count) else 0)
+}
+
 pub fn TestHeap.new(capacity: Capacity) -> TestHeap { TestHeap { capacity } }
 
 // Returns a separate heap with the same blocks at the same addresses. It's part of no run, so none
@@ -320,6 +348,20 @@ pub inline fn TestHeap.allocate(edit self, size: Size, label: Str) -> Address fa
 fn TestHeap.add_block(edit self, size: Size, label_index: u32) -> Address fails OutOfMemory {
   proved require label_index < @labels.texts.size
 
+  @request(size, label_index)
+  if @should_compact() or @pages.bytes.size + size > @max_position { @compact() }
+  @blocks.push(Block { size: u32(size), label: label_index })
+  @spans.push(Span { start: u32(@pages.bytes.size), size: u32(size) })
+  @marks.push(if @stage is :operation { :must_be_freed } else { :kept })
+  @pages.grow_by(size, junk)
+  @used += size
+  address_of(@blocks.size - 1)
+}
+
+// Counts an allocation, and fails if it's refused or doesn't fit.
+inline fn TestHeap.request(edit self, size: Size, label_index: u32) fails OutOfMemory {
+  proved require label_index < @labels.texts.size
+
   if @stage is :operation {
     @request_count += 1
     if @fault.number() != some(@requests.size) {
@@ -336,14 +378,6 @@ fn TestHeap.add_block(edit self, size: Size, label_index: u32) -> Address fails 
     @report_full(size, label_index)
     fail OutOfMemory {}
   }
-
-  if @should_compact() or @pages.bytes.size + size > @max_position { @compact() }
-  @blocks.push(Block { size: u32(size), label: label_index })
-  @spans.push(Span { start: u32(@pages.bytes.size), size: u32(size) })
-  @marks.push(if @stage is :operation { :must_be_freed } else { :kept })
-  @pages.grow_by(size, junk)
-  @used += size
-  address_of(@blocks.size - 1)
 }
 
 fn TestHeap.report_full(edit self, size: Size, label_index: u32) {
@@ -419,28 +453,92 @@ pub fn TestHeap.resize(edit self, address: Address, size: Size, label: Str) -> A
 
   if address == null { return @allocate(size, label) }
   index = @index_at(address) else fail BadAccess { kind: @report_bad_free(address) }
-  moved = @allocate(size, label)
-  @move_bytes(address, moved, min(size, @blocks[index].size))
+  label_index = @labels.number(label)
+  mark = @marks[index]
+
+  // The checkpoint's blocks have to stay as they are for a restore. The setup's resizes always
+  // copy, since `pages_restored` shows where its blocks lie.
+  may_reuse = @stage is not :setup and index >= @saved.block_count
+
+  // A block stays in its room while it fits there, and fills at least half of it.
+  var moved = null
+  if may_reuse and size <= @room_of(index) <= 2 * size {
+    @request(size, label_index)
+    moved = @resize_in_place(index, size, label_index)
+  } else {
+    old_size = Int(@blocks[index].size)
+    moved = @add_block(size, label_index)
+
+    // With room for half as much again, a block that grows in small steps is seldom copied.
+    if may_reuse and size > old_size { @widen_last_room(old_size + old_size / 2) }
+    @move_bytes(address, moved, min(size, old_size))
+    @release(index)
+  }
 
   // It's still the same block to its owner, so moving it neither makes a leak nor excuses one.
-  @marks[@marks.size - 1] = @marks[index]
-  if @marks[index] is :root { @roots.push(@marks.size - 1) }
+  @marks[@marks.size - 1] = mark
+  if mark is :root { @roots.push(@marks.size - 1) }
   if @notes_moves {
     @moves.push(Move { from: u32(index), to: u32(@marks.size - 1) })
   }
 
-  @release(index)
   moved
+}
+
+// How many positions a block has taken.
+inline fn TestHeap.room_of(self, index: Size) -> u32 {
+  max(@spans[index].size, @rooms.get(index - @saved.block_count) else 0)
+}
+
+// Frees a block, and adds one that takes over its room and the bytes that are there.
+fn TestHeap.resize_in_place(edit self, index: Size, size: Size, label_index: u32) -> Address {
+  proved require @saved.block_count <= index < @marks.size and @marks[index] is not :freed
+  proved require size <= @room_of(index) and size <= @capacity - @used
+  proved require label_index < @labels.texts.size
+
+  (span, room) = (@spans[index], @room_of(index))
+  if size > span.size {
+    @pages.write(Int(span.start) + span.size, size - span.size, (edit bytes) => bytes.fill(junk))
+  }
+
+  @rooms.grow_to(@spans.size - @saved.block_count, 0)
+  @rooms[index - @saved.block_count] = 0
+  @spans[index].size = 0
+  @marks[index] = :freed
+  @first_reused = min(index, @first_reused else index)
+
+  @rooms.push(room)
+  @blocks.push(Block { size: u32(size), label: label_index })
+  @spans.push(Span { start: span.start, size: u32(size) })
+  @marks.push(:kept)
+  @used += size - span.size
+  address_of(@blocks.size - 1)
+}
+
+// Gives this much room to the block that has just been added, unless it has that already or the
+// positions would run out.
+fn TestHeap.widen_last_room(edit self, room: Size) {
+  proved require @saved.block_count + @rooms.size < @spans.size
+  proved require every index in 0..@spans.size - 1 {
+    @room_end(index) <= @spans[@spans.size - 1].start
+  }
+
+  end = @spans[@spans.size - 1].start + room
+  if end <= @pages.bytes.size or end > @max_position { return }
+  @pages.grow_by(end - @pages.bytes.size, junk)
+  @rooms.grow_to(@spans.size - 1 - @saved.block_count, 0)
+  @rooms.push(u32(room))
 }
 
 fn TestHeap.release(edit self, index: Size) {
   proved require index < @marks.size and @marks[index] is not :freed
 
   size = @blocks[index].size
+  room = if @rooms.is_empty() { size } else { @room_of(index) }
   @marks[index] = :freed
   @spans[index].size = 0
   @used -= size
-  if index < @saved.block_count { @remarked.push(index) } else { @garbage += size }
+  if index < @saved.block_count { @remarked.push(index) } else { @garbage += room }
 }
 
 // The checkpoint's blocks aren't moved, so they don't count, however large they are.
@@ -455,13 +553,22 @@ fn is_wasteful(freed_bytes: Int, live_bytes: Int, block_count: Int) -> Bool {
   freed_bytes > live_bytes + bytes_per_record * block_count + 4096
 }
 
-// Slides the live blocks down over the freed ones. Their addresses don't change. The checkpoint's
-// blocks stay where they are, so this touches no page that would have to be restored.
+// Slides the live blocks down over the freed ones and the spare room, and puts them back in order.
+// Their addresses don't change. The checkpoint's blocks stay where they are, so this touches no
+// page that would have to be restored.
 fn TestHeap.compact(edit self) {
   claim have_same_bytes(@spans, @pages.bytes, old @spans, old @pages.bytes)
   claim @pages.bytes.size <= @pages.saved_size + @used
 
-  slide_down(edit @pages, edit @spans, @saved.block_count)
+  // Sliding the blocks that are out of order could overwrite one, so they're set aside meanwhile.
+  ordered = @first_reused else @spans.size
+  aside = packed(@pages.bytes, edit @spans[ordered..])
+  slide_down(edit @pages, edit @spans[..ordered], @saved.block_count)
+  end = u32(@pages.bytes.size)
+  for edit span in @spans[ordered..] { span.start += end }
+  @pages.extend(aside.bytes)
+  @rooms.clear()
+  @first_reused = none
   @garbage = 0
 }
 

@@ -215,6 +215,10 @@ fn take_step(edit heap: TestHeap, edit blocks: List<PlainBlock>, step: Step) {
 
 test "the heap agrees with a list for each block" (steps: List<Step>) {
   var heap = TestHeap.new(model_capacity), blocks = List<PlainBlock>()
+
+  // Only a run's resizes may leave a block where it is.
+  if each(false, true) { heap.begin_operation(:clean) }
+
   take_step(edit heap, edit blocks, :allocate(20))
   for step in steps {
     take_step(edit heap, edit blocks, step)

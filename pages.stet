@@ -81,6 +81,8 @@ internal fn Pages.restore(edit self) -> Size {
 
 internal fn Pages.grow_by(edit self, count: Size, byte: u8) { @bytes.grow_by(count, byte) }
 
+internal fn Pages.extend(edit self, bytes: [u8]) { @bytes.extend(bytes) }
+
 // Drops the bytes from `size` on. Those that the checkpoint has can't be dropped.
 internal fn Pages.truncate(edit self, size: Size) {
   require size >= @saved_size

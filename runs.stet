@@ -49,7 +49,7 @@ fn TestHeap.declare(edit self, address: Address, mark: Mark) {
 
 // Makes this the state that runs start from.
 fn TestHeap.checkpoint(edit self) {
-  proved require @pages.bytes.size <= @max_position / 2
+  proved require @pages.bytes.size <= @max_position / 2 and @first_reused is none
   claim @is_at_checkpoint() and @starts_like(old self)
 
   spec before = @graph()
@@ -79,6 +79,7 @@ fn TestHeap.checkpoint(edit self) {
     spans: proof_only(@spans),
   }
 
+  @rooms.clear()
   @remarked.clear()
   @has_new_layouts = false
   @garbage = 0
@@ -94,9 +95,10 @@ internal fn TestHeap.copy_for_runs(self) -> TestHeap {
   claim result.pages.bytes.size <= 2 * @used + 32 * @blocks.size + 4096
 
   // A run can't compact the checkpoint's bytes, so this is the last chance to drop the freed ones,
-  // and they have to leave it enough positions.
+  // and they have to leave it enough positions. Its blocks also have to lie in order.
   should_pack = is_wasteful(@pages.bytes.size - @used, @used, @blocks.size)
     or @pages.bytes.size > @max_position / 2
+    or @first_reused is not none
 
   var heap = if should_pack { @packed_copy() } else { @duplicate() }
   heap.checkpoint()
@@ -114,6 +116,8 @@ fn TestHeap.packed_copy(self) -> TestHeap {
     ..copy self,
     pages,
     spans,
+    rooms: [],
+    first_reused: none,
     saved: Checkpoint {},
     has_new_layouts: true,
     remarked: [],
@@ -122,9 +126,9 @@ fn TestHeap.packed_copy(self) -> TestHeap {
   }
 }
 
-// Returns the bytes of these spans with no gaps between them, and moves the spans to match.
+// Returns the bytes of these spans in order and with no gaps, and moves the spans to match.
 fn packed(bytes: [u8], edit spans: [Span]) -> Pages {
-  proved require lie_in_order(spans, bytes.size)
+  proved require every span in spans { span.start + span.size <= bytes.size }
   claim have_same_bytes(spans, result.bytes, old spans, bytes)
   claim lie_in_order(spans, result.bytes.size) and result.saved_size == 0
   claim result.bytes.size == total_size(old spans) and total_size(spans) == total_size(old spans)
@@ -134,14 +138,8 @@ fn packed(bytes: [u8], edit spans: [Span]) -> Pages {
     invariant pages.saved_size == 0 and pages.bytes.size == total_size((old spans)[..index])
 
     span = spans[index]
-    start = pages.bytes.size
-    pages.grow_by(span.size, junk)
-    if span.size > 0 {
-      contents = bytes[span.start..Int(span.start) + span.size]
-      pages.write(start, span.size, (edit target) => target.copy_from(contents))
-    }
-
-    spans[index].start = u32(start)
+    spans[index].start = u32(pages.bytes.size)
+    if span.size > 0 { pages.extend(bytes[span.start..Int(span.start) + span.size]) }
   }
 
   pages
@@ -155,6 +153,8 @@ internal fn TestHeap.restore(edit self) -> Size {
   @blocks.truncate(@saved.block_count)
   @spans.truncate(@saved.block_count)
   @marks.truncate(@saved.block_count)
+  @rooms.clear()
+  @first_reused = none
   for done, index in @remarked {
     invariant every other in 0..@saved.block_count {
       @spans[other].start == @saved.spans[other].start

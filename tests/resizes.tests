@@ -1,6 +1,6 @@
 // A resize looks as if it always moves its block, but in a run it mustn't cost that much.
 
-import oomdrill { Address, BadAccess, OutOfMemory, TestHeap, junk, replay }
+import oomdrill { Address, BadAccess, OutOfMemory, TestHeap, junk, null, replay }
 import ../heap { position_of }
 
 fn shrink_and_regrow(edit heap: TestHeap, small_size: Size) {
@@ -90,4 +90,25 @@ test "a run moves bytes in proportion to those that it adds and drops" (round: R
 
   expect ended.findings == []
   expect moved <= 8 * changed
+}
+
+test "a replay's heap can be drilled, although its resizes left its blocks out of order" {
+  var list = null
+  start = replay(
+    TestHeap.new(4096),
+    :clean,
+    (edit heap) => {
+      heap.set_layout("list", [:single(0)])
+      list = heap.allocate(16, "list")
+      _ = heap.allocate(1000, "spacer")
+      heap.store_int(list, heap.allocate(8, "node"))
+      list = heap.resize(list, 8, "list")
+      heap.declare_root(list)
+    },
+    (edit _, _) => true,
+  ).heap
+
+  report = oomdrill.drill(start, (edit heap) => heap.store_int(list, null), (edit _, _) => true)
+  expect report.findings.map(finding => (finding.problem.kind, finding.problem.label))
+    == [(:cut_off, "node")]
 }

@@ -1,6 +1,6 @@
 // Freed bytes cost memory, and time whenever a heap is copied, so they mustn't pile up.
 
-import oomdrill { Address, TestHeap, replay }
+import oomdrill { Address, TestHeap, null, replay }
 import sim
 import ../heap { positions_taken }
 
@@ -68,4 +68,29 @@ test "a heap's bytes stay in proportion to its live blocks, whatever came before
       (edit _, _) => true,
     ).heap
   }
+}
+
+test "nor does the spare room of blocks that a run resizes pile up" (_round: u8) {
+  ended = replay(
+    TestHeap.new(1 << 24),
+    :clean,
+    (edit heap) => {
+      var blocks = List.filled(4, null), sizes = List.filled(4, 0)
+      for _ in 0..100 {
+        slot = Sim.below(4)
+        size = sizes[slot]
+        sizes[slot] = sim.one_of([size + 1, size + 5000, size * 5 / 4, size * 3 / 5, size / 8])
+        blocks[slot] = heap.resize(blocks[slot], sizes[slot], "block")
+
+        // A heap only compacts when it adds a block. The slack also covers 200 blocks' records.
+        heap.free(heap.allocate(0, "nothing"))
+        expect positions_taken(heap) <= 4 * heap.used + 12_000
+      }
+
+      for block in blocks { heap.free(block) }
+    },
+    (edit _, _) => true,
+  )
+
+  expect ended.findings == []
 }
