@@ -62,7 +62,35 @@ fn drill_resizes() {
   )
 }
 
+// The operation fills a root, or just its first word and sets a layout.
+fn drill_beside_freed_blocks(sets_layout: Bool) {
+  var start = TestHeap.new(1 << 20)
+  buffer = start.allocate(4096, "buffer")
+  start.declare_root(buffer)
+  borrow(edit start, 5_000_000)
+
+  _ = expect_drill(
+    if sets_layout { "a new layout" } else { "a filled root" },
+    5s,
+    "Drilled 5,000 of 5,000 allocations in 10,001 runs: no problems.",
+    () => oomdrill.drill(
+      start,
+      (edit heap) => {
+        heap.fill(buffer, if sets_layout { 8 } else { 4096 }, 0)
+        if sets_layout { heap.set_layout("scratch", [:single(0)]) }
+        borrow(edit heap, 5000)
+      },
+      (edit _, _) => true,
+    ),
+  )
+}
+
+fn borrow(edit heap: TestHeap, count: Size) {
+  for _ in 0..count { heap.free(heap.allocate(8, "scratch")) }
+}
+
 fn main() {
   drill_under_a_limit()
   drill_resizes()
+  for sets_layout in [false, true] { drill_beside_freed_blocks(sets_layout) }
 }
