@@ -1,7 +1,9 @@
 #!/bin/sh
-# The times in bench/speed.stet are for an ordinary build, and a script only gets a development one.
+# These programs' times are for an ordinary build, and a script only gets a development one.
 set -eu
 
 mkdir -p tmp
-stet build bench/speed.stet -o tmp/speed
-tmp/speed
+for name in freed speed; do
+  stet build bench/$name.stet -o tmp/$name
+  tmp/$name
+done
