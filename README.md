@@ -181,11 +181,11 @@ With roots, the starting heap is walked once, and each run rereads the blocks th
 | The hash table above, which is rehashed in half of its runs | 3.7 s | 3.6 s |
 | Adding 1,000 nodes to an empty list | 130 ms | 105 ms |
 
-So roots are slower if a run makes or changes most of what they reach: by about a fifth for new nodes or for a large array that's written to, and by up to three times if it changes a layout or cuts off most of the data. Give layouts in the setup if you can. Each run also copies a byte for each block ever allocated, which takes 0.05 ms for a million, however few the roots reach.
+So roots are slower if a run makes or changes most of what they reach: by about a fifth for new nodes or for a large array that's written to, and by up to three times if it changes a layout or cuts off most of the data. Give layouts in the setup if you can. Each run also writes a byte for each block ever allocated, which takes 0.05 to 0.1 ms for a million, however few the roots reach. That's all that the setup's freed blocks cost it, whatever it changes.
 
-If the clean run loses blocks, each run's lost blocks are compared with those. That takes 7 to 30 ns for each, so 2,000 leaked items take 70 ms where they'd take 45, and a drill that cuts off a million blocks in every run is five times slower. It also takes about 70 bytes for each block that the clean run lost.
+If the clean run loses blocks, each run's lost blocks are looked up among those. That takes 7 to 30 ns for each, however many the clean run lost, so 2,000 leaked items take 70 ms where they'd take 45, and a drill that cuts off a million blocks in every run is five times slower. It also takes about 70 bytes for each block that the clean run lost.
 
-A drill keeps one more copy of the starting bytes, a backup of each page that some run has written, and about 80 bytes for each allocation of a run. A parallel drill also keeps those for each core. With roots, a drill also keeps 8 bytes for each pointer and 10 for each block of the starting heap, and takes about 24 for each bad pointer.
+A drill keeps one more copy of the starting bytes, 4 bytes for each live block of the starting heap, a backup of each page that some run has written, and about 80 bytes for each allocation of a run. A parallel drill also keeps those for each core. With roots, a drill also keeps 8 bytes for each pointer and 10 for each block of the starting heap, and takes about 24 for each bad pointer.
 
 The report has a finding for each label that leaks in each run, apart from repeats, so label a kind of block (`"node"`) and not each block (`"node {i}"`). With a label each, 2,000 blocks that only the failure runs leak make 4 million findings and take 1.8 GB to print.
 

@@ -64,6 +64,17 @@ spec fn are_roots(roots: [Size], marks: [Mark]) -> Bool {
     and every index, mark in marks { mark is not :root or roots.has(index) }
 }
 
+// The list is in order, and has each of the first `count` blocks that's live.
+spec fn lists_live(live: [u32], count: Int, marks: [Mark]) -> Bool {
+  count <= marks.size
+    and (every later, index in live {
+      index < count and every earlier in live[..later] { earlier < index }
+    })
+    and every index in 0..count {
+      marks[index] is :freed or any listed in live { listed == index }
+    }
+}
+
 spec fn total_size(spans: [Span]) -> Int { spans.sum(span => Int(span.size)) }
 
 // This is all that a declaration needs. If the roots don't reach it at the end of a run, a block
@@ -97,6 +108,9 @@ type Checkpoint {
   marks: List<Mark> = [],
   layouts: List<List<Field>> = [],
   root_count: Size = 0,
+
+  // The indexes of the live blocks, so that a run needn't go through the freed ones.
+  live: List<u32> = [],
 
   // There's none without roots. It can be large, so the heap's duplicates share it.
   route: Frozen<Route>? = none,
@@ -207,6 +221,8 @@ pub type TestHeap {
   claim are_roots(@roots, @marks) and @saved.root_count <= @roots.size
   claim are_roots(@roots[..@saved.root_count], @saved.marks)
   claim @has_new_layouts or @layouts == @saved.layouts
+
+  claim lists_live(@saved.live, @saved.block_count, @saved.marks)
 
   // The route is the checkpoint's, and has each block that can be cut off.
   claim if @saved.route is some(route) { @saved.root_count > 0 and route.is_of(@saved_graph()) }

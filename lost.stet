@@ -69,13 +69,15 @@ fn TestHeap.lost_by_number(self, walk: Walk) -> Map<(Kind, u32), List<LostBlock>
 
   origins = origins_after(@moves)
   var by_number = Map<(Kind, u32), List<LostBlock>>()
-  for index in walk.first_unreached()..@marks.size {
-    invariant @has_listed(by_number, index)
+  indexes = @lost_indexes(walk)
+  for done, index in indexes {
+    invariant @has_listed(by_number, @lost_from(indexes, done))
 
-    kind = @loss_at(index, walk) else continue
     block = @blocks[index]
     lost = LostBlock { origin: origins.get(index) else index, size: block.size }
-    by_number.get_or_insert((kind, block.label), []).push(lost)
+    by_number.get_or_insert((@kind_of_loss(index), block.label), []).push(lost)
+    prove @has_listed(by_number, index + 1)
+    proof @loses_none_between(index + 1, @lost_from(indexes, done + 1))
   }
 
   by_number
@@ -100,9 +102,71 @@ fn origins_after(moves: [Move]) -> Map<Size, Size> {
   origins
 }
 
-// Says whether a block is a leak or is cut off, if it's either.
-inline fn TestHeap.loss_at(self, index: Size, walk: Walk) -> Kind? {
-  mark = @marks[index]
-  if mark is not :must_be_freed | :must_be_reached or walk.has_reached(index) { return none }
-  if mark is :must_be_freed { :leak } else { :cut_off }
+// Searching this many statuses takes about as long as looking at one live block.
+const statuses_per_look = 16
+
+// Lists the blocks that are leaks or are cut off, in order.
+fn TestHeap.lost_indexes(self, walk: Walk) -> List<u32> {
+  proved require @is_walked(walk)
+  claim @lists_lost(result, @blocks.size)
+
+  live = @saved.live
+  is_mostly_freed = @saved.block_count > statuses_per_look * live.size
+  first = if is_mostly_freed { walk.sure_count } else { walk.first_unreached() }
+
+  var lost = List<u32>()
+  rest = live[live.partition_point(each => each < first)..]
+  for done, index in rest {
+    invariant @lists_lost(lost, if done < rest.size { Int(rest[done]) } else { @saved.block_count })
+
+    if @is_lost_in(walk, index) { lost.push(index) }
+  }
+
+  for index in max(first, @saved.block_count)..@marks.size {
+    invariant @lists_lost(lost, index)
+
+    if @is_lost_in(walk, index) { lost.push(u32(index)) }
+  }
+
+  lost
+}
+
+// The list is in order, and has just the lost blocks among the first `end`.
+spec fn TestHeap.lists_lost(self, lost: [u32], end: Int) -> Bool {
+  (every later, index in lost {
+    index < end and @is_lost_at(index) and every earlier in lost[..later] { earlier < index }
+  })
+    and every index in 0..end {
+      not @is_lost_at(index) or any listed in lost { listed == index }
+    }
+}
+
+spec fn TestHeap.is_lost_at(self, index: Int) -> Bool {
+  @marks.get(index) is some(:must_be_freed | :must_be_reached) and not @graph().reaches(index)
+}
+
+// The first lost block that's still to come, after this many of the list, or else the heap's end.
+spec fn TestHeap.lost_from(self, lost: [u32], done: Int) -> Int {
+  if lost.get(done) is some(index) { Int(index) } else { @blocks.size }
+}
+
+proof fn TestHeap.loses_none_between(self, start: Int, end: Int) {
+  require 0 <= start <= end, every index in start..end { not @is_lost_at(index) }
+  decreases end - start
+  claim every key: (Kind, Text) {
+    (kind, label) = key
+    @lost_count(kind, label, end) == @lost_count(kind, label, start)
+      and @lost_bytes(kind, label, end) == @lost_bytes(kind, label, start)
+      and @lost_before(kind, label, end) == @lost_before(kind, label, start)
+  }
+
+  if start < end { @loses_none_between(start, end - 1) }
+}
+
+inline fn TestHeap.is_lost_in(self, walk: Walk, index: Size) -> Bool {
+  @marks[index] is :must_be_freed | :must_be_reached and not walk.has_reached(index)
+}
+
+inline fn TestHeap.kind_of_loss(self, index: Size) -> Kind {
+  if @marks[index] is :must_be_freed { :leak } else { :cut_off }
 }

@@ -62,7 +62,7 @@ fn TestHeap.follow_pointers(self) -> Walk {
     return route.retrace(@graph(), @roots, changed)
   }
 
-  Walk.of_all(@graph(), @roots)
+  Walk.of_all(@graph(), @roots, @saved.live, @saved.block_count)
 }
 
 // Lists the checkpoint's blocks that have been freed since, or that lie on a page that was written.

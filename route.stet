@@ -27,7 +27,8 @@ fn Route.of(graph: Graph, roots: [Size]) -> Route {
   proved require are_roots(roots, graph.marks)
   claim result.is_of(graph)
 
-  Walk { statuses, links, bad_fields, .. } = Walk.of_all(graph, roots, keeps_links: true)
+  Walk { statuses, links, bad_fields, .. } =
+    Walk.of_all(graph, roots, live: [], listed_count: 0, keeps_links: true)
   var ranges =
     List.filled(statuses.size, LinkRange { first: u32(links.size), end: u32(links.size) })
   for at, link in links {

@@ -74,6 +74,7 @@ fn TestHeap.checkpoint(edit self) {
     marks: @marks,
     layouts: @layouts,
     root_count: @roots.size,
+    live: live_indexes(@marks),
     route,
     blocks: proof_only(@blocks),
     spans: proof_only(@spans),
@@ -84,6 +85,20 @@ fn TestHeap.checkpoint(edit self) {
   @has_new_layouts = false
   @garbage = 0
   @notes_moves = true
+}
+
+fn live_indexes(marks: [Mark]) -> List<u32> {
+  proved require marks.size < 1 << 31
+  claim lists_live(result, marks.size, marks)
+
+  var live = List<u32>()
+  for index, mark in marks {
+    invariant lists_live(live, index, marks)
+
+    if mark is not :freed { live.push(u32(index)) }
+  }
+
+  live
 }
 
 // Returns a heap to make runs on, which has this one's blocks as its checkpoint.
@@ -338,14 +353,16 @@ fn TestHeap.losses_by_label(self, walk: Walk) -> Map<(Kind, u32), Loss> {
   claim @has_summed(result, @blocks.size)
 
   var losses = Map<(Kind, u32), Loss>()
-  for index in walk.first_unreached()..@marks.size {
-    invariant @has_summed(losses, index)
+  lost = @lost_indexes(walk)
+  for done, index in lost {
+    invariant @has_summed(losses, @lost_from(lost, done))
 
-    kind = @loss_at(index, walk) else continue
     block = @blocks[index]
-    edit loss = losses.get_or_insert((kind, block.label), Loss {})
+    edit loss = losses.get_or_insert((@kind_of_loss(index), block.label), Loss {})
     loss.count += 1
     loss.bytes += block.size
+    prove @has_summed(losses, index + 1)
+    proof @loses_none_between(index + 1, @lost_from(lost, done + 1))
   }
 
   losses

@@ -42,8 +42,15 @@ internal type Walk {
   sure_count: Size = 0,
 }
 
-fn Walk.of_all(graph: Graph, roots: [Size], keeps_links: Bool = false) -> Walk {
-  proved require are_roots(roots, graph.marks)
+// Of the first `listed_count` blocks, only those in `live` are looked at.
+fn Walk.of_all(
+  graph: Graph,
+  roots: [Size],
+  live: [u32],
+  listed_count: Size,
+  keeps_links: Bool = false,
+) -> Walk {
+  proved require are_roots(roots, graph.marks) and lists_live(live, listed_count, graph.marks)
   claim result.is_complete(graph) and result.sure_count == 0
   claim result.is_sound(graph) and result.has_found_all(graph) and result.keeps_links == keeps_links
   claim every index, status in result.statuses {
@@ -53,6 +60,9 @@ fn Walk.of_all(graph: Graph, roots: [Size], keeps_links: Bool = false) -> Walk {
 
   var walk = Walk { keeps_links }
   if keeps_links { walk.links.reserve(graph.marks.size) }
+  walk.statuses.reserve(graph.marks.size)
+  walk.statuses.grow_to(listed_count, :freed)
+  for index in live { walk.statuses[index] = graph.first_status(index) }
   walk.add_new_blocks(graph)
   walk.reach_roots(graph, roots)
   prove every index, status in walk.statuses {
@@ -82,10 +92,12 @@ fn Walk.add_new_blocks(edit self, graph: Graph) {
 
   first = @statuses.size
   @statuses.grow_to(graph.marks.size, :freed)
-  for index in first..graph.marks.size {
-    if graph.marks[index] is :freed { continue }
-    @statuses[index] = if graph.fields_of(index).is_empty() { :unseen_leaf } else { :unseen }
-  }
+  for index in first..graph.marks.size { @statuses[index] = graph.first_status(index) }
+}
+
+inline fn Graph.first_status(self, index: Size) -> Status {
+  if @marks[index] is :freed { return :freed }
+  if @fields_of(index).is_empty() { :unseen_leaf } else { :unseen }
 }
 
 fn Walk.has_reached(self, index: Size) -> Bool {

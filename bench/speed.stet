@@ -1,6 +1,6 @@
 // Large drills, each with the time that it may take. test/speed.sh runs this.
 
-import oomdrill { Options, Report, TestHeap, null }
+import oomdrill { Address, Options, Report, TestHeap, null }
 
 data Wrong { name: Text }
 
@@ -62,26 +62,41 @@ fn drill_resizes() {
   )
 }
 
-// The operation fills a root, or just its first word and sets a layout.
-fn drill_beside_freed_blocks(sets_layout: Bool) {
+fn drill_beside_freed_blocks() {
   var start = TestHeap.new(1 << 20)
   buffer = start.allocate(4096, "buffer")
   start.declare_root(buffer)
   borrow(edit start, 5_000_000)
 
+  // This drill pays just README.md's price, which depends on the speed of the machine's memory.
+  began = Clock.monotonic()
+  _ = drill_filling(start, buffer, 2048, sets_layout: false)
+  limit = max(5s, (Clock.monotonic() - began) * 2)
+
+  headline = "Drilled 5,000 of 5,000 allocations in 10,001 runs: no problems."
   _ = expect_drill(
-    if sets_layout { "a new layout" } else { "a filled root" },
-    5s,
-    "Drilled 5,000 of 5,000 allocations in 10,001 runs: no problems.",
-    () => oomdrill.drill(
-      start,
-      (edit heap) => {
-        heap.fill(buffer, if sets_layout { 8 } else { 4096 }, 0)
-        if sets_layout { heap.set_layout("scratch", [:single(0)]) }
-        borrow(edit heap, 5000)
-      },
-      (edit _, _) => true,
-    ),
+    "a filled root",
+    limit,
+    headline,
+    () => drill_filling(start, buffer, 4096, sets_layout: false),
+  )
+  _ = expect_drill(
+    "a new layout",
+    limit,
+    headline,
+    () => drill_filling(start, buffer, 8, sets_layout: true),
+  )
+}
+
+fn drill_filling(start: TestHeap, buffer: Address, count: Size, sets_layout: Bool) -> Report {
+  oomdrill.drill(
+    start,
+    (edit heap) => {
+      heap.fill(buffer, count, 0)
+      if sets_layout { heap.set_layout("scratch", [:single(0)]) }
+      borrow(edit heap, 5000)
+    },
+    (edit _, _) => true,
   )
 }
 
@@ -92,5 +107,5 @@ fn borrow(edit heap: TestHeap, count: Size) {
 fn main() {
   drill_under_a_limit()
   drill_resizes()
-  for sets_layout in [false, true] { drill_beside_freed_blocks(sets_layout) }
+  drill_beside_freed_blocks()
 }
