@@ -183,7 +183,7 @@ With roots, the starting heap is walked once, and each run rereads the blocks th
 
 So roots are slower if a run makes or changes most of what they reach: by about a fifth for new nodes or for a large array that's written to, and by up to three times if it changes a layout or cuts off most of the data. Give layouts in the setup if you can. Each run also writes a byte for each block ever allocated, which takes 0.05 to 0.1 ms for a million, however few the roots reach. That's all that the setup's freed blocks cost it, whatever it changes.
 
-If the clean run loses blocks, each run's lost blocks are looked up among those. That takes 7 to 30 ns for each, however many the clean run lost, so 2,000 leaked items take 70 ms where they'd take 45, and a drill that cuts off a million blocks in every run is five times slower. It also takes about 70 bytes for each block that the clean run lost.
+If the clean run loses blocks, each run's lost blocks are looked up among those. That takes 7 to 30 ns for each, however many the clean run lost, so 2,000 leaked items take 70 ms where they'd take 45, and a drill that cuts off a million blocks in every run is five times slower. It also takes about 50 bytes for each block that the clean run lost.
 
 A drill keeps one more copy of the starting bytes, 4 bytes for each live block of the starting heap, a backup of each page that some run has written, and about 80 bytes for each allocation of a run. A parallel drill also keeps those for each core. With roots, a drill also keeps 8 bytes for each pointer and 10 for each block of the starting heap, and takes about 24 for each bad pointer.
 
@@ -199,6 +199,7 @@ Proved of `drill`, `drill_in_parallel` and `replay`:
 - Freed bytes don't pile up in the copy that the runs start from. Its contents take at most twice the live bytes, plus 32 for each block ever allocated, plus 4 KiB. Its records of blocks and pointers are extra.
 - The report has each problem that a run ended with, under that run's fault, and nothing else. It leaves out the failure runs' repeats and no other finding, and lists the setup's problems under the clean run alone. Its counts of runs, allocations and drilled allocations are right.
 - A finding is left out only if the report has a leak or a cut-off finding of the clean run with the same kind and label. So a report is never clean if some run had a problem.
+- Telling whether one finding is a repeat takes steps in proportion to its own blocks and its label, however many blocks the clean run lost. That counts a lookup in a hash table as the size of its key.
 - `groups()` has one group for each kind and pair of labels that was found, and that lists every run with such a finding. `is_clean()` is true exactly when there are no groups.
 - A run reports every block that leaked or was cut off, and no other, with a count of blocks and of bytes for each label. A block is neither if a chain of pointer fields leads to it from a root, and numbers outside those fields don't count. Only a block that was reached at the run's start can be cut off.
 - A run reports a dangling or a wild pointer under a label exactly when a reached block with that label has one. Following pointers changes no block and no byte.
@@ -229,6 +230,7 @@ Only tested, on examples and by comparing generated programs with plain models:
 - How many bad pointers a problem counts, and which one's offset it tells.
 - That `clean_failure` is the operation's failure in the clean run.
 - That a run reuses the bytes that it frees, and seldom copies a block to resize it.
+- The times of large drills: test/speed.sh tries a limit, a growing buffer and a setup that freed millions of blocks.
 - `pages_restored`, and the wording of the report. That includes putting a loss's counts into its `detail`, which is the only place where you see its bytes.
 
 A heap has 4 GiB for its live and freed bytes together, and drops the freed ones before it runs out. The tests try that with only 128 bytes. slow/huge.stet does it at the real size, and is run by hand.

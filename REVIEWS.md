@@ -1,5 +1,7 @@
 # Reviews
 
+Each review describes the commit that it names. The three slow drills below, and gaps 1 and 18, have since been mended. Gap 4's rule has changed: a block from after the failure is now never a repeat.
+
 ## 2027-01-07, at 562934c
 
 I called the package from a separate project, and found one bug, which is of speed. I saw no wrong report.
