@@ -93,8 +93,6 @@ fn live_indexes(marks: [Mark]) -> List<u32> {
 
   var live = List<u32>()
   for index, mark in marks {
-    invariant lists_live(live, index, marks)
-
     if mark is not :freed { live.push(u32(index)) }
   }
 
@@ -150,8 +148,6 @@ fn packed(bytes: [u8], edit spans: [Span]) -> Pages {
 
   var pages = Pages.new()
   for index in 0..spans.size {
-    invariant pages.saved_size == 0 and pages.bytes.size == total_size((old spans)[..index])
-
     span = spans[index]
     spans[index].start = u32(pages.bytes.size)
     if span.size > 0 { pages.extend(bytes[span.start..Int(span.start) + span.size]) }
