@@ -199,7 +199,6 @@ Proved of `drill`, `drill_in_parallel` and `replay`:
 - Freed bytes don't pile up in the copy that the runs start from. Its contents take at most twice the live bytes, plus 32 for each block ever allocated, plus 4 KiB. Its records of blocks and pointers are extra.
 - The report has each problem that a run ended with, under that run's fault, and nothing else. It leaves out the failure runs' repeats and no other finding, and lists the setup's problems under the clean run alone. Its counts of runs, allocations and drilled allocations are right.
 - A finding is left out only if the report has a leak or a cut-off finding of the clean run with the same kind and label. So a report is never clean if some run had a problem.
-- Telling whether one finding is a repeat takes steps in proportion to its own blocks and its label, however many blocks the clean run lost. That counts a lookup in a hash table as the size of its key.
 - `groups()` has one group for each kind and pair of labels that was found, and that lists every run with such a finding. `is_clean()` is true exactly when there are no groups.
 - A run reports every block that leaked or was cut off, and no other, with a count of blocks and of bytes for each label. A block is neither if a chain of pointer fields leads to it from a root, and numbers outside those fields don't count. Only a block that was reached at the run's start can be cut off.
 - A run reports a dangling or a wild pointer under a label exactly when a reached block with that label has one. Following pointers changes no block and no byte.

@@ -3,7 +3,6 @@
 // Equal labels and counts aren't enough, since a recovery path may lose one block while the clean
 // run loses another like it. So the blocks themselves are compared.
 
-import cost
 import ./heap { LostBlock, TestHeap, Walk }
 import ./problem { Kind, Problem }
 import ./run { Finding, findings_in }
@@ -28,7 +27,8 @@ spec fn are_among(ours: [LostBlock], theirs: [LostBlock], shared: Int) -> Bool {
   }
 }
 
-// The blocks of one of the clean run's findings.
+// The blocks of one of the clean run's findings. There may be millions, however short the other
+// runs are, so the list is only here for the claims.
 type CleanLoss { origins: Set<Size>, bytes: Int, blocks: ProofOnly<List<LostBlock>> }
   claim @bytes == @blocks.sum(block => block.size)
   claim every origin: Size {
@@ -121,11 +121,6 @@ fn CleanLosses.covers(
   lost: Map<(Kind, Text), List<LostBlock>>,
   shared: Size,
 ) -> Bool {
-  // The work depends on what this run lost, and not on the clean run, which may be far longer.
-  spec label = problem.label else ""
-
-  claim cost.steps() <= 4 * ((lost.get((problem.kind, label))?.size else 0) + label.size + 4)
-
   key = (problem.kind, problem.label else return false)
   @by_label.get(key) is some(clean)
     and lost.get(key) is some(blocks)

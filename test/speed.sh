@@ -3,7 +3,7 @@
 set -eu
 
 mkdir -p tmp
-for name in freed speed; do
+for name in freed limited speed; do
   stet build bench/$name.stet -o tmp/$name
   tmp/$name
 done
