@@ -1,7 +1,7 @@
 # Notes
 
 ## Open questions about the spec
-None.
+- **May `pages_restored` change for a drill of a replay's heap, if that replay resized blocks?** We say yes. A replay resizes in place, as a drill does, so its heap's bytes lie differently than if each resize had copied them. No finding depends on that. The setup's resizes do copy, so the count for an ordinary starting heap is unaffected.
 
 ## Rules that must always hold
 1. Every allocation that my operation reaches in the clean run gets its turn to fail, unless I set a limit. If one didn't, the report says so. An allocation is known by its number, its size and its label.
