@@ -2,6 +2,7 @@
 // does. test/speed.sh runs this.
 
 import oomdrill { Address, TestHeap, null }
+import ../tests/borrow { borrow }
 
 const freed_count = 2_000_000
 const node_count = 100
@@ -18,20 +19,16 @@ type Change = nothing | fill | set_layout | free_node | cut_off_node | leak
 fn starting_heap(placement: Placement) -> (TestHeap, Address) {
   var heap = TestHeap.new(1 << 20)
   heap.set_layout("array", [:repeating(0, 8)])
-  if placement is :first { borrow(edit heap, freed_count) }
+  if placement is :first { borrow(edit heap, "scratch", freed_count) }
   _ = heap.allocate(8, "spare")
   array = heap.allocate(8192, "array")
   for slot in 0..node_count {
     heap.store_int(array + 8 * slot, heap.allocate(8, "node"))
-    if placement is :between_nodes { borrow(edit heap, freed_count / node_count) }
+    if placement is :between_nodes { borrow(edit heap, "scratch", freed_count / node_count) }
   }
 
-  if placement is :last { borrow(edit heap, freed_count) }
+  if placement is :last { borrow(edit heap, "scratch", freed_count) }
   (heap, array)
-}
-
-fn borrow(edit heap: TestHeap, count: Size) {
-  for _ in 0..count { heap.free(heap.allocate(8, "scratch")) }
 }
 
 fn apply(edit heap: TestHeap, array: Address, change: Change) {
@@ -57,7 +54,7 @@ fn time_of_a_run(start: TestHeap, array: Address, rooting: Rooting, change: Chan
       if heap.fault.number() != 1 { starts.push(Clock.monotonic()) }
       if rooting is :in_operation { heap.declare_root(array) }
       apply(edit heap, array, change)
-      borrow(edit heap, 20)
+      borrow(edit heap, "scratch", 20)
     },
     (edit _, _) => true,
   )

@@ -1,6 +1,7 @@
 // Large drills, each with the time that it may take. test/speed.sh runs this.
 
 import oomdrill { Address, Options, Report, TestHeap, null }
+import ../tests/borrow { borrow }
 
 data Wrong { name: Text }
 
@@ -66,7 +67,7 @@ fn drill_beside_freed_blocks() {
   var start = TestHeap.new(1 << 20)
   buffer = start.allocate(4096, "buffer")
   start.declare_root(buffer)
-  borrow(edit start, 5_000_000)
+  borrow(edit start, "scratch", 5_000_000)
 
   // This drill pays just README.md's price, which depends on the speed of the machine's memory.
   began = Clock.monotonic()
@@ -94,14 +95,10 @@ fn drill_filling(start: TestHeap, buffer: Address, count: Size, sets_layout: Boo
     (edit heap) => {
       heap.fill(buffer, count, 0)
       if sets_layout { heap.set_layout("scratch", [:single(0)]) }
-      borrow(edit heap, 5000)
+      borrow(edit heap, "scratch", 5000)
     },
     (edit _, _) => true,
   )
-}
-
-fn borrow(edit heap: TestHeap, count: Size) {
-  for _ in 0..count { heap.free(heap.allocate(8, "scratch")) }
 }
 
 fn main() {

@@ -1,12 +1,12 @@
+import ../tests/helpers { every_fault }
+
 test "a drill of a small table finds what a fresh copy of the heap does for each run" {
   names = key_names(70)
   (start, header) = table_of(names[..30])
   report = drill_table(30, 40, true)
   expect drill_table(30, 40, false) == report
 
-  var faults: List<oomdrill.Fault> = [:clean]
-  for number in 1..=report.allocations { faults.extend([:once(number), :permanent(number)]) }
-  expect report.findings == faults.flat_map(fault => {
+  expect report.findings == every_fault(report.allocations).flat_map(fault => {
     oomdrill.replay(
       start,
       fault,

@@ -1,18 +1,12 @@
 // If the operation fails in the clean run, the report says how.
 
-import oomdrill { Options, Report, TestHeap, drill, drill_in_parallel, null }
+import oomdrill { Options, TestHeap, drill, null }
+import ./helpers { drilled }
 
 data BadLine { number: Int }
 
 BadLine is Shown {
   fn text(self) -> Text { "line {@number} is bad" }
-}
-
-// Returns a drill's report, once a parallel drill has agreed with it.
-fn drilled<E: Shown>(operation: pure fn(edit TestHeap) fails E) -> Report {
-  report = drill(TestHeap.new(64), operation, (edit _, _) => true)
-  expect drill_in_parallel(TestHeap.new(64), operation, (edit _, _) => true) == report
-  report
 }
 
 test "a failure before any allocation is shown, and is no problem" {

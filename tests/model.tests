@@ -2,6 +2,7 @@
 // addresses, pages or restores, and works each run out from nothing.
 
 import oomdrill { Address, Fault, Finding, Kind, Options, TestHeap, drill, null, replay }
+import ./helpers { drilled_with_check, every_fault }
 
 // A program keeps its pointers in three slots. At the start, the first two hold earlier blocks.
 type Slot = Int where 0 <= it <= 2
@@ -174,7 +175,7 @@ fn line(fault: Fault, failed_label: Text?, kind: Kind, label: Text?) -> Text {
   "{fault} {failed_label else "-"}: {kind} {label else "-"}"
 }
 
-fn lines_of(findings: [Finding]) -> List<Text> {
+fn sorted_lines(findings: [Finding]) -> List<Text> {
   findings
     .flat_map(finding => {
       problem = finding.problem
@@ -196,7 +197,7 @@ test "a drill finds just what the model does" (program: Program, limit: u8?) {
     options,
   )
 
-  expect lines_of(report.findings) == plain_drill(program, options.limit)
+  expect sorted_lines(report.findings) == plain_drill(program, options.limit)
 }
 
 test "a parallel drill gives the same report" (
@@ -206,14 +207,7 @@ test "a parallel drill gives the same report" (
 ) {
   (start, slots) = starting_heap()
   options = Options { modes, limit: limit.map(most => Size(most)) }
-  serial = drill(
-    start,
-    (edit heap) => execute(edit heap, program, slots),
-    (edit heap, result) => is_sound(edit heap, slots[1], result is not none),
-    options,
-  )
-
-  expect serial == oomdrill.drill_in_parallel(
+  _ = drilled_with_check(
     start,
     (edit heap) => execute(edit heap, program, slots),
     (edit heap, result) => is_sound(edit heap, slots[1], result is not none),
@@ -229,10 +223,8 @@ test "a replay finds just what its run of the drill did, and the repeats too" (p
     (edit heap, result) => is_sound(edit heap, slots[1], result is not none),
   )
 
-  var faults: List<Fault> = [:clean]
-  for number in 1..=report.allocations { faults.extend([:once(number), :permanent(number)]) }
   var replayed = List<Finding>()
-  for fault in faults {
+  for fault in every_fault(report.allocations) {
     again = replay(
       start,
       fault,
@@ -242,7 +234,7 @@ test "a replay finds just what its run of the drill did, and the repeats too" (p
     replayed.extend(again.findings)
   }
 
-  expect lines_of(replayed) == plain_drill(program, none, has_repeats: true)
+  expect sorted_lines(replayed) == plain_drill(program, none, has_repeats: true)
   expect report.findings == replayed.filter(finding => report.findings.has(finding))
-  expect lines_of(report.findings) == plain_drill(program, none)
+  expect sorted_lines(report.findings) == plain_drill(program, none)
 }

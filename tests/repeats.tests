@@ -1,39 +1,12 @@
 // A failure run's losses are left out of a drill's report if they only repeat the clean run's.
 
-import oomdrill {
-  Address, Modes, Options, Report, TestHeap, drill, drill_in_parallel, null, replay,
-}
-
-// Returns a drill's report, once a parallel drill has agreed with it.
-fn drilled_from<E: Shown>(
-  start: TestHeap,
-  operation: pure fn(edit TestHeap) fails E,
-  options: Options = Options {},
-) -> Report {
-  report = drill(start, operation, (edit _, _) => true, options)
-  expect drill_in_parallel(start, operation, (edit _, _) => true, options) == report
-  report
-}
-
-fn drilled<E: Shown>(
-  operation: pure fn(edit TestHeap) fails E,
-  options: Options = Options {},
-) -> Report {
-  drilled_from(TestHeap.new(1 << 16), operation, options)
-}
-
-fn lines(findings: [oomdrill.Finding]) -> List<Text> {
-  findings.map(finding => {
-    problem = finding.problem
-    "{finding.fault}: {problem.kind} {problem.label else "-"}, {problem.detail}"
-  })
-}
+import oomdrill { Address, Modes, Options, TestHeap, drill, null, replay }
+import ./borrow { borrow }
+import ./helpers { drilled, drilled_from, lines_of }
 
 fn one_leak(fault: oomdrill.Fault, label: Str) -> Text {
   "{fault}: leak {label}, lost 8 bytes in 1 block"
 }
-
-fn borrow(edit heap: TestHeap, label: Str) { heap.free(heap.allocate(8, label)) }
 
 fn lose(edit heap: TestHeap, label: Str, count: Size = 1) {
   for _ in 0..count { _ = heap.allocate(8, label) }
@@ -47,7 +20,7 @@ fn lose_log(edit heap: TestHeap) {
 
 test "a leak that needs no failure is reported once" {
   report = drilled(lose_log)
-  expect lines(report.findings) == [one_leak(:clean, "log")]
+  expect lines_of(report.findings) == [one_leak(:clean, "log")]
   expect "{report}" == """
     Drilled 3 of 3 allocations in 7 runs: 1 problem.
 
@@ -59,7 +32,7 @@ test "a leak that needs no failure is reported once" {
 
 test "a replay still shows it" {
   again = replay(TestHeap.new(64), :once(2), lose_log, (edit _, _) => true)
-  expect lines(again.findings) == [one_leak(:once(2), "log")]
+  expect lines_of(again.findings) == [one_leak(:once(2), "log")]
 }
 
 test "a repeat may be smaller, in any mode and under a limit" {
@@ -67,14 +40,14 @@ test "a repeat may be smaller, in any mode and under a limit" {
     each<(Modes, Size?, Int)>((:both, none, 7), (:both, 2, 5), (:once, none, 4), (:permanent, 2, 3))
 
   report = drilled((edit heap) => lose(edit heap, "item", 3), Options { modes, limit })
-  expect lines(report.findings) == ["clean: leak item, lost 24 bytes in 3 blocks"]
+  expect lines_of(report.findings) == ["clean: leak item, lost 24 bytes in 3 blocks"]
   expect report.runs == runs and report.allocations == 3
 }
 
 test "thousands of repeats leave one finding" {
   set_time_limit(120s)
   report = drilled((edit heap) => lose(edit heap, "item", 2000))
-  expect lines(report.findings) == ["clean: leak item, lost 16,000 bytes in 2,000 blocks"]
+  expect lines_of(report.findings) == ["clean: leak item, lost 16,000 bytes in 2,000 blocks"]
   expect report.runs == 4001
 }
 
@@ -89,12 +62,12 @@ fn forget_key(edit heap: TestHeap, key_label: Str) {
 test "a recovery path's own leak stays" {
   report = drilled((edit heap) => forget_key(edit heap, "key"))
   expect report.groups().size == 2
-  expect lines(report.findings)
+  expect lines_of(report.findings)
     == [one_leak(:clean, "log"), one_leak(:once(3), "key"), one_leak(:permanent(3), "key")]
 }
 
 test "a finding with a new block stays whole" {
-  expect lines(drilled((edit heap) => forget_key(edit heap, "log")).findings) == [
+  expect lines_of(drilled((edit heap) => forget_key(edit heap, "log")).findings) == [
     one_leak(:clean, "log"),
     "once(3): leak log, lost 16 bytes in 2 blocks",
     "permanent(3): leak log, lost 16 bytes in 2 blocks",
@@ -108,7 +81,7 @@ test "a leak of another block stays, although its label and its size are the cle
     heap.free(first)
   })
 
-  expect lines(report.findings)
+  expect lines_of(report.findings)
     == [one_leak(:clean, "buffer"), one_leak(:once(2), "buffer"), one_leak(:permanent(2), "buffer")]
 }
 
@@ -119,12 +92,12 @@ test "a recovery path's own leak stays, although it looks like a later one of th
       fail e
     }
 
-    for _ in 0..3 { borrow(edit heap, "row") }
+    borrow(edit heap, "row", 3)
     lose(edit heap, "message")
   })
 
   expect report.runs == 11
-  expect lines(report.findings) == [one_leak(:clean, "message"), one_leak(:once(1), "message")]
+  expect lines_of(report.findings) == [one_leak(:clean, "message"), one_leak(:once(1), "message")]
 }
 
 test "a run that goes on tells a later leak again" {
@@ -134,7 +107,7 @@ test "a run that goes on tells a later leak again" {
   })
 
   expect report.runs == 5
-  expect lines(report.findings) == [one_leak(:clean, "log"), one_leak(:once(1), "log")]
+  expect lines_of(report.findings) == [one_leak(:clean, "log"), one_leak(:once(1), "log")]
 }
 
 test "it does so however many allocations it makes on the way" {
@@ -144,13 +117,13 @@ test "it does so however many allocations it makes on the way" {
       borrow(edit heap, "a")
       borrow(edit heap, "b")
     } catch _ {
-      for _ in 0..extra { borrow(edit heap, "fallback") }
+      borrow(edit heap, "fallback", extra)
     }
 
     lose(edit heap, "log")
   })
 
-  expect lines(report.findings)
+  expect lines_of(report.findings)
     == [one_leak(:clean, "log"), one_leak(:once(1), "log"), one_leak(:once(2), "log")]
 }
 
@@ -161,7 +134,7 @@ test "so does one that retries" {
     }
   })
 
-  expect lines(report.findings) == ["clean", "once(1)", "once(2)", "once(3)"].map(fault => {
+  expect lines_of(report.findings) == ["clean", "once(1)", "once(2)", "once(3)"].map(fault => {
     "{fault}: leak item, lost 24 bytes in 3 blocks"
   })
 }
@@ -174,7 +147,7 @@ test "a block from before the failure is still itself if it's resized after it" 
   })
 
   expect report.runs == 7
-  expect lines(report.findings) == ["clean: leak log, lost 16 bytes in 1 block"]
+  expect lines_of(report.findings) == ["clean: leak log, lost 16 bytes in 1 block"]
 }
 
 test "a block that a recovery path makes isn't taken for an earlier one of the clean run" {
@@ -186,7 +159,7 @@ test "a block that a recovery path makes isn't taken for an earlier one of the c
     }
   })
 
-  expect lines(report.findings) == [one_leak(:clean, "text"), one_leak(:once(2), "text")]
+  expect lines_of(report.findings) == [one_leak(:clean, "text"), one_leak(:once(2), "text")]
 }
 
 test "nor for one of another size, and two aren't taken for one" {
@@ -213,11 +186,11 @@ fn lose_resized(edit heap: TestHeap, sizes: [Size]) {
 
 test "a resized block is the same block" {
   report = drilled((edit heap) => lose_resized(edit heap, [8, 16, 32, 64]))
-  expect lines(report.findings) == ["clean: leak items, lost 64 bytes in 1 block"]
+  expect lines_of(report.findings) == ["clean: leak items, lost 64 bytes in 1 block"]
 }
 
 test "but losing more bytes of it isn't a repeat" {
-  expect lines(drilled((edit heap) => lose_resized(edit heap, [9, 8])).findings) == [
+  expect lines_of(drilled((edit heap) => lose_resized(edit heap, [9, 8])).findings) == [
     one_leak(:clean, "items"),
     "once(2): leak items, lost 9 bytes in 1 block",
     "permanent(2): leak items, lost 9 bytes in 1 block",
@@ -226,14 +199,14 @@ test "but losing more bytes of it isn't a repeat" {
 
 test "nor is losing it under another label" {
   report = drilled((edit heap) => _ = heap.resize(heap.allocate(8, "draft"), 8, "final"))
-  expect lines(report.findings)
+  expect lines_of(report.findings)
     == [one_leak(:clean, "final"), one_leak(:once(2), "draft"), one_leak(:permanent(2), "draft")]
 }
 
 test "other problems are reported however often they repeat" {
   report = drill(TestHeap.new(64), lose_log, (edit _, _) => false)
   expect report.groups().size == 5
-  expect lines(report.findings).map(line => line.cut(',').0) == [
+  expect lines_of(report.findings).map(line => line.cut(',').0) == [
     "clean: broken_data -",
     "clean: leak log",
     "once(1): broken_data -",
@@ -251,7 +224,7 @@ test "even under the label of a repeated leak" {
     borrow(edit heap, "a")
   })
 
-  expect lines(report.findings).map(line => line.cut(',').0) == [
+  expect lines_of(report.findings).map(line => line.cut(',').0) == [
     "clean: interior_free log",
     "clean: leak log",
     "once(2): interior_free log",
@@ -278,7 +251,7 @@ test "a block that's cut off with no failure is reported once" {
     borrow(edit heap, "scratch")
   })
 
-  expect report.runs == 3 and lines(report.findings) == ["clean: {cut_off_node}"]
+  expect report.runs == 3 and lines_of(report.findings) == ["clean: {cut_off_node}"]
 }
 
 test "so is one that's resized on the way" {
@@ -289,7 +262,7 @@ test "so is one that's resized on the way" {
     _ = heap.resize(heap.resize(node, 8, "node"), 8, "node")
   })
 
-  expect lines(report.findings) == ["clean: {cut_off_node}"]
+  expect lines_of(report.findings) == ["clean: {cut_off_node}"]
 }
 
 // Takes the first node out of the list, and puts it back unless the allocation fails.
@@ -305,7 +278,7 @@ const cut_off_by_failure: List<Text> = ["once(1): {cut_off_node}", "permanent(1)
 test "one that only a failure cuts off is reported in each such run" {
   (start, list) = list_of(1)
   report = drilled_from(start, (edit heap) => unlink_briefly(edit heap, list))
-  expect lines(report.findings) == cut_off_by_failure
+  expect lines_of(report.findings) == cut_off_by_failure
 }
 
 test "even if the clean run cuts off another like it" {
@@ -315,7 +288,7 @@ test "even if the clean run cuts off another like it" {
     heap.store_int(list + 8, null)
   })
 
-  expect lines(report.findings) == ["clean: {cut_off_node}"] + cut_off_by_failure
+  expect lines_of(report.findings) == ["clean: {cut_off_node}"] + cut_off_by_failure
 }
 
 test "or leaks one" {
@@ -325,5 +298,5 @@ test "or leaks one" {
     lose(edit heap, "node")
   })
 
-  expect lines(report.findings) == [one_leak(:clean, "node")] + cut_off_by_failure
+  expect lines_of(report.findings) == [one_leak(:clean, "node")] + cut_off_by_failure
 }

@@ -1,8 +1,9 @@
 // Drills data that has layouts and roots.
 
-import oomdrill { Address, Fault, Field, Kind, TestHeap, drill, drill_in_parallel, null, replay }
+import oomdrill { Address, Fault, Field, Kind, TestHeap, drill, null, replay }
 import sim
 import tasks
+import ./helpers { drilled_from, drilled_with_check, every_fault, lines_of }
 
 const next_field = 0
 const name_field = 8
@@ -53,23 +54,12 @@ fn found<E: Shown>(
   operation: pure fn(edit TestHeap) fails E,
   check: pure fn(edit TestHeap) -> Bool fails E,
 ) -> List<Text> {
-  report = drill(start, operation, (edit heap, _) => check(edit heap))
-  expect drill_in_parallel(start, operation, (edit heap, _) => check(edit heap)) == report
-
-  var faults: List<Fault> = [:clean]
-  for number in 1..=report.allocations { faults.extend([:once(number), :permanent(number)]) }
-  expect report.findings == faults.flat_map(fault => {
+  report = drilled_with_check(start, operation, (edit heap, _) => check(edit heap))
+  expect report.findings == every_fault(report.allocations).flat_map(fault => {
     replay(start, fault, operation, (edit heap, _) => check(edit heap)).findings
   })
 
   lines_of(report.findings)
-}
-
-fn lines_of(findings: [oomdrill.Finding]) -> List<Text> {
-  findings.map(finding => {
-    problem = finding.problem
-    "{finding.fault}: {problem.kind} {problem.label else "-"}, {problem.detail}"
-  })
 }
 
 fn approve(edit _heap: TestHeap) -> Bool { true }
@@ -107,13 +97,8 @@ fn lose_cycle(edit heap: TestHeap, start: Start) {
 
 test "a cycle is a leak, even if a number holds its address" {
   start = rooted_start()
-  report = drill(start.heap, (edit heap) => lose_cycle(edit heap, start), (edit _, _) => true)
+  report = drilled_from(start.heap, (edit heap) => lose_cycle(edit heap, start))
   expect lines_of(report.findings) == ["clean: leak node, lost 48 bytes in 2 blocks"]
-  expect report == drill_in_parallel(
-    start.heap,
-    (edit heap) => lose_cycle(edit heap, start),
-    (edit _, _) => true,
-  )
 
   fault = each(Fault.once(2), :permanent(2))
   again =
