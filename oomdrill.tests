@@ -123,7 +123,7 @@ test "a mistake in the setup is reported with the clean run" {
   expect replay(start, :once(1), leaky_pair, accept).findings == []
 }
 
-test "it's still reported if a replay with a failure came between" {
+test "a mistake in the setup is still reported if a replay with a failure came between" {
   var start = TestHeap.new(64)
   start.free(1)
   after_failure = replay(start, :once(1), leaky_pair, accept).heap
@@ -204,7 +204,7 @@ test "an operation that stops allocating after its first run is reported" {
   expect summary(report.findings) == ["once(1) -: not_repeatable -"]
 }
 
-test "so is one that allocates something else" {
+test "an operation that allocates under another label after its first run is reported" {
   var label = "cold"
   report = drill(
     TestHeap.new(64),
@@ -219,7 +219,7 @@ test "so is one that allocates something else" {
   expect summary(report.findings) == ["once(1) warm: not_repeatable -"]
 }
 
-test "so is one that asks for other sizes under the same label" {
+test "an operation that asks for other sizes after its first run is reported" {
   var is_cached = false
   report = drill(
     TestHeap.new(256),

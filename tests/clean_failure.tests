@@ -18,7 +18,7 @@ test "a failure before any allocation is shown, and is no problem" {
     """
 }
 
-test "it comes ahead of the problems" {
+test "the clean run's failure is printed ahead of the problems" {
   report = drilled((edit heap) => {
     _ = heap.allocate(8, "log")
     fail BadLine { number: 3 }

@@ -505,7 +505,7 @@ fn likely_pointer() -> Pointer {
   Pointer { age: u8(Sim.below(5)), nudge: :inside(u8(offset)) }
 }
 
-test "so do calls that are mostly valid" (_round: u8) {
+test "calls that are mostly valid get the plain version's answers" (_round: u8) {
   reads = List.filled_by(5, age => Call.load_bytes(Pointer { age: u8(age), nudge: :exact }, 8))
   expect_same_drill(Script {
     setup: List.filled_by(16, _ => likely_call()),
@@ -562,7 +562,7 @@ fn any_changes(most: Size) -> List<Call> {
   calls
 }
 
-test "so do changes to data that has roots" (_round: u16) {
+test "changes to data that has roots get the plain version's answers" (_round: u16) {
   var setup = new_node() + [:declare_root(newest), :set_layout(0, [:repeating(0, 8)])]
   setup.push(:set_layout(1, [:single(0), :single(8), :single(16), :single(24)]))
   for earlier in 1..Sim.below(24) {

@@ -30,7 +30,7 @@ test "a leak that needs no failure is reported once" {
     """
 }
 
-test "a replay still shows it" {
+test "a replay shows a leak that a drill leaves out as a repeat" {
   again = replay(TestHeap.new(64), :once(2), lose_log, (edit _, _) => true)
   expect lines_of(again.findings) == [one_leak(:once(2), "log")]
 }
@@ -110,7 +110,7 @@ test "a run that goes on tells a later leak again" {
   expect lines_of(report.findings) == [one_leak(:clean, "log"), one_leak(:once(1), "log")]
 }
 
-test "it does so however many allocations it makes on the way" {
+test "a run that goes on tells a later leak again, however many allocations it makes on the way" {
   extra = each(0, 1, 2, 3)
   report = drilled((edit heap) => {
     {
@@ -127,7 +127,7 @@ test "it does so however many allocations it makes on the way" {
     == [one_leak(:clean, "log"), one_leak(:once(1), "log"), one_leak(:once(2), "log")]
 }
 
-test "so does one that retries" {
+test "a run that retries its failed allocation tells the clean run's leak again" {
   report = drilled((edit heap) => {
     for _ in 0..3 {
       lose(edit heap, "item") catch _ { lose(edit heap, "item") }
@@ -162,7 +162,7 @@ test "a block that a recovery path makes isn't taken for an earlier one of the c
   expect lines_of(report.findings) == [one_leak(:clean, "text"), one_leak(:once(2), "text")]
 }
 
-test "nor for one of another size, and two aren't taken for one" {
+test "a recovery path's own leak stays, although it has fewer bytes than the clean run's" {
   (size, count) = each<(Size, Size)>((4, 1), (8, 2))
   report = drilled((edit heap) => {
     borrow(edit heap, "a") catch e {
@@ -189,7 +189,7 @@ test "a resized block is the same block" {
   expect lines_of(report.findings) == ["clean: leak items, lost 64 bytes in 1 block"]
 }
 
-test "but losing more bytes of it isn't a repeat" {
+test "losing more bytes of a resized block than the clean run did isn't a repeat" {
   expect lines_of(drilled((edit heap) => lose_resized(edit heap, [9, 8])).findings) == [
     one_leak(:clean, "items"),
     "once(2): leak items, lost 9 bytes in 1 block",
@@ -197,13 +197,13 @@ test "but losing more bytes of it isn't a repeat" {
   ]
 }
 
-test "nor is losing it under another label" {
+test "losing a resized block under another label than the clean run did isn't a repeat" {
   report = drilled((edit heap) => _ = heap.resize(heap.allocate(8, "draft"), 8, "final"))
   expect lines_of(report.findings)
     == [one_leak(:clean, "final"), one_leak(:once(2), "draft"), one_leak(:permanent(2), "draft")]
 }
 
-test "other problems are reported however often they repeat" {
+test "a problem that isn't a loss is reported however often it repeats" {
   report = drill(TestHeap.new(64), lose_log, (edit _, _) => false)
   expect report.groups().size == 5
   expect lines_of(report.findings).map(line => line.cut(',').0) == [
@@ -218,7 +218,7 @@ test "other problems are reported however often they repeat" {
   ]
 }
 
-test "even under the label of a repeated leak" {
+test "a bad free is reported in each run, even under the label of a repeated leak" {
   report = drilled((edit heap) => {
     heap.free(heap.allocate(8, "log") + 1)
     borrow(edit heap, "a")
@@ -254,7 +254,7 @@ test "a block that's cut off with no failure is reported once" {
   expect report.runs == 3 and lines_of(report.findings) == ["clean: {cut_off_node}"]
 }
 
-test "so is one that's resized on the way" {
+test "a block that's cut off with no failure is reported once, even if it's resized" {
   (start, list) = list_of(1)
   report = drilled_from(start, (edit heap) => {
     node = heap.load_int(list)
@@ -275,13 +275,13 @@ fn unlink_briefly(edit heap: TestHeap, list: Address) {
 
 const cut_off_by_failure: List<Text> = ["once(1): {cut_off_node}", "permanent(1): {cut_off_node}"]
 
-test "one that only a failure cuts off is reported in each such run" {
+test "a block that only a failure cuts off is reported in each such run" {
   (start, list) = list_of(1)
   report = drilled_from(start, (edit heap) => unlink_briefly(edit heap, list))
   expect lines_of(report.findings) == cut_off_by_failure
 }
 
-test "even if the clean run cuts off another like it" {
+test "a block that a failure cuts off is reported, even if the clean run cuts off another like it" {
   (start, list) = list_of(2)
   report = drilled_from(start, (edit heap) => {
     unlink_briefly(edit heap, list)
@@ -291,7 +291,7 @@ test "even if the clean run cuts off another like it" {
   expect lines_of(report.findings) == ["clean: {cut_off_node}"] + cut_off_by_failure
 }
 
-test "or leaks one" {
+test "a block that a failure cuts off is reported, even if the clean run leaks another like it" {
   (start, list) = list_of(1)
   report = drilled_from(start, (edit heap) => {
     unlink_briefly(edit heap, list)

@@ -70,7 +70,7 @@ test "blocks that the roots reach aren't leaks" {
   expect "{report}" == "Drilled 2 of 2 allocations in 5 runs: no problems."
 }
 
-test "nor are they if the check objects at once" {
+test "blocks that the roots reach aren't leaks, even if the check objects at once" {
   start = rooted_start()
   should_fail = each(false, true)
   report = drill(
@@ -232,7 +232,7 @@ test "a run's roots and layouts don't carry into the next" {
     ]
 }
 
-test "a duplicate and a replay's heap keep them" {
+test "a duplicate and a replay's heap keep their roots and layouts" {
   start = unrooted_start()
   ended =
     replay(start.heap, :clean, (edit heap) => heap.declare_root(start.list), (edit _, _) => true)
@@ -278,7 +278,7 @@ test "a pointer reaches a block from its start to just past its end" {
   expect rename(each(0..=5)) == []
 }
 
-test "one that's further out is wild" {
+test "a pointer that's before a block's start, or more than just past its end, is wild" {
   offset = each(6, -1)
   expect rename(offset) == [
     "clean: wild_pointer node, the field at offset 8 points to offset {offset} of a block of size 5",
@@ -318,7 +318,7 @@ test "junk is skipped in a repeating field, and a field that's named twice count
     """
 }
 
-test "junk is wild if a single field names it too" {
+test "junk in a repeating field is wild if a single field names it too" {
   expect wild_slots([:repeating(0, 8), :single(16)])
     .contains("offset 16 points to address 0xa5a5a5a5a5a5a5a5 (first of 3 times)")
 }

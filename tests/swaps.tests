@@ -65,14 +65,14 @@ test "an operation that swaps its heap panics" {
     == "the operation replaced its heap with another"
 }
 
-test "so does a check" {
+test "a check that swaps its heap panics" {
   entry = each(Entry.all)
   how = each(Swap.new_heap, :earlier_duplicate, :finished_replay)
   expect panic_of(entry, (edit _) => {}, (edit heap) => cover_up(edit heap, how))
     == "the check replaced its heap with another"
 }
 
-test "so does an operation that only swaps its heap on a recovery path" {
+test "an operation that only swaps its heap on a recovery path panics" {
   message = panic_of(
     each(Entry.serial, :parallel),
     (edit heap) => {

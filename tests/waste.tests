@@ -70,7 +70,7 @@ test "a heap's bytes stay in proportion to its live blocks, whatever came before
   }
 }
 
-test "nor does the spare room of blocks that a run resizes pile up" (_round: u8) {
+test "the spare room of blocks that a run resizes doesn't pile up" (_round: u8) {
   ended = replay(
     TestHeap.new(1 << 24),
     :clean,
