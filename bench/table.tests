@@ -1,4 +1,4 @@
-import ../tests/helpers { every_fault }
+import ../test/helpers { every_fault }
 
 test "a drill of a small table finds what a fresh copy of the heap does for each run" {
   names = key_names(70)

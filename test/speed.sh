@@ -1,9 +1,11 @@
 #!/bin/sh
-# These programs' times are for an ordinary build, and a script only gets a development one.
+# Runs each program in speed_tests/. Their times are for an ordinary build, and as scripts in this
+# folder they would only get a development one.
 set -eu
 
 mkdir -p tmp
-for name in freed limited speed; do
-  stet build bench/$name.stet -o tmp/$name
-  tmp/$name
+for program in speed_tests/*.stet; do
+  name=$(basename "$program" .stet)
+  stet build "$program" -o "tmp/$name"
+  "tmp/$name"
 done

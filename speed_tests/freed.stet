@@ -2,7 +2,7 @@
 // does. test/speed.sh runs this.
 
 import oomdrill { Address, TestHeap, null }
-import ../tests/borrow { borrow }
+import ../test/borrow { borrow }
 
 const freed_count = 2_000_000
 const node_count = 100

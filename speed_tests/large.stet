@@ -1,7 +1,7 @@
 // Large drills, each with the time that it may take. test/speed.sh runs this.
 
 import oomdrill { Address, Options, Report, TestHeap, null }
-import ../tests/borrow { borrow }
+import ../test/borrow { borrow }
 
 data Wrong { name: Text }
 
