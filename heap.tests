@@ -217,7 +217,7 @@ test "the heap agrees with a list for each block" (steps: List<Step>) {
   var heap = TestHeap.new(model_capacity), blocks = List<PlainBlock>()
 
   // Only a run's resizes may leave a block where it is.
-  if each(false, true) { heap.begin_operation(:clean) }
+  if each(false, true) { heap.begin_operation(:clean, notes_moves: true) }
 
   take_step(edit heap, edit blocks, :allocate(20))
   for step in steps {

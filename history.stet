@@ -4,10 +4,11 @@ part proofs/history
 
 import parallel
 import ./fault { Fault, Options, planned_faults }
-import ./heap { Request, TestHeap, Walk }
+import ./finding { Finding, findings_in, findings_of }
+import ./heap { TestHeap }
 import ./repeats { CleanLosses, is_repeat, new_findings_in }
 import ./report { Report }
-import ./run { Finding, findings_in }
+import ./run { CleanRun }
 
 // The heap as a run got it, and as the run left it. `clean` is the heap as the clean run left it,
 // or none if this is that run.
@@ -17,7 +18,6 @@ internal type History {
   run_count: Int = 0,
   findings: List<Finding> = [],
   pages_restored: Int = 0,
-  clean_failure: Text? = none,
   runs: ProofOnly<List<Run>> = proof_only([]),
 }
   claim @run_count == @runs.size
@@ -40,8 +40,8 @@ internal spec fn History.began_at_checkpoint_of(self, heap: TestHeap) -> Bool {
   every each in @runs { each.before.has_checkpoint_of(heap) }
 }
 
-internal spec fn History.was_compared_with(self, clean: TestHeap?) -> Bool {
-  every each in @runs { identical(each.clean, clean) }
+internal spec fn History.was_compared_with(self, clean: CleanRun) -> Bool {
+  every each in @runs { identical(each.clean, some(clean.losses.clean)) }
 }
 
 // This is what a drill has to do, and the report that it has to give.
@@ -67,59 +67,50 @@ internal spec fn History.is_drill_of(
     and report.drilled == min(report.allocations, options.limit else report.allocations)
 }
 
-// Makes the clean run, and also returns what it lost.
+// Makes the clean run, and also returns what that tells the others.
 internal fn History.begin<R: Owned, E: Shown>(
   edit heap: TestHeap,
   operation: fn(edit TestHeap) -> R fails E,
   check: fn(edit TestHeap, R?) -> Bool fails E,
-) -> (History, CleanLosses) {
+) -> (History, CleanRun) {
   proved require heap.is_at_checkpoint()
   claim result.0.runs.size == 1
     and identical(result.0.runs[0], Run { before: old heap, after: heap, clean: none })
-  claim identical(result.1.clean, some(heap))
+  claim identical(result.1.losses.clean, heap) and result.1.requests == heap.requests
   claim heap.fault is :clean
 
-  // Only this run's failure is put into words, since most of the others fail as a matter of course.
-  var history = History {}, failure: Text? = none
-  walk = history.add_run(
-    edit heap,
-    :clean,
-    none,
-    CleanLosses.empty(),
-    (edit own) => operation(edit own) catch e {
-      failure = "{e}"
-      fail e
-    },
-    check,
-  )
+  spec before = heap
+  outcome = run.run(edit heap, :clean, :clean_run, operation, check)
+  history = History {
+    run_count: 1,
+    findings: findings_of(heap),
+    runs: proof_only([Run { before, after: heap, clean: none }]),
+  }
 
-  history.clean_failure = failure
-  (history, CleanLosses.of(heap, walk))
+  losses = CleanLosses.of(heap, outcome.walk)
+  (history, CleanRun { requests: heap.requests, losses, failure: take outcome.failure })
 }
 
 // Makes a run for each fault, with a restore before it.
 internal fn History.of_runs<R: Owned, E: Shown>(
   edit heap: TestHeap,
   faults: [Fault],
-  clean_requests: [Request],
-  clean_losses: CleanLosses,
+  clean: CleanRun,
   operation: fn(edit TestHeap) -> R fails E,
   check: fn(edit TestHeap, R?) -> Bool fails E,
 ) -> History {
-  claim result.faults() == faults and result.was_compared_with(clean_losses.clean)
+  claim result.faults() == faults and result.was_compared_with(clean)
   claim if result.has_no_swaps() { result.began_at_checkpoint_of(old heap) }
-
-  if clean_losses.is_empty() { heap.stop_noting_moves() }
 
   var history = History {}
   for done, fault in faults {
-    invariant history.faults() == faults[..done] and history.was_compared_with(clean_losses.clean)
+    invariant history.faults() == faults[..done] and history.was_compared_with(clean)
     invariant if history.has_no_swaps() {
       history.began_at_checkpoint_of(old heap) and heap.has_checkpoint_of(old heap)
     }
 
     history.pages_restored += heap.restore()
-    _ = history.add_run(edit heap, fault, clean_requests, clean_losses, operation, check)
+    history.add_run(edit heap, fault, clean, operation, check)
   }
 
   history
@@ -151,18 +142,18 @@ fn runs_per_batch(heap: TestHeap, runs: Size) -> Size {
 internal fn History.of_parallel_runs<R: Owned, E: Shown>(
   heap: TestHeap,
   faults: [Fault],
-  clean_losses: CleanLosses,
+  clean: CleanRun,
   operation: pure fn(edit TestHeap) -> R fails E,
   check: pure fn(edit TestHeap, R?) -> Bool fails E,
 ) -> History {
-  claim result.faults() == faults and result.was_compared_with(clean_losses.clean)
+  claim result.faults() == faults and result.was_compared_with(clean)
   claim if result.has_no_swaps() { result.began_at_checkpoint_of(heap) }
 
   batch_size = runs_per_batch(heap, faults.size)
   batches = parallel.filled_by(faults.size.ceil_div(batch_size), number => {
     start = number * batch_size
     end = min(start + batch_size, faults.size)
-    History.of_batch(heap, faults, start, end, clean_losses, operation, check)
+    History.of_batch(heap, faults, start, end, clean, operation, check)
   })
 
   prove every number, batch in batches {
@@ -173,13 +164,13 @@ internal fn History.of_parallel_runs<R: Owned, E: Shown>(
     if batch.has_no_swaps() { batch.began_at_checkpoint_of(heap) }
   }
 
-  prove every batch in batches { batch.was_compared_with(clean_losses.clean) }
+  prove every batch in batches { batch.was_compared_with(clean) }
 
   var history = History {}
   history.findings.reserve_exact(batches.sum(batch => batch.findings.size))
   for done, batch in take batches {
     invariant history.faults() == faults[..min(done * batch_size, faults.size)]
-    invariant history.was_compared_with(clean_losses.clean)
+    invariant history.was_compared_with(clean)
     invariant if history.has_no_swaps() { history.began_at_checkpoint_of(heap) }
 
     history.append(batch)
@@ -193,12 +184,12 @@ fn History.of_batch<R: Owned, E: Shown>(
   faults: [Fault],
   start: Size,
   end: Size,
-  clean_losses: CleanLosses,
+  clean: CleanRun,
   operation: fn(edit TestHeap) -> R fails E,
   check: fn(edit TestHeap, R?) -> Bool fails E,
 ) -> History {
   require start <= end <= faults.size
-  claim result.faults() == faults[start..end] and result.was_compared_with(clean_losses.clean)
+  claim result.faults() == faults[start..end] and result.was_compared_with(clean)
   claim if result.has_no_swaps() { result.began_at_checkpoint_of(heap) }
 
   // This copy is as large as the clean run left it, so its lists seldom have to grow.
@@ -206,8 +197,7 @@ fn History.of_batch<R: Owned, E: Shown>(
 
   // A serial drill restores once between each two runs, so each of those is counted just once.
   if start > 0 { _ = own.restore() }
-  var history =
-    History.of_runs(edit own, faults[start..end], heap.requests, clean_losses, operation, check)
+  var history = History.of_runs(edit own, faults[start..end], clean, operation, check)
   if end < faults.size { history.pages_restored += own.restore() }
   history
 }
@@ -216,24 +206,22 @@ fn History.add_run<R: Owned, E: Shown>(
   edit self,
   edit heap: TestHeap,
   fault: Fault,
-  clean_requests: [Request]?,
-  clean_losses: CleanLosses,
+  clean: CleanRun,
   operation: fn(edit TestHeap) -> R fails E,
   check: fn(edit TestHeap, R?) -> Bool fails E,
-) -> Walk {
+) {
   proved require heap.is_at_checkpoint()
   claim identical(
     @runs,
-    old @runs + [Run { before: old heap, after: heap, clean: clean_losses.clean }],
+    old @runs + [Run { before: old heap, after: heap, clean: some(clean.losses.clean) }],
   )
-  claim heap.fault == fault and heap.is_walked(result)
+  claim heap.fault == fault
 
   spec before = heap
-  walk = run.run(edit heap, fault, clean_requests, operation, check)
-  @findings.append(clean_losses.new_findings(heap, walk))
+  outcome = run.run(edit heap, fault, :failure_run(clean), operation, check)
+  @findings.append(clean.losses.new_findings(heap, outcome.walk))
   @run_count += 1
-  @runs = proof_only(@runs + [Run { before, after: heap, clean: clean_losses.clean }])
-  walk
+  @runs = proof_only(@runs + [Run { before, after: heap, clean: some(clean.losses.clean) }])
 }
 
 internal fn History.append(edit self, take later: History) {
@@ -245,13 +233,14 @@ internal fn History.append(edit self, take later: History) {
   @findings.append(take later.findings)
 }
 
-internal fn History.into_report(take self, allocations: Size, options: Options) -> Report {
+internal fn History.into_report(take self, take clean: CleanRun, options: Options) -> Report {
+  allocations = clean.requests.size
   Report {
     allocations,
     drilled: options.reach(allocations),
     runs: @run_count,
     pages_restored: @pages_restored,
     findings: take @findings,
-    clean_failure: take @clean_failure,
+    clean_failure: take clean.failure,
   }
 }

@@ -9,9 +9,6 @@ internal data LostBlock { origin: Size, size: Size }
 // both.
 internal fn TestHeap.shared_block_count(self) -> Size { @blocks_at_failure else @blocks.size }
 
-// This saves time in the runs that follow, whose lost blocks then can't be compared.
-internal fn TestHeap.stop_noting_moves(edit self) { @notes_moves = false }
-
 // The blocks of a finding, among the first `end`.
 spec fn TestHeap.lost_before(self, kind: Kind, label: Str, end: Int) -> [LostBlock] {
   range_list(0, end)

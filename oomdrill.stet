@@ -4,6 +4,7 @@
 pub module
 
 import ./fault
+import ./finding
 import ./heap
 import ./history { History }
 import ./layout
@@ -25,7 +26,7 @@ pub type Modes = fault.Modes
 pub type Options = fault.Options
 pub type Report = report.Report
 pub type Group = report.Group
-pub type Finding = run.Finding
+pub type Finding = finding.Finding
 pub type Stage = problem.Stage
 pub type Kind = problem.Kind
 pub type Problem = problem.Problem
@@ -53,11 +54,10 @@ pub fn drill<R: Owned, E: Shown>(
   } except [operation, check]
 
   var heap = start.copy_for_runs()
-  var (history, clean_losses) = History.begin(edit heap, operation, check)
-  clean_requests = copy heap.requests
-  faults = fault.schedule(clean_requests.size, options)
-  history.append(History.of_runs(edit heap, faults, clean_requests, clean_losses, operation, check))
-  history.into_report(clean_requests.size, options)
+  var (history, clean) = History.begin(edit heap, operation, check)
+  faults = fault.schedule(clean.requests.size, options)
+  history.append(History.of_runs(edit heap, faults, clean, operation, check))
+  history.into_report(clean, options)
 }
 
 // Returns the same report as `drill`, but shares the runs among the cores. So the closures can't
@@ -73,10 +73,10 @@ pub fn drill_in_parallel<R: Owned, E: Shown>(
   } except [operation, check]
 
   var heap = start.copy_for_runs()
-  var (history, clean_losses) = History.begin(edit heap, operation, check)
-  faults = fault.schedule(heap.requests.size, options)
-  history.append(History.of_parallel_runs(heap, faults, clean_losses, operation, check))
-  history.into_report(heap.requests.size, options)
+  var (history, clean) = History.begin(edit heap, operation, check)
+  faults = fault.schedule(clean.requests.size, options)
+  history.append(History.of_parallel_runs(heap, faults, clean, operation, check))
+  history.into_report(clean, options)
 }
 
 // What one run found, and the heap as its check left it.
@@ -97,12 +97,12 @@ pub fn replay<R: Owned, E: Shown>(
     operation,
     check,
   ]
-  claim result.findings == run.findings_in(result.heap)
+  claim result.findings == finding.findings_in(result.heap)
   claim result.heap.fault == fault
     and result.heap.has_reported_all_losses()
     and result.heap.has_reported_bad_pointers()
 
   var heap = start.copy_for_runs()
-  _ = run.run(edit heap, fault, none, operation, check)
-  Replay { findings: run.findings_of(heap), heap }
+  _ = run.run(edit heap, fault, :replay, operation, check)
+  Replay { findings: finding.findings_of(heap), heap }
 }

@@ -26,6 +26,7 @@ pub type Call =
 pub fn run_any_calls(
   edit heap: TestHeap,
   fault: Fault,
+  role: run.Role,
   operation: fn(TestHeap) -> Call?,
   check: fn(TestHeap) -> Call?,
 ) {
@@ -35,7 +36,7 @@ pub fn run_any_calls(
   _ = run.run(
     edit heap,
     fault,
-    none,
+    role,
     (edit own) => make_calls(edit own, operation),
     (edit own, _) => {
       make_calls(edit own, check)

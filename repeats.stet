@@ -3,9 +3,9 @@
 // Equal labels and counts aren't enough, since a recovery path may lose one block while the clean
 // run loses another like it. So the blocks themselves are compared.
 
+import ./finding { Finding, findings_in, findings_of }
 import ./heap { LostBlock, TestHeap, Walk }
 import ./problem { Kind, Problem }
-import ./run { Finding, findings_in }
 
 internal spec fn new_findings_in(ended: TestHeap, clean: TestHeap?) -> [Finding] {
   findings_in(ended)
@@ -52,10 +52,10 @@ fn CleanLoss.covers(self, lost: [LostBlock], shared: Size) -> Bool {
 
 // What the clean run lost. `clean` is the heap as it left it.
 internal type CleanLosses {
-  by_label: Map<(Kind, Text), CleanLoss> = Map(),
-  internal readonly clean: ProofOnly<TestHeap?> = proof_only(none),
+  by_label: Map<(Kind, Text), CleanLoss>,
+  internal readonly clean: ProofOnly<TestHeap>,
 }
-  claim if @clean is some(heap) { are_losses_of(@by_label, heap) } else { @by_label.is_empty() }
+  claim are_losses_of(@by_label, @clean)
 
 spec fn are_losses_of(losses: Map<(Kind, Text), CleanLoss>, heap: TestHeap) -> Bool {
   every key: (Kind, Text) {
@@ -68,14 +68,11 @@ spec fn are_losses_of(losses: Map<(Kind, Text), CleanLoss>, heap: TestHeap) -> B
   }
 }
 
-// There's nothing for the clean run itself to repeat.
-internal fn CleanLosses.empty() -> CleanLosses { CleanLosses {} }
-
 internal fn CleanLosses.is_empty(self) -> Bool { @by_label.is_empty() }
 
 internal fn CleanLosses.of(heap: TestHeap, walk: Walk) -> CleanLosses {
   proved require heap.is_walked(walk) and heap.has_reported_all_losses()
-  claim identical(result.clean, some(heap))
+  claim identical(result.clean, heap)
 
   var by_label = Map<(Kind, Text), CleanLoss>()
   if not heap.tally.is_empty() {
@@ -93,22 +90,22 @@ internal fn CleanLosses.of(heap: TestHeap, walk: Walk) -> CleanLosses {
     }
   }
 
-  CleanLosses { by_label, clean: proof_only(some(heap)) }
+  CleanLosses { by_label, clean: proof_only(heap) }
 }
 
 // Returns the findings of the run that has just ended on this heap, without the repeats.
 internal fn CleanLosses.new_findings(self, heap: TestHeap, walk: Walk) -> List<Finding> {
   proved require heap.is_walked(walk)
-  claim result == new_findings_in(heap, @clean)
+  claim result == new_findings_in(heap, some(@clean))
 
-  findings = run.findings_of(heap)
+  findings = findings_of(heap)
   if @is_empty() or findings.is_empty() { return findings }
 
   lost = heap.lost_blocks(walk)
   var kept = List<Finding>()
   for finding in findings {
     is_covered = @covers(finding.problem, lost, heap.shared_block_count())
-    prove is_covered == (@clean is some(clean) and is_repeat(finding.problem, heap, clean))
+    prove is_covered == is_repeat(finding.problem, heap, @clean)
     if not is_covered { kept.push(finding) }
   }
 

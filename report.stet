@@ -1,8 +1,8 @@
 // What a drill found.
 
 import ./fault { Fault }
+import ./finding { Finding }
 import ./problem { Kind }
-import ./run { Finding }
 
 // - `allocations`: how many the operation made in the clean run.
 // - `drilled`: how many of those had a run in which they were to fail. It's fewer only under a

@@ -2,28 +2,43 @@
 
 import ./fault { Fault }
 import ./heap { Request, TestHeap, Walk }
-import ./problem { Problem }
+import ./repeats { CleanLosses }
 
-// A problem, and the run that had it. Pass `fault` to `replay` to see it again. `failed_label` is
-// the label of the first allocation that was made to fail, or none if none was.
-pub data Finding { fault: Fault, failed_label: Text?, problem: Problem }
+// What a drill's clean run tells the other runs and the report: the allocations that it asked for,
+// the blocks that it lost, and the text of the operation's failure, if it failed.
+internal data CleanRun { requests: List<Request>, losses: CleanLosses, failure: Text? }
 
-// Leaves the problems recorded on the heap, and returns what the roots reach. `clean_requests` is
-// what the clean run asked for, if that's known.
+// What a run is for. A drill's failure runs are compared with its clean run, and a replay with
+// none.
+internal type Role = replay | clean_run | failure_run(read CleanRun)
+
+// Whether the run's lost blocks may have to be told from another run's, which takes time.
+fn Role.compares_losses(self) -> Bool {
+  match self {
+    :replay => false
+    :clean_run => true
+    :failure_run(clean) => not clean.losses.is_empty()
+  }
+}
+
+// What a run gives back, apart from the problems that it leaves on the heap. Only a drill's clean
+// run puts its `failure` into words, since most of the others fail as a matter of course.
+internal data Outcome { walk: Walk, failure: Text? }
+
 internal fn run<R: Owned, E: Shown>(
   edit heap: TestHeap,
   fault: Fault,
-  clean_requests: [Request]?,
+  role: Role,
   operation: fn(edit TestHeap) -> R fails E,
   check: fn(edit TestHeap, R?) -> Bool fails E,
-) -> Walk {
+) -> Outcome {
   proved require heap.is_at_checkpoint()
   claim heap.fault == fault and heap.has_reported_all_losses() and heap.has_reported_bad_pointers()
-  claim heap.is_walked(result)
+  claim heap.is_walked(result.walk)
 
   // If the allocation that was to fail never came, or the run strayed before it, that's reported.
   claim before TestHeap.begin_check(ended, _) {
-    if has_strayed(fault, ended.requests, clean_requests) {
+    if has_strayed(fault, ended.requests, role) {
       ended.tally.count_of(:not_repeatable, ended.stage) > 0
     }
   } except [operation, check]
@@ -34,15 +49,18 @@ internal fn run<R: Owned, E: Shown>(
     check,
   ]
 
-  heap.begin_operation(fault)
-  result: R? = some(operation(edit heap)) catch _ { none }
-  if deviation(fault, heap.requests, clean_requests) is some(how) {
-    heap.report(:not_repeatable, none, how)
+  heap.begin_operation(fault, notes_moves: role.compares_losses())
+  var failure: Text? = none
+  result: R? = some(operation(edit heap)) catch e {
+    if role is :clean_run { failure = "{e}" }
+    none
   }
+
+  if deviation(fault, heap.requests, role) is some(how) { heap.report(:not_repeatable, none, how) }
 
   heap.begin_check(fault)
 
-  outcome = if result is none { "failed" } else { "succeeded" }
+  ending = if result is none { "failed" } else { "succeeded" }
   objection: Text? = (if call_check(edit heap, result, check) {
     none
   } else {
@@ -52,11 +70,11 @@ internal fn run<R: Owned, E: Shown>(
   }
 
   if objection is some(why) {
-    heap.report(:broken_data, none, "{why}, after the operation {outcome}")
+    heap.report(:broken_data, none, "{why}, after the operation {ending}")
   }
 
   // Leaks are looked for last, since the check may declare results or free them.
-  heap.end_run(fault)
+  Outcome { walk: heap.end_run(fault), failure }
 }
 
 // A claim can't ask what a closure returned, but it can ask about this.
@@ -68,36 +86,22 @@ fn call_check<R: Owned, E>(
   check(edit heap, result)
 }
 
-// Each problem on a heap whose run has ended, with the fault that replays it. Those of the setup
-// belong to the clean run, so that a drill reports them just once.
-internal spec fn findings_in(heap: TestHeap) -> [Finding] {
-  heap.tally.all()
-    .filter(problem => heap.fault is :clean or problem.stage is not :setup)
-    .map(problem => Finding { fault: heap.fault, failed_label: heap.failed_label(), problem })
-}
-
-internal fn findings_of(heap: TestHeap) -> List<Finding> {
-  claim result == findings_in(heap)
-
-  failed_label = heap.failed_label()
-  problems = if heap.fault is :clean { heap.problems() } else { heap.tally.list_after_setup() }
-  problems.map(problem => Finding { fault: heap.fault, failed_label, problem })
-}
-
 // Up to its first failure, a deterministic operation does just what it did in the clean run. If it
 // doesn't, the allocation that this run was meant to fail has missed its turn.
-spec fn has_strayed(fault: Fault, requests: [Request], clean_requests: [Request]?) -> Bool {
+spec fn has_strayed(fault: Fault, requests: [Request], role: Role) -> Bool {
   number = fault.number() else return false
   requests.size < number
-    or (clean_requests is some(clean) and any at in 0..number { clean.get(at) != requests[at] })
+    or (role is :failure_run(clean)
+      and any at in 0..number { clean.requests.get(at) != requests[at] })
 }
 
 // Says how the run strayed, if it did.
-fn deviation(fault: Fault, requests: [Request], clean_requests: [Request]?) -> Text? {
-  claim (result is not none) == has_strayed(fault, requests, clean_requests)
+fn deviation(fault: Fault, requests: [Request], role: Role) -> Text? {
+  claim (result is not none) == has_strayed(fault, requests, role)
 
   number = try fault.number()
   if requests.size < number { return "it never reached allocation {number}" }
-  if requests[..number] == (try clean_requests)[..number] { return none }
+  :failure_run(clean) = role else return none
+  if requests[..number] == clean.requests[..number] { return none }
   "by allocation {number}, its sizes or labels weren't those of the clean run"
 }

@@ -84,7 +84,6 @@ fn TestHeap.checkpoint(edit self) {
   @remarked.clear()
   @has_new_layouts = false
   @garbage = 0
-  @notes_moves = true
 }
 
 fn live_indexes(marks: [Mark]) -> List<u32> {
@@ -187,7 +186,7 @@ internal fn TestHeap.restore(edit self) -> Size {
   @pages.restore()
 }
 
-internal fn TestHeap.begin_operation(edit self, fault: Fault) {
+internal fn TestHeap.begin_operation(edit self, fault: Fault, notes_moves: Bool) {
   claim @fault == fault and @stage is :operation and @request_count == 0
 
   // The setup's problems stay. An earlier run's have been reported already, and none is left.
@@ -203,6 +202,7 @@ internal fn TestHeap.begin_operation(edit self, fault: Fault) {
   @requests.clear()
   @blocks_at_failure = none
   @moves.clear()
+  @notes_moves = notes_moves
   @stage = :operation
 }
 
