@@ -4,8 +4,9 @@
 // half is an offset from that block's start. No number is used twice, so an address that's stale,
 // or strays by under 2 GiB, never lands in a neighbor, and is pinned on the block it was meant for.
 
-part access, lost, memory, pointers, reach, route, runs, walk
-part proofs/reach, proofs/route, proofs/walk
+part heap/losses
+part access, memory, pointers, reach, route, runs, walk
+part proofs/losses, proofs/reach, proofs/route, proofs/walk
 
 import ./fault { Fault }
 import ./labels { Labels }
@@ -182,7 +183,7 @@ pub type TestHeap {
   // How many bytes of freed blocks `compact` would get back.
   garbage: Size = 0,
 
-  labels: Labels = Labels.new(),
+  internal readonly labels: Labels = Labels.new(),
   internal readonly tally: Tally = Tally.new(),
   no_copy: NoCopy<Text>? = none,
 }

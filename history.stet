@@ -87,7 +87,7 @@ internal fn History.begin<R: Owned, E: Shown>(
     runs: proof_only([Run { before, after: heap, clean: none }]),
   }
 
-  losses = CleanLosses.of(heap, outcome.walk)
+  losses = CleanLosses.of(heap, outcome.losses)
   (history, CleanRun { requests: heap.requests, losses, failure: take outcome.failure })
 }
 
@@ -219,7 +219,7 @@ fn History.add_run<R: Owned, E: Shown>(
 
   spec before = heap
   outcome = run.run(edit heap, fault, :failure_run(clean), operation, check)
-  @findings.append(clean.losses.new_findings(heap, outcome.walk))
+  @findings.append(clean.losses.new_findings(heap, outcome.losses))
   @run_count += 1
   @runs = proof_only(@runs + [Run { before, after: heap, clean: some(clean.losses.clean) }])
 }

@@ -32,8 +32,19 @@ internal inline fn Labels.number(edit self, label: Str) -> u32 {
   number
 }
 
+// Returns a label's number, if it has been given one.
+internal fn Labels.find(self, label: Str) -> u32? {
+  claim every number, text in @texts {
+    (text == label) == (result is some(found) and found == number)
+  }
+
+  claim if result is some(number) { number < @texts.size }
+
+  @numbers.get(label)
+}
+
 fn Labels.look_up(edit self, label: Str) -> u32 {
-  if @numbers.get(label) is some(number) { return number }
+  if @find(label) is some(number) { return number }
   number = u32(@texts.size)
   @texts.push(label)
   @numbers[label] = number

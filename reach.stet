@@ -118,7 +118,7 @@ internal spec fn TestHeap.has_reported_bad_pointers(self) -> Bool {
 }
 
 // The walk is complete, and none of the blocks that it's sure of has been lost.
-internal spec fn TestHeap.is_walked(self, walk: Walk) -> Bool {
+spec fn TestHeap.is_walked(self, walk: Walk) -> Bool {
   walk.is_complete(@graph()) and walk.sure_count <= @marks.size and every index, mark in @marks {
     if mark is :must_be_freed | :must_be_reached and not walk.has_reached(index) {
       index >= walk.sure_count

@@ -1,7 +1,7 @@
 // One run of an operation and its check.
 
 import ./fault { Fault }
-import ./heap { Request, TestHeap, Walk }
+import ./heap { Losses, Request, TestHeap }
 import ./repeats { CleanLosses }
 
 // What a drill's clean run tells the other runs and the report: the allocations that it asked for,
@@ -23,7 +23,7 @@ fn Role.compares_losses(self) -> Bool {
 
 // What a run gives back, apart from the problems that it leaves on the heap. Only a drill's clean
 // run puts its `failure` into words, since most of the others fail as a matter of course.
-internal data Outcome { walk: Walk, failure: Text? }
+internal data Outcome { losses: Losses, failure: Text? }
 
 internal fn run<R: Owned, E: Shown>(
   edit heap: TestHeap,
@@ -34,7 +34,7 @@ internal fn run<R: Owned, E: Shown>(
 ) -> Outcome {
   proved require heap.is_at_checkpoint()
   claim heap.fault == fault and heap.has_reported_all_losses() and heap.has_reported_bad_pointers()
-  claim heap.is_walked(result.walk)
+  claim heap.has_lost(result.losses, with_origins: role.compares_losses())
 
   // If the allocation that was to fail never came, or the run strayed before it, that's reported.
   claim before TestHeap.begin_check(ended, _) {
@@ -74,7 +74,7 @@ internal fn run<R: Owned, E: Shown>(
   }
 
   // Leaks are looked for last, since the check may declare results or free them.
-  Outcome { walk: heap.end_run(fault), failure }
+  Outcome { losses: heap.end_run(fault, with_origins: role.compares_losses()), failure }
 }
 
 // A claim can't ask what a closure returned, but it can ask about this.

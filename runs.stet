@@ -216,17 +216,20 @@ internal fn TestHeap.begin_check(edit self, fault: Fault) {
   @stage = :check
 }
 
-// Returns what the roots reach. Whatever uses the heap next is the setup for another run.
-internal fn TestHeap.end_run(edit self, fault: Fault) -> Walk {
+// Returns what the run lost. Whatever uses the heap next is the setup for another run.
+internal fn TestHeap.end_run(edit self, fault: Fault, with_origins: Bool) -> Losses {
   claim @fault == fault and @stage is :setup
-  claim @has_reported_all_losses() and @has_reported_bad_pointers() and @is_walked(result)
+  claim @has_reported_all_losses()
+    and @has_reported_bad_pointers()
+    and @has_lost(result, with_origins)
 
   if @stage is not :check or @fault != fault { panic("the check replaced its heap with another") }
   @stage = :setup
   walk = @follow_pointers()
   @report_bad_pointers(walk)
-  @report_losses(walk)
-  walk
+  losses = @find_losses(walk, with_origins)
+  @report_losses(losses)
+  losses
 }
 
 // The label of the first allocation that the fault refused, if the operation got that far.
@@ -239,138 +242,4 @@ internal fn TestHeap.failed_label(self) -> Text? {
 
   request = try @requests.get(try @fault.number() - 1)
   @labels.texts[request.label]
-}
-
-// Records a problem for each label whose blocks have leaked, and each whose blocks were cut off.
-fn TestHeap.report_losses(edit self, walk: Walk) {
-  proved require @stage is :setup and every key: (Kind, Text?) {
-    (kind, label) = key
-    kind is not :leak | :cut_off or @tally.find(kind, label, :operation) is none
-  }
-
-  proved require @is_walked(walk)
-  claim @has_reported_all_losses()
-  claim @tally.has_all_of(old @tally) and @tally.differs_only_in(old @tally, :leak, :cut_off)
-
-  losses = @losses_by_label(walk)
-  for (kind, label), loss in losses {
-    invariant @tally.has_all_of(old @tally) and @tally.differs_only_in(old @tally, :leak, :cut_off)
-    invariant every key: (Kind, Text) {
-      key.0 is not :leak | :cut_off
-        or @tally.find(key.0, key.1, :operation) is none
-        or @has_reported_losses(key.0, key.1)
-    }
-
-    invariant every key, _ in losses {
-      _rest.has(key) == (@tally.find(key.0, @labels.texts[key.1], :operation) is none)
-    }
-
-    @tally.add(Problem {
-      kind,
-      label: @labels.texts[label],
-      stage: :operation,
-      count: loss.count,
-      detail: loss.describe(),
-    })
-  }
-
-  prove every key: (Kind, Text) {
-    if key.0 is :leak | :cut_off and @tally.find(key.0, key.1, :operation) is none {
-      @lost_count(key.0, key.1, @blocks.size) == 0
-    }
-  } by {
-    prove every index in 0..@blocks.size { not @is_lost(index, key.0, key.1) }
-  }
-
-  prove every label: Text { @has_reported_losses(:leak, label) }
-  prove every label: Text { @has_reported_losses(:cut_off, label) }
-}
-
-// The block has this label, and the roots don't reach it, although it was the operation's to free
-// (a leak) or they reached it at the start (cut off).
-spec fn TestHeap.is_lost(self, index: Int, kind: Kind, label: Str) -> Bool {
-  0 <= index < @blocks.size
-    and (kind, @marks[index]) is (:leak, :must_be_freed) | (:cut_off, :must_be_reached)
-    and not @graph().reaches(index)
-    and @labels.texts[@blocks[index].label] == label
-}
-
-spec fn TestHeap.lost_count(self, kind: Kind, label: Str, end: Int) -> Int {
-  range_list(0, end).count(index => @is_lost(index, kind, label))
-}
-
-spec fn TestHeap.lost_bytes(self, kind: Kind, label: Str, end: Int) -> Int {
-  range_list(0, end)
-    .sum(index => if @is_lost(index, kind, label) { Int(@blocks[index].size) } else { 0 })
-}
-
-internal spec fn TestHeap.has_reported_all_losses(self) -> Bool {
-  every label: Text {
-    @has_reported_losses(:leak, label) and @has_reported_losses(:cut_off, label)
-  }
-}
-
-// The label is reported just if some of its blocks were lost, with their count and their bytes.
-spec fn TestHeap.has_reported_losses(self, kind: Kind, label: Text) -> Bool {
-  count = @lost_count(kind, label, @blocks.size)
-  problem = @tally.find(kind, label, :operation) else return count == 0
-  problem.count == count and every loss: Loss {
-    if loss.count == count and loss.bytes == @lost_bytes(kind, label, @blocks.size) {
-      problem.detail == loss.describe()
-    }
-  }
-}
-
-type Loss { count: Int = 0, bytes: Int = 0 }
-
-fn Loss.describe(self) -> Text {
-  "lost {@bytes.with_noun("byte", "bytes")} in {@count.with_noun("block", "blocks")}"
-}
-
-fn TestHeap.losses_by_label(self, walk: Walk) -> Map<(Kind, u32), Loss> {
-  proved require @is_walked(walk)
-
-  // A label is named for a leak only if a block that's newer than the checkpoint was never
-  // declared.
-  claim every (kind, label), _ in result {
-    kind is :cut_off or any index in @saved.block_count..@blocks.size {
-      kind is :leak and @blocks[index].label == label and @marks[index] is :must_be_freed
-    }
-  }
-
-  // No lost block in the whole heap is left out.
-  claim every index, mark in @marks {
-    if mark is :must_be_freed | :must_be_reached and not @graph().reaches(index) {
-      result.has((if mark is :must_be_freed { :leak } else { :cut_off }, @blocks[index].label))
-    }
-  }
-
-  claim every (_, label), loss in result { label < @labels.texts.size and loss.count > 0 }
-  claim @has_summed(result, @blocks.size)
-
-  var losses = Map<(Kind, u32), Loss>()
-  lost = @lost_indexes(walk)
-  for done, index in lost {
-    invariant @has_summed(losses, @lost_from(lost, done))
-
-    block = @blocks[index]
-    edit loss = losses.get_or_insert((@kind_of_loss(index), block.label), Loss {})
-    loss.count += 1
-    loss.bytes += block.size
-    prove @has_summed(losses, index + 1)
-    proof @loses_none_between(index + 1, @lost_from(lost, done + 1))
-  }
-
-  losses
-}
-
-// Each label has the totals of its losses among the first `end` blocks.
-spec fn TestHeap.has_summed(self, losses: Map<(Kind, u32), Loss>, end: Int) -> Bool {
-  every key: (Kind, u32) {
-    (kind, number) = key
-    if @labels.texts.get(number) is some(label) {
-      loss = losses.get(key) else Loss {}
-      loss.count == @lost_count(kind, label, end) and loss.bytes == @lost_bytes(kind, label, end)
-    }
-  }
 }

@@ -24,7 +24,7 @@ type Status = freed | unseen | presumed_changed | unseen_leaf | presumed | reach
 type Link { holder: u32, target: u32 }
 
 // A walk goes breadth first, so a long list takes no stack.
-internal type Walk {
+type Walk {
   statuses: List<Status> = [],
 
   // The reached blocks whose fields have to be read, and how many of them have been.
