@@ -150,11 +150,6 @@ pub fn TestHeap.move_bytes(edit self, source: Address, target: Address, count: I
   @pages.move_bytes(source_start, target_start, count)
 }
 
-table Access | verb: Str {
-  load       | "read"
-  store      | "wrote"
-}
-
 // Returns where the `count` bytes at `address` are in the heap's bytes. A count may have been read
 // from damaged data, so a negative one is a bad access too.
 inline fn TestHeap.locate(edit self, address: Address, count: Int, access: Access) -> Size {
@@ -172,17 +167,4 @@ inline fn TestHeap.locate(edit self, address: Address, count: Int, access: Acces
   }
 
   fail BadAccess { kind: @report_bad_access(address, count, access) }
-}
-
-fn TestHeap.report_bad_access(edit self, address: Address, count: Int, access: Access) -> Kind {
-  action = "{access.verb} {count.with_noun("byte", "bytes")} at"
-  index = @index_near(address) else {
-    @report(:wild_access, none, "{action} {describe_wild(address)}")
-    return :wild_access
-  }
-
-  block = @blocks[index]
-  kind: Kind = if @marks[index] is :freed { :use_after_free } else { :out_of_bounds }
-  @report_block(kind, block, "{action} offset {address - address_of(index)} of {@describe(index)}")
-  kind
 }

@@ -1,10 +1,6 @@
 // The test allocator.
-//
-// An address isn't a position in the heap's bytes. Its high half is a block's number, and its low
-// half is an offset from that block's start. No number is used twice, so an address that's stale,
-// or strays by under 2 GiB, never lands in a neighbor, and is pinned on the block it was meant for.
 
-part heap/losses
+part heap/addresses, heap/allocation, heap/losses, heap/misuse, heap/placement
 part access, memory, pointers, reach, route, runs, walk
 part proofs/losses, proofs/reach, proofs/route, proofs/walk
 
@@ -25,11 +21,6 @@ pub type Capacity = Int where 0 <= it <= 1 << 30
 // New blocks are full of this byte. Eight of them make an address that's in no block.
 pub const junk: u8 = 0xa5
 
-const addresses_per_block = 1 << 32
-
-// Going through a block's records takes about as long as copying this many bytes.
-const bytes_per_record = 32
-
 pub data OutOfMemory {}
 
 OutOfMemory is Shown {
@@ -49,15 +40,6 @@ BadAccess is Shown {
 // This is all that a read or a write needs. `start` is a position in the heap's bytes. A freed
 // block's `size` is 0, so one comparison catches a stale address too.
 type Span { start: u32, size: u32 }
-
-// Each span ends before the next begins, and by `end`.
-spec fn lie_in_order(spans: [Span], end: Int) -> Bool {
-  every later in 0..spans.size {
-    spans[later].start + spans[later].size <= end and every earlier in 0..later {
-      spans[earlier].start + spans[earlier].size <= spans[later].start
-    }
-  }
-}
 
 // The list has each root, and otherwise only blocks that have been freed.
 spec fn are_roots(roots: [Size], marks: [Mark]) -> Bool {
@@ -309,23 +291,6 @@ pub type TestHeap {
   // No call changes what a restore goes back to.
   claim every pub method { @has_checkpoint_of(old self) }
 
-// Each block's room ends before any later block begins. From `first_reused` on, it may instead
-// begin after that one's room ends.
-spec fn TestHeap.has_rooms_apart(self) -> Bool {
-  every later in 0..@spans.size {
-    @room_end(later) <= @pages.bytes.size and every earlier in 0..later {
-      @room_end(earlier) <= @spans[later].start
-        or (@first_reused is some(first)
-          and earlier >= first
-          and @room_end(later) <= @spans[earlier].start)
-    }
-  }
-}
-
-spec fn TestHeap.room_end(self, index: Int) -> Int {
-  @spans[index].start + max(@spans[index].size, @rooms.get(index - @saved.block_count) else 0)
-}
-
 pub fn TestHeap.new(capacity: Capacity) -> TestHeap { TestHeap { capacity } }
 
 // Returns a separate heap with the same blocks at the same addresses. It's part of no run, so none
@@ -339,368 +304,3 @@ internal fn TestHeap.copy_cost(self) -> Int { @pages.bytes.size + bytes_per_reco
 
 // Returns what has gone wrong on this heap so far.
 pub fn TestHeap.problems(self) -> List<Problem> { @tally.list() }
-
-// Returns a new block of `size` bytes of junk. The label names it in reports.
-pub inline fn TestHeap.allocate(edit self, size: Size, label: Str) -> Address fails OutOfMemory {
-  claim @has_counted_request(old self, size, label)
-  claim if fails and not @was_refused() {
-    @tally.has_added(old @tally, :heap_full, @stage)
-  } else {
-    identical(@tally, old @tally)
-  }
-
-  claim succeeds == @was_granted(old self, size)
-  claim if succeeds {
-    @has_new_block(old self, result, size, label)
-      and @marks == old @marks + [@mark_for_new_block()]
-      and @has_stored(old self, result, repeated_byte(junk, size))
-  } else {
-    @marks == old @marks and @has_bytes_of(old self)
-  }
-
-  label_index = @labels.number(label)
-  @add_block(size, label_index)
-}
-
-fn TestHeap.add_block(edit self, size: Size, label_index: u32) -> Address fails OutOfMemory {
-  proved require label_index < @labels.texts.size
-
-  @request(size, label_index)
-  if @should_compact() or @pages.bytes.size + size > @max_position { @compact() }
-  @blocks.push(Block { size: u32(size), label: label_index })
-  @spans.push(Span { start: u32(@pages.bytes.size), size: u32(size) })
-  @marks.push(if @stage is :operation { :must_be_freed } else { :kept })
-  @pages.grow_by(size, junk)
-  @used += size
-  address_of(@blocks.size - 1)
-}
-
-// Counts an allocation, and fails if it's refused or doesn't fit.
-inline fn TestHeap.request(edit self, size: Size, label_index: u32) fails OutOfMemory {
-  proved require label_index < @labels.texts.size
-
-  if @stage is :operation {
-    @request_count += 1
-    if @fault.number() != some(@requests.size) {
-      @requests.push(Request { size, label: label_index })
-    }
-
-    if @fault.refuses(@request_count) {
-      if @blocks_at_failure is none { @blocks_at_failure = @blocks.size }
-      fail OutOfMemory {}
-    }
-  }
-
-  if size > @capacity - @used {
-    @report_full(size, label_index)
-    fail OutOfMemory {}
-  }
-}
-
-fn TestHeap.report_full(edit self, size: Size, label_index: u32) {
-  detail = "asked for {size} bytes, with {@used} of {@capacity} in use"
-  @report(:heap_full, @labels.texts[label_index], detail)
-}
-
-// Frees a block, and does nothing for null. A bad free is recorded and frees nothing. It doesn't
-// fail, so that the rest of the caller's cleanup still runs.
-pub fn TestHeap.free(edit self, address: Address) {
-  claim if (old self).index_at(address) is some(index) {
-    @marks == (old @marks).with_item_at(index, :freed)
-      and @differs_only_at(old self, address, @blocks[index].size)
-  } else {
-    @marks == old @marks and @has_bytes_of(old self)
-  }
-
-  claim if address == null or (old self).index_at(address) is not none {
-    identical(@tally, old @tally)
-  } else {
-    @has_reported_bad_free(old self)
-  }
-
-  if address == null { return }
-  if @index_at(address) is some(index) { @release(index) } else { _ = @report_bad_free(address) }
-}
-
-// Moves a block's contents to a new block of another size, and frees the old one. This counts as an
-// allocation, so both have to fit, and if it fails the old block stays as it was. The address
-// always changes, to expose code that keeps the old one. With null, this is `allocate`.
-pub fn TestHeap.resize(edit self, address: Address, size: Size, label: Str) -> Address
-    fails OutOfMemory | BadAccess {
-  claim if address == null or (old self).index_at(address) is not none {
-    @has_counted_request(old self, size, label) and succeeds == @was_granted(old self, size)
-  } else {
-    fails BadAccess
-      and @has_reported_bad_free(old self)
-      and @request_count == old @request_count
-      and @requests == old @requests
-  }
-
-  claim if address == null or (old self).index_at(address) is not none {
-    if fails and not @was_refused() {
-      @tally.has_added(old @tally, :heap_full, @stage)
-    } else {
-      identical(@tally, old @tally)
-    }
-  }
-
-  claim if fails { @marks == old @marks and @has_bytes_of(old self) }
-  claim if succeeds { @has_new_block(old self, result, size, label) }
-  claim if succeeds and address == null {
-    @marks == old @marks + [@mark_for_new_block()]
-      and @has_stored(old self, result, repeated_byte(junk, size))
-  }
-
-  // The new block takes over the old one's mark, and as much of its contents as fits.
-  claim if succeeds and (old self).index_at(address) is some(index) {
-    @marks == (old @marks).with_item_at(index, :freed) + [(old @marks)[index]]
-      and every offset in 0..size {
-        @byte_at(result + offset) == ((old self).byte_at(address + offset) else junk)
-      }
-  }
-
-  // No other block changes.
-  claim every other: Address {
-    if succeeds
-        and (old self).is_in_one_block(other, 1)
-        and block_index(other) != block_index(address) {
-      @byte_at(other) == (old self).byte_at(other)
-    }
-  }
-
-  if address == null { return @allocate(size, label) }
-  index = @index_at(address) else fail BadAccess { kind: @report_bad_free(address) }
-  label_index = @labels.number(label)
-  mark = @marks[index]
-
-  // The checkpoint's blocks have to stay as they are for a restore. The setup's resizes always
-  // copy, since `pages_restored` shows where its blocks lie.
-  may_reuse = @stage is not :setup and index >= @saved.block_count
-
-  // A block stays in its room while it fits there, and fills at least half of it.
-  var moved = null
-  if may_reuse and size <= @room_of(index) <= 2 * size {
-    @request(size, label_index)
-    moved = @resize_in_place(index, size, label_index)
-  } else {
-    old_size = Int(@blocks[index].size)
-    moved = @add_block(size, label_index)
-
-    // With room for half as much again, a block that grows in small steps is seldom copied.
-    if may_reuse and size > old_size { @widen_last_room(old_size + old_size / 2) }
-    @move_bytes(address, moved, min(size, old_size))
-    @release(index)
-  }
-
-  // It's still the same block to its owner, so moving it neither makes a leak nor excuses one.
-  @marks[@marks.size - 1] = mark
-  if mark is :root { @roots.push(@marks.size - 1) }
-  if @notes_moves {
-    @moves.push(Move { from: u32(index), to: u32(@marks.size - 1) })
-  }
-
-  moved
-}
-
-// How many positions a block has taken.
-inline fn TestHeap.room_of(self, index: Size) -> u32 {
-  max(@spans[index].size, @rooms.get(index - @saved.block_count) else 0)
-}
-
-// Frees a block, and adds one that takes over its room and the bytes that are there.
-fn TestHeap.resize_in_place(edit self, index: Size, size: Size, label_index: u32) -> Address {
-  proved require @saved.block_count <= index < @marks.size and @marks[index] is not :freed
-  proved require size <= @room_of(index) and size <= @capacity - @used
-  proved require label_index < @labels.texts.size
-
-  (span, room) = (@spans[index], @room_of(index))
-  if size > span.size {
-    @pages.write(Int(span.start) + span.size, size - span.size, (edit bytes) => bytes.fill(junk))
-  }
-
-  @rooms.grow_to(@spans.size - @saved.block_count, 0)
-  @rooms[index - @saved.block_count] = 0
-  @spans[index].size = 0
-  @marks[index] = :freed
-  @first_reused = min(index, @first_reused else index)
-
-  @rooms.push(room)
-  @blocks.push(Block { size: u32(size), label: label_index })
-  @spans.push(Span { start: span.start, size: u32(size) })
-  @marks.push(:kept)
-  @used += size - span.size
-  address_of(@blocks.size - 1)
-}
-
-// Gives this much room to the block that has just been added, unless it has that already or the
-// positions would run out.
-fn TestHeap.widen_last_room(edit self, room: Size) {
-  proved require @saved.block_count + @rooms.size < @spans.size
-  proved require every index in 0..@spans.size - 1 {
-    @room_end(index) <= @spans[@spans.size - 1].start
-  }
-
-  end = @spans[@spans.size - 1].start + room
-  if end <= @pages.bytes.size or end > @max_position { return }
-  @pages.grow_by(end - @pages.bytes.size, junk)
-  @rooms.grow_to(@spans.size - 1 - @saved.block_count, 0)
-  @rooms.push(u32(room))
-}
-
-fn TestHeap.release(edit self, index: Size) {
-  proved require index < @marks.size and @marks[index] is not :freed
-
-  size = @blocks[index].size
-  room = if @rooms.is_empty() { size } else { @room_of(index) }
-  @marks[index] = :freed
-  @spans[index].size = 0
-  @used -= size
-  if index < @saved.block_count { @remarked.push(index) } else { @garbage += room }
-}
-
-// The checkpoint's blocks aren't moved, so they don't count, however large they are.
-fn TestHeap.should_compact(self) -> Bool {
-  new_bytes = @pages.bytes.size - @pages.saved_size
-  is_wasteful(@garbage, new_bytes - @garbage, @blocks.size - @saved.block_count)
-}
-
-// Dropping freed bytes looks at every block and may move every live byte, so it waits until there
-// are enough to pay for that.
-fn is_wasteful(freed_bytes: Int, live_bytes: Int, block_count: Int) -> Bool {
-  freed_bytes > live_bytes + bytes_per_record * block_count + 4096
-}
-
-// Slides the live blocks down over the freed ones and the spare room, and puts them back in order.
-// Their addresses don't change. The checkpoint's blocks stay where they are, so this touches no
-// page that would have to be restored.
-fn TestHeap.compact(edit self) {
-  claim have_same_bytes(@spans, @pages.bytes, old @spans, old @pages.bytes)
-  claim @pages.bytes.size <= @pages.saved_size + @used
-
-  // Sliding the blocks that are out of order could overwrite one, so they're set aside meanwhile.
-  ordered = @first_reused else @spans.size
-  aside = packed(@pages.bytes, edit @spans[ordered..])
-  slide_down(edit @pages, edit @spans[..ordered], @saved.block_count)
-  end = u32(@pages.bytes.size)
-  for edit span in @spans[ordered..] { span.start += end }
-  @pages.extend(aside.bytes)
-  @rooms.clear()
-  @first_reused = none
-  @garbage = 0
-}
-
-// Moves the spans from `first` on, so that they follow the saved bytes with no gaps.
-fn slide_down(edit pages: Pages, edit spans: [Span], first: Size) {
-  proved require first <= spans.size and lie_in_order(spans, pages.bytes.size)
-  proved require every index, span in spans {
-    if index < first {
-      span.start + span.size <= pages.saved_size
-    } else {
-      span.start >= pages.saved_size
-    }
-  }
-
-  claim have_same_bytes(spans, pages.bytes, old spans, old pages.bytes)
-  claim lie_in_order(spans, pages.bytes.size) and total_size(spans) == total_size(old spans)
-  claim pages.bytes.size <= pages.saved_size + total_size(spans)
-  claim every index, span in spans {
-    if index < first { span == (old spans)[index] } else { span.start >= pages.saved_size }
-  }
-
-  claim pages.saved == old pages.saved and pages.saved_size == old pages.saved_size
-
-  var end: Size = pages.saved_size
-  for index in first..spans.size {
-    // `end` lies between the spans that have moved and the rest, so a move overwrites none of them.
-    invariant every other in 0..spans.size {
-      if other < index {
-        spans[other].start + spans[other].size <= end
-      } else {
-        end <= spans[other].start
-      }
-    }
-
-    invariant end <= pages.saved_size + total_size((old spans)[..index])
-
-    span = spans[index]
-    if span.size > 0 { pages.move_bytes(span.start, end, span.size) }
-    spans[index].start = u32(end)
-    end += span.size
-  }
-
-  pages.truncate(end)
-}
-
-// Each span holds the same bytes in both layouts.
-spec fn have_same_bytes(spans: [Span], bytes: [u8], old_spans: [Span], old_bytes: [u8]) -> Bool {
-  spans.size == old_spans.size and every index in 0..spans.size {
-    spans[index].size == old_spans[index].size and every offset in 0..spans[index].size {
-      bytes.get(spans[index].start + offset) == old_bytes.get(old_spans[index].start + offset)
-    }
-  }
-}
-
-// Returns the index of the live block that starts at `address`, if there is one.
-inline fn TestHeap.index_at(self, address: Address) -> Size? {
-  claim every index, mark in @marks {
-    (result == some(index)) == (mark is not :freed and address == (index + 1) * addresses_per_block)
-  }
-
-  index = (address >> 32) - 1
-  if 0 <= index < @marks.size and offset_of(address) == 0 and @marks[index] is not :freed {
-    return index
-  }
-
-  none
-}
-
-fn TestHeap.report_bad_free(edit self, address: Address) -> Kind {
-  index = @index_near(address) else {
-    @report(:wild_free, none, "freed {describe_wild(address)}")
-    return :wild_free
-  }
-
-  block = @blocks[index]
-  offset = address - address_of(index)
-  if offset == 0 {
-    @report_block(:double_free, block, "freed a block of size {block.size} again")
-    return :double_free
-  }
-
-  @report_block(:interior_free, block, "freed offset {offset} of {@describe(index)}")
-  :interior_free
-}
-
-fn address_of(index: Size) -> Address { (index + 1) * addresses_per_block }
-
-inline fn offset_of(address: Address) -> Size { address & (addresses_per_block - 1) }
-
-fn TestHeap.describe(self, index: Size) -> Text {
-  size = @blocks[index].size
-  if @marks[index] is :freed { "a freed block of size {size}" } else { "a block of size {size}" }
-}
-
-// Returns the index of the block, live or freed, whose start is within 2 GiB of `address`.
-inline fn TestHeap.index_near(self, address: Address) -> Size? {
-  index = ((address >> 31) - 1) >> 1
-  if 0 <= index < @blocks.size { index } else { none }
-}
-
-fn describe_wild(address: Address) -> Text {
-  if address == null { return "null" }
-  if -4096 < address < 4096 { return "null + {address}" }
-  "address 0x{u64.wrap(address).hex(16)}"
-}
-
-internal fn TestHeap.report(edit self, kind: Kind, take label: Text?, take detail: Text) {
-  proved require kind is not :leak | :cut_off | :dangling_pointer | :wild_pointer
-  claim @tally.has_added(old @tally, kind, @stage) and @tally.count_of(kind, @stage) > 0
-
-  @tally.add(Problem { kind, label, stage: @stage, count: 1, detail })
-}
-
-fn TestHeap.report_block(edit self, kind: Kind, block: Block, take detail: Text) {
-  proved require kind is not :leak | :cut_off | :dangling_pointer | :wild_pointer
-
-  @report(kind, @labels.texts[block.label], detail)
-}

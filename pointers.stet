@@ -204,8 +204,3 @@ fn TestHeap.bad_pointer_kind(self, pointer: Address) -> Kind {
   is_stale = @index_near(pointer) is some(index) and @marks[index] is :freed
   if is_stale { :dangling_pointer } else { :wild_pointer }
 }
-
-fn TestHeap.describe_place(self, address: Address) -> Text {
-  index = @index_near(address) else return describe_wild(address)
-  "offset {address - address_of(index)} of {@describe(index)}"
-}

@@ -117,44 +117,6 @@ internal fn TestHeap.copy_for_runs(self) -> TestHeap {
   heap
 }
 
-// Returns a duplicate that's rid of the freed bytes.
-fn TestHeap.packed_copy(self) -> TestHeap {
-  claim have_same_bytes(result.spans, result.pages.bytes, @spans, @pages.bytes)
-  claim result.pages.bytes.size == @used
-
-  var spans = copy @spans
-  pages = packed(@pages.bytes, edit spans)
-  TestHeap {
-    ..copy self,
-    pages,
-    spans,
-    rooms: [],
-    first_reused: none,
-    saved: Checkpoint {},
-    has_new_layouts: true,
-    remarked: [],
-    garbage: 0,
-    no_copy: none,
-  }
-}
-
-// Returns the bytes of these spans in order and with no gaps, and moves the spans to match.
-fn packed(bytes: [u8], edit spans: [Span]) -> Pages {
-  proved require every span in spans { span.start + span.size <= bytes.size }
-  claim have_same_bytes(spans, result.bytes, old spans, bytes)
-  claim lie_in_order(spans, result.bytes.size) and result.saved_size == 0
-  claim result.bytes.size == total_size(old spans) and total_size(spans) == total_size(old spans)
-
-  var pages = Pages.new()
-  for index in 0..spans.size {
-    span = spans[index]
-    spans[index].start = u32(pages.bytes.size)
-    if span.size > 0 { pages.extend(bytes[span.start..Int(span.start) + span.size]) }
-  }
-
-  pages
-}
-
 // Goes back to the checkpoint, and returns how many pages that took. The labels stay, so that their
 // indexes mean the same in every run.
 internal fn TestHeap.restore(edit self) -> Size {
