@@ -1,8 +1,9 @@
-// The test allocator.
+// The test allocator's state, and the claims that every call on it keeps. The calls themselves are
+// in heap/. The words that their claims use, and the steps of their proofs, are in proofs/.
 
-part heap/addresses, heap/allocation, heap/losses, heap/misuse, heap/placement
-part access, memory, pointers, reach, route, runs, walk
-part proofs/losses, proofs/reach, proofs/route, proofs/walk
+part heap/access, heap/addresses, heap/allocation, heap/checkpoint, heap/declarations, heap/losses
+part heap/misuse, heap/placement, heap/pointers, heap/route, heap/stages, heap/walk
+part proofs/heap_terms, proofs/losses, proofs/pointer_terms, proofs/reach, proofs/route, proofs/walk
 
 import ./fault { Fault }
 import ./labels { Labels }
@@ -47,17 +48,6 @@ spec fn are_roots(roots: [Size], marks: [Mark]) -> Bool {
     and every index, mark in marks { mark is not :root or roots.has(index) }
 }
 
-// The list is in order, and has each of the first `count` blocks that's live.
-spec fn lists_live(live: [u32], count: Int, marks: [Mark]) -> Bool {
-  count <= marks.size
-    and (every later, index in live {
-      index < count and every earlier in live[..later] { earlier < index }
-    })
-    and every index in 0..count {
-      marks[index] is :freed or any listed in live { listed == index }
-    }
-}
-
 spec fn total_size(spans: [Span]) -> Int { spans.sum(span => Int(span.size)) }
 
 // This is all that a declaration needs. If the roots don't reach it at the end of a run, a block
@@ -83,24 +73,6 @@ internal data Request { size: Size, label: u32 }
 
 // A resize, by the indexes of the old block and the new one.
 type Move { from: u32, to: u32 }
-
-// What a restore needs apart from the bytes. The proof-only lists are for claims to compare with.
-type Checkpoint {
-  block_count: Size = 0,
-  used: Size = 0,
-  marks: List<Mark> = [],
-  layouts: List<List<Field>> = [],
-  root_count: Size = 0,
-
-  // The indexes of the live blocks, so that a run needn't go through the freed ones.
-  live: List<u32> = [],
-
-  // There's none without roots. It can be large, so the heap's duplicates share it.
-  route: Frozen<Route>? = none,
-
-  blocks: ProofOnly<List<Block>> = proof_only([]),
-  spans: ProofOnly<List<Span>> = proof_only([]),
-}
 
 // This keeps a heap from being copied. If drilled code could put back an earlier copy, that would
 // erase its allocations and its mistakes, and leave nothing to notice it by.

@@ -1,41 +1,6 @@
-// Layouts and roots, which say where a heap's pointers are.
+// Follows the pointers at the end of a run, and reports the bad ones.
 
 part of heap
-
-// Says where the pointers are in each block that has this label, old or new. This replaces any
-// earlier layout of the label. A label without a layout holds no pointers.
-pub fn TestHeap.set_layout(edit self, label: Str, fields: [Field]) {
-  claim @labels.texts.has(label)
-  claim every number, text in @labels.texts {
-    layout_in(@layouts, number)
-      == if text == label { fields } else { layout_in(old @layouts, number) }
-  }
-
-  number = @labels.number(label)
-  if @layouts.get(number) is some(earlier) and earlier == fields { return }
-  @layouts.grow_to(Int(number) + 1, [])
-  @layouts[number] = fields
-  @has_new_layouts = true
-}
-
-// Says that pointers are to be followed from this block, for as long as it's live. No block that
-// they reach is a leak. It does nothing for null.
-pub fn TestHeap.declare_root(edit self, address: Address) {
-  claim @marks
-    == if (old self).index_at(address) is some(index) {
-      (old @marks).with_item_at(index, :root)
-    } else {
-      old @marks
-    }
-
-  claim if address == null or (old self).index_at(address) is not none {
-    identical(@tally, old @tally)
-  } else {
-    @tally.has_added(old @tally, :bad_result, @stage)
-  }
-
-  if address != null { @declare(address, :root) }
-}
 
 fn TestHeap.graph(self) -> Graph {
   // The claims about pointers look at the heap through this too, so a slip here would fool them.

@@ -3,10 +3,10 @@
 // A drill's runs are proved to start from the heap that was passed in, provided that none swaps its
 // heap for another. This shows that a run meets that condition whatever calls its code makes.
 
-import ./fault { Fault }
-import ./heap { Address, TestHeap }
-import ./layout { Field }
-import ./run
+import ../fault { Fault }
+import ../heap { Address, TestHeap }
+import ../layout { Field }
+import ../run
 
 pub type Call =
   | allocate(Size, Text)
