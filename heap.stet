@@ -10,6 +10,7 @@ import ./labels { Labels }
 import ./layout { Field }
 import ./pages { Pages, page_size }
 import ./problem { Kind, Problem, Stage, Tally }
+import ./spare_room { SpareRoom }
 
 // Add to an address to reach a block's later bytes. It takes 8 bytes to store one.
 pub type Address = Int
@@ -113,10 +114,8 @@ pub type TestHeap {
   spans: List<Span> = [],
   marks: List<Mark> = [],
 
-  // A block that's resized in a run may keep spare room for its next resize. This has the room of
-  // each block after the checkpoint's, or 0 if that's just its size, and stops at the last to have
-  // any.
-  rooms: List<u32> = [],
+  // A block that's resized in a run may keep spare room for its next resize.
+  spare: SpareRoom = SpareRoom.new(),
 
   // The blocks lie in the order of their indexes, until a resize leaves one in its old place. This
   // is the lowest index whose place was taken over in that way.
@@ -161,7 +160,7 @@ pub type TestHeap {
   }
 
   // Live blocks don't overlap, and the checkpoint's don't either, so that it's safe to go back.
-  claim @saved.block_count + @rooms.size <= @spans.size
+  claim @spare.is_within(@saved.block_count, @spans.size)
   claim if @first_reused is some(index) { @saved.block_count <= index < @spans.size }
   claim @has_rooms_apart() and lie_in_order(@saved.spans, @pages.saved_size)
   claim every index in @saved.block_count..@spans.size { @spans[index].start >= @pages.saved_size }

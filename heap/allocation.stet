@@ -170,13 +170,12 @@ fn TestHeap.resize_in_place(edit self, index: Size, size: Size, label_index: u32
     @pages.write(Int(span.start) + span.size, size - span.size, (edit bytes) => bytes.fill(junk))
   }
 
-  @rooms.grow_to(@spans.size - @saved.block_count, 0)
-  @rooms[index - @saved.block_count] = 0
+  @spare.take_back(index)
   @spans[index].size = 0
   @marks[index] = :freed
   @first_reused = min(index, @first_reused else index)
 
-  @rooms.push(room)
+  @spare.give(@spans.size, u32(room - size))
   @blocks.push(Block { size: u32(size), label: label_index })
   @spans.push(Span { start: span.start, size: u32(size) })
   @marks.push(:kept)
@@ -188,7 +187,7 @@ fn TestHeap.release(edit self, index: Size) {
   proved require index < @marks.size and @marks[index] is not :freed
 
   size = @blocks[index].size
-  room = if @rooms.is_empty() { size } else { @room_of(index) }
+  room = @room_of(index)
   @marks[index] = :freed
   @spans[index].size = 0
   @used -= size

@@ -64,7 +64,7 @@ fn TestHeap.checkpoint(edit self) {
     spans: proof_only(@spans),
   }
 
-  @rooms.clear()
+  @spare.clear()
   @remarked.clear()
   @has_new_layouts = false
   @garbage = 0
@@ -109,7 +109,7 @@ internal fn TestHeap.restore(edit self) -> Size {
   @blocks.truncate(@saved.block_count)
   @spans.truncate(@saved.block_count)
   @marks.truncate(@saved.block_count)
-  @rooms.clear()
+  @spare.clear()
   @first_reused = none
   for done, index in @remarked {
     invariant every other in 0..@saved.block_count {

@@ -28,7 +28,7 @@ spec fn TestHeap.has_rooms_apart(self) -> Bool {
 }
 
 spec fn TestHeap.room_end(self, index: Int) -> Int {
-  @spans[index].start + max(@spans[index].size, @rooms.get(index - @saved.block_count) else 0)
+  @spans[index].start + @spans[index].size + @spare.at(index)
 }
 
 // Each span holds the same bytes in both layouts.
@@ -40,24 +40,22 @@ spec fn have_same_bytes(spans: [Span], bytes: [u8], old_spans: [Span], old_bytes
   }
 }
 
-// How many positions a block has taken.
-inline fn TestHeap.room_of(self, index: Size) -> u32 {
-  max(@spans[index].size, @rooms.get(index - @saved.block_count) else 0)
-}
+// How many positions a live block has taken.
+inline fn TestHeap.room_of(self, index: Size) -> Size { Int(@spans[index].size) + @spare.of(index) }
 
 // Gives this much room to the block that has just been added, unless it has that already or the
 // positions would run out.
 fn TestHeap.widen_last_room(edit self, room: Size) {
-  proved require @saved.block_count + @rooms.size < @spans.size
+  proved require @saved.block_count < @spans.size and @spare.is_within(0, @spans.size - 1)
   proved require every index in 0..@spans.size - 1 {
     @room_end(index) <= @spans[@spans.size - 1].start
   }
 
-  end = @spans[@spans.size - 1].start + room
+  span = @spans[@spans.size - 1]
+  end = span.start + room
   if end <= @pages.bytes.size or end > @max_position { return }
   @pages.grow_by(end - @pages.bytes.size, junk)
-  @rooms.grow_to(@spans.size - 1 - @saved.block_count, 0)
-  @rooms.push(u32(room))
+  @spare.give(@spans.size - 1, u32(room - span.size))
 }
 
 // The checkpoint's blocks aren't moved, so they don't count, however large they are.
@@ -86,7 +84,7 @@ fn TestHeap.compact(edit self) {
   end = u32(@pages.bytes.size)
   for edit span in @spans[ordered..] { span.start += end }
   @pages.extend(aside.bytes)
-  @rooms.clear()
+  @spare.clear()
   @first_reused = none
   @garbage = 0
 }
@@ -144,7 +142,7 @@ fn TestHeap.packed_copy(self) -> TestHeap {
     ..copy self,
     pages,
     spans,
-    rooms: [],
+    spare: SpareRoom.new(),
     first_reused: none,
     saved: Checkpoint {},
     has_new_layouts: true,
