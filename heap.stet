@@ -69,12 +69,6 @@ spec fn may_become(earlier: Mark, later: Mark) -> Bool {
 // This is for reports. `label` is a position in the heap's list of labels.
 type Block { size: u32, label: u32 }
 
-// An allocation that an operation asked for. It needn't fit, so its size may be past a u32's.
-internal data Request { size: Size, label: u32 }
-
-// A resize, by the indexes of the old block and the new one.
-type Move { from: u32, to: u32 }
-
 // This keeps a heap from being copied. If drilled code could put back an earlier copy, that would
 // erase its allocations and its mistakes, and leave nothing to notice it by.
 //
@@ -90,20 +84,10 @@ pub type TestHeap {
   // The run that's under way. An operation that panics can log this to say which run it was in.
   pub readonly fault: Fault = :clean,
   internal readonly stage: Stage = :setup,
-
-  // How many allocations the operation has asked for, granted or not, and a list of them. The list
-  // stops at the first that's made to fail, or else a loop that retries would fill real memory.
-  request_count: Int = 0,
-  internal readonly requests: List<Request> = [],
-
-  // How many blocks there were when the run's fault first refused an allocation, once it has.
-  blocks_at_failure: Size? = none,
-
-  // The run's resizes, in order. They're only noted if its losses may be compared with another's.
-  moves: List<Move> = [],
-  notes_moves: Bool = false,
+  internal readonly log: RunLog = RunLog {},
 
   pages: Pages = Pages.new(),
+  slack: Slack = Slack {},
 
   // The furthest that a span can end. A checkpoint's bytes take half of this at most, and so do the
   // live blocks, so compacting always makes room. Only tests set it lower.
@@ -114,13 +98,6 @@ pub type TestHeap {
   spans: List<Span> = [],
   marks: List<Mark> = [],
 
-  // A block that's resized in a run may keep spare room for its next resize.
-  spare: SpareRoom = SpareRoom.new(),
-
-  // The blocks lie in the order of their indexes, until a resize leaves one in its old place. This
-  // is the lowest index whose place was taken over in that way.
-  first_reused: Size? = none,
-
   // Each label's pointer fields, by its number. The list stops at the last label to be given any.
   layouts: List<List<Field>> = [],
 
@@ -128,13 +105,7 @@ pub type TestHeap {
   roots: List<Size> = [],
 
   saved: Checkpoint = Checkpoint {},
-
-  // The checkpoint's blocks whose marks have changed since, and whether any layout may have.
-  remarked: List<Size> = [],
-  has_new_layouts: Bool = false,
-
-  // How many bytes of freed blocks `compact` would get back.
-  garbage: Size = 0,
+  changes: Changes = Changes {},
 
   internal readonly labels: Labels = Labels.new(),
   internal readonly tally: Tally = Tally.new(),
@@ -144,9 +115,9 @@ pub type TestHeap {
   claim @saved.block_count <= @blocks.size and @saved.blocks.size == @saved.block_count
   claim @saved.spans.size == @saved.block_count and @saved.marks.size == @saved.block_count
   claim every block in @blocks { block.label < @labels.texts.size }
-  claim every request in @requests { request.label < @labels.texts.size }
-  claim @requests.size == min(@request_count, @fault.number() else @request_count)
-  claim every index in @remarked {
+  claim every request in @log.requests { request.label < @labels.texts.size }
+  claim @log.requests.size == min(@log.request_count, @fault.number() else @log.request_count)
+  claim every index in @changes.remarked {
     index < @saved.block_count and @saved.marks[index] is not :freed
   }
 
@@ -160,8 +131,8 @@ pub type TestHeap {
   }
 
   // Live blocks don't overlap, and the checkpoint's don't either, so that it's safe to go back.
-  claim @spare.is_within(@saved.block_count, @spans.size)
-  claim if @first_reused is some(index) { @saved.block_count <= index < @spans.size }
+  claim @slack.spare.is_within(@saved.block_count, @spans.size)
+  claim if @slack.first_reused is some(index) { @saved.block_count <= index < @spans.size }
   claim @has_rooms_apart() and lie_in_order(@saved.spans, @pages.saved_size)
   claim every index in @saved.block_count..@spans.size { @spans[index].start >= @pages.saved_size }
 
@@ -174,7 +145,7 @@ pub type TestHeap {
   // The list of roots agrees with the marks, and its first part with the checkpoint's.
   claim are_roots(@roots, @marks) and @saved.root_count <= @roots.size
   claim are_roots(@roots[..@saved.root_count], @saved.marks)
-  claim @has_new_layouts or @layouts == @saved.layouts
+  claim @changes.has_new_layouts or @layouts == @saved.layouts
 
   claim lists_live(@saved.live, @saved.block_count, @saved.marks)
 
@@ -197,7 +168,7 @@ pub type TestHeap {
       and @blocks[index] == @saved.blocks[index]
       and @spans[index].start == @saved.spans[index].start
       and may_become(@saved.marks[index], @marks[index])
-      and (@marks[index] == @saved.marks[index] or @remarked.has(index))
+      and (@marks[index] == @saved.marks[index] or @changes.remarked.has(index))
   }
 
   // A declaration, of a result or of a root, lasts until the block is freed or the heap is
@@ -212,7 +183,7 @@ pub type TestHeap {
   }
 
   claim every pub method except [allocate, resize, begin_operation] {
-    @request_count == old @request_count and @requests == old @requests
+    @log.request_count == old @log.request_count and @log.requests == old @log.requests
   }
 
   // Nothing that drilled code calls can take a problem back.

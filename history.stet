@@ -54,7 +54,7 @@ internal spec fn History.is_drill_of(
   clean = @runs.first() else return false
 
   // It makes the clean run, and then each planned one, once and in order.
-  @faults() == [Fault.clean] + planned_faults(clean.after.requests.size, options)
+  @faults() == [Fault.clean] + planned_faults(clean.after.log.requests.size, options)
     // Each starts from the heap that was passed in.
     and (not @has_no_swaps() or every each in @runs { each.before.starts_like(start) })
     // The report has each problem of each run, under that run's fault, and nothing else. It leaves
@@ -63,7 +63,7 @@ internal spec fn History.is_drill_of(
     and (every each in @runs[1..] { identical(each.clean, some(clean.after)) })
     and report.findings == @findings
     and report.runs == @runs.size
-    and report.allocations == clean.after.requests.size
+    and report.allocations == clean.after.log.requests.size
     and report.drilled == min(report.allocations, options.limit else report.allocations)
 }
 
@@ -76,7 +76,7 @@ internal fn History.begin<R: Owned, E: Shown>(
   proved require heap.is_at_checkpoint()
   claim result.0.runs.size == 1
     and identical(result.0.runs[0], Run { before: old heap, after: heap, clean: none })
-  claim identical(result.1.losses.clean, heap) and result.1.requests == heap.requests
+  claim identical(result.1.losses.clean, heap) and result.1.requests == heap.log.requests
   claim heap.fault is :clean
 
   spec before = heap
@@ -88,7 +88,7 @@ internal fn History.begin<R: Owned, E: Shown>(
   }
 
   losses = CleanLosses.of(heap, outcome.losses)
-  (history, CleanRun { requests: heap.requests, losses, failure: take outcome.failure })
+  (history, CleanRun { requests: heap.log.requests, losses, failure: take outcome.failure })
 }
 
 // Makes a run for each fault, with a restore before it.

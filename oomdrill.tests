@@ -381,5 +381,5 @@ test "retrying a refused allocation doesn't make the heap's records grow" {
     }
   }, accept)
 
-  expect found.heap.requests.size == 1 and found.heap.used == 0
+  expect found.heap.log.requests.size == 1 and found.heap.used == 0
 }

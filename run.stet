@@ -38,7 +38,7 @@ internal fn run<R: Owned, E: Shown>(
 
   // If the allocation that was to fail never came, or the run strayed before it, that's reported.
   claim before TestHeap.begin_check(ended, _) {
-    if has_strayed(fault, ended.requests, role) {
+    if has_strayed(fault, ended.log.requests, role) {
       ended.tally.count_of(:not_repeatable, ended.stage) > 0
     }
   } except [operation, check]
@@ -56,7 +56,9 @@ internal fn run<R: Owned, E: Shown>(
     none
   }
 
-  if deviation(fault, heap.requests, role) is some(how) { heap.report(:not_repeatable, none, how) }
+  if deviation(fault, heap.log.requests, role) is some(how) {
+    heap.report(:not_repeatable, none, how)
+  }
 
   heap.begin_check(fault)
 

@@ -42,13 +42,13 @@ inline fn TestHeap.request(edit self, size: Size, label_index: u32) fails OutOfM
   proved require label_index < @labels.texts.size
 
   if @stage is :operation {
-    @request_count += 1
-    if @fault.number() != some(@requests.size) {
-      @requests.push(Request { size, label: label_index })
+    @log.request_count += 1
+    if @fault.number() != some(@log.requests.size) {
+      @log.requests.push(Request { size, label: label_index })
     }
 
-    if @fault.refuses(@request_count) {
-      if @blocks_at_failure is none { @blocks_at_failure = @blocks.size }
+    if @fault.refuses(@log.request_count) {
+      if @log.blocks_at_failure is none { @log.blocks_at_failure = @blocks.size }
       fail OutOfMemory {}
     }
   }
@@ -89,8 +89,8 @@ pub fn TestHeap.resize(edit self, address: Address, size: Size, label: Str) -> A
   } else {
     fails BadAccess
       and @has_reported_bad_free(old self)
-      and @request_count == old @request_count
-      and @requests == old @requests
+      and @log.request_count == old @log.request_count
+      and @log.requests == old @log.requests
   }
 
   claim if address == null or (old self).index_at(address) is not none {
@@ -152,8 +152,8 @@ pub fn TestHeap.resize(edit self, address: Address, size: Size, label: Str) -> A
   // It's still the same block to its owner, so moving it neither makes a leak nor excuses one.
   @marks[@marks.size - 1] = mark
   if mark is :root { @roots.push(@marks.size - 1) }
-  if @notes_moves {
-    @moves.push(Move { from: u32(index), to: u32(@marks.size - 1) })
+  if @log.notes_moves {
+    @log.moves.push(Move { from: u32(index), to: u32(@marks.size - 1) })
   }
 
   moved
@@ -170,12 +170,12 @@ fn TestHeap.resize_in_place(edit self, index: Size, size: Size, label_index: u32
     @pages.write(Int(span.start) + span.size, size - span.size, (edit bytes) => bytes.fill(junk))
   }
 
-  @spare.take_back(index)
+  @slack.spare.take_back(index)
   @spans[index].size = 0
   @marks[index] = :freed
-  @first_reused = min(index, @first_reused else index)
+  @slack.first_reused = min(index, @slack.first_reused else index)
 
-  @spare.give(@spans.size, u32(room - size))
+  @slack.spare.give(@spans.size, u32(room - size))
   @blocks.push(Block { size: u32(size), label: label_index })
   @spans.push(Span { start: span.start, size: u32(size) })
   @marks.push(:kept)
@@ -191,5 +191,5 @@ fn TestHeap.release(edit self, index: Size) {
   @marks[index] = :freed
   @spans[index].size = 0
   @used -= size
-  if index < @saved.block_count { @remarked.push(index) } else { @garbage += room }
+  if index < @saved.block_count { @changes.remarked.push(index) } else { @slack.garbage += room }
 }

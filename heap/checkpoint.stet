@@ -20,6 +20,20 @@ type Checkpoint {
   spans: ProofOnly<List<Span>> = proof_only([]),
 }
 
+// What a restore has to undo, apart from the bytes and the new blocks.
+type Changes {
+  // The checkpoint's blocks whose marks have changed.
+  remarked: List<Size> = [],
+
+  // Whether any layout may have changed.
+  has_new_layouts: Bool = false,
+}
+
+inline fn Changes.clear(edit self) {
+  @remarked.clear()
+  @has_new_layouts = false
+}
+
 // The list is in order, and has each of the first `count` blocks that's live.
 spec fn lists_live(live: [u32], count: Int, marks: [Mark]) -> Bool {
   count <= marks.size
@@ -33,7 +47,7 @@ spec fn lists_live(live: [u32], count: Int, marks: [Mark]) -> Bool {
 
 // Makes this the state that runs start from.
 fn TestHeap.checkpoint(edit self) {
-  proved require @pages.bytes.size <= @max_position / 2 and @first_reused is none
+  proved require @pages.bytes.size <= @max_position / 2 and @slack.first_reused is none
   claim @is_at_checkpoint() and @starts_like(old self)
 
   spec before = @graph()
@@ -64,10 +78,8 @@ fn TestHeap.checkpoint(edit self) {
     spans: proof_only(@spans),
   }
 
-  @spare.clear()
-  @remarked.clear()
-  @has_new_layouts = false
-  @garbage = 0
+  @slack.clear()
+  @changes.clear()
 }
 
 fn live_indexes(marks: [Mark]) -> List<u32> {
@@ -94,7 +106,7 @@ internal fn TestHeap.copy_for_runs(self) -> TestHeap {
   // and they have to leave it enough positions. Its blocks also have to lie in order.
   should_pack = is_wasteful(@pages.bytes.size - @used, @used, @blocks.size)
     or @pages.bytes.size > @max_position / 2
-    or @first_reused is not none
+    or @slack.first_reused is not none
 
   var heap = if should_pack { @packed_copy() } else { @duplicate() }
   heap.checkpoint()
@@ -109,25 +121,22 @@ internal fn TestHeap.restore(edit self) -> Size {
   @blocks.truncate(@saved.block_count)
   @spans.truncate(@saved.block_count)
   @marks.truncate(@saved.block_count)
-  @spare.clear()
-  @first_reused = none
-  for done, index in @remarked {
+  @slack.clear()
+  for done, index in @changes.remarked {
     invariant every other in 0..@saved.block_count {
       @spans[other].start == @saved.spans[other].start
         and ((@marks[other] == @saved.marks[other]
             and @spans[other].size == @saved.spans[other].size)
-          or @remarked[done..].has(other))
+          or @changes.remarked[done..].has(other))
     }
 
     @marks[index] = @saved.marks[index]
     @spans[index].size = @blocks[index].size
   }
 
-  @remarked.clear()
   @roots.truncate(@saved.root_count)
-  if @has_new_layouts { @layouts = @saved.layouts }
-  @has_new_layouts = false
+  if @changes.has_new_layouts { @layouts = @saved.layouts }
+  @changes.clear()
   @used = @saved.used
-  @garbage = 0
   @pages.restore()
 }

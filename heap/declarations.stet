@@ -15,7 +15,7 @@ pub fn TestHeap.set_layout(edit self, label: Str, fields: [Field]) {
   if @layouts.get(number) is some(earlier) and earlier == fields { return }
   @layouts.grow_to(Int(number) + 1, [])
   @layouts[number] = fields
-  @has_new_layouts = true
+  @changes.has_new_layouts = true
 }
 
 // Says that pointers are to be followed from this block, for as long as it's live. No block that
@@ -73,7 +73,7 @@ fn TestHeap.declare(edit self, address: Address, mark: Mark) {
     if @marks[index] is :root { return }
     @marks[index] = mark
     if mark is :root { @roots.push(index) }
-    if index < @saved.block_count { @remarked.push(index) }
+    if index < @saved.block_count { @changes.remarked.push(index) }
   } else if @index_near(address) is some(index) {
     offset = address - address_of(index)
     @report_block(:bad_result, @blocks[index], "declared offset {offset} of {@describe(index)}")

@@ -13,7 +13,7 @@ internal type Losses = Map<(Kind, u32), Loss>
 
 // A run does just what the clean one did until its failure, so this many blocks are the same in
 // both.
-internal fn TestHeap.shared_block_count(self) -> Size { @blocks_at_failure else @blocks.size }
+internal fn TestHeap.shared_block_count(self) -> Size { @log.blocks_at_failure else @blocks.size }
 
 // Records a problem for each label whose blocks have leaked, and each whose blocks were cut off.
 fn TestHeap.report_losses(edit self, losses: Losses) {
@@ -75,7 +75,7 @@ fn TestHeap.find_losses(self, walk: Walk, with_origins: Bool) -> Losses {
     return losses
   }
 
-  origins = origins_after(@moves)
+  origins = origins_after(@log.moves)
   for done, index in lost {
     invariant @has_summed(losses, with_origins, @lost_from(lost, done))
 

@@ -5,6 +5,25 @@ part of heap
 // Going through a block's records takes about as long as copying this many bytes.
 const bytes_per_record = 32
 
+// How the bytes differ from having just the live blocks, in order and with no gaps.
+type Slack {
+  // A block that's resized in a run may keep spare room for its next resize.
+  spare: SpareRoom = SpareRoom.new(),
+
+  // The blocks lie in the order of their indexes, until a resize leaves one in its old place. This
+  // is the lowest index whose place was taken over in that way.
+  first_reused: Size? = none,
+
+  // How many bytes of freed blocks `compact` would get back.
+  garbage: Size = 0,
+}
+
+inline fn Slack.clear(edit self) {
+  @spare.clear()
+  @first_reused = none
+  @garbage = 0
+}
+
 // Each span ends before the next begins, and by `end`.
 spec fn lie_in_order(spans: [Span], end: Int) -> Bool {
   every later in 0..spans.size {
@@ -20,7 +39,7 @@ spec fn TestHeap.has_rooms_apart(self) -> Bool {
   every later in 0..@spans.size {
     @room_end(later) <= @pages.bytes.size and every earlier in 0..later {
       @room_end(earlier) <= @spans[later].start
-        or (@first_reused is some(first)
+        or (@slack.first_reused is some(first)
           and earlier >= first
           and @room_end(later) <= @spans[earlier].start)
     }
@@ -28,7 +47,7 @@ spec fn TestHeap.has_rooms_apart(self) -> Bool {
 }
 
 spec fn TestHeap.room_end(self, index: Int) -> Int {
-  @spans[index].start + @spans[index].size + @spare.at(index)
+  @spans[index].start + @spans[index].size + @slack.spare.at(index)
 }
 
 // Each span holds the same bytes in both layouts.
@@ -41,12 +60,14 @@ spec fn have_same_bytes(spans: [Span], bytes: [u8], old_spans: [Span], old_bytes
 }
 
 // How many positions a live block has taken.
-inline fn TestHeap.room_of(self, index: Size) -> Size { Int(@spans[index].size) + @spare.of(index) }
+inline fn TestHeap.room_of(self, index: Size) -> Size {
+  Int(@spans[index].size) + @slack.spare.of(index)
+}
 
 // Gives this much room to the block that has just been added, unless it has that already or the
 // positions would run out.
 fn TestHeap.widen_last_room(edit self, room: Size) {
-  proved require @saved.block_count < @spans.size and @spare.is_within(0, @spans.size - 1)
+  proved require @saved.block_count < @spans.size and @slack.spare.is_within(0, @spans.size - 1)
   proved require every index in 0..@spans.size - 1 {
     @room_end(index) <= @spans[@spans.size - 1].start
   }
@@ -55,13 +76,13 @@ fn TestHeap.widen_last_room(edit self, room: Size) {
   end = span.start + room
   if end <= @pages.bytes.size or end > @max_position { return }
   @pages.grow_by(end - @pages.bytes.size, junk)
-  @spare.give(@spans.size - 1, u32(room - span.size))
+  @slack.spare.give(@spans.size - 1, u32(room - span.size))
 }
 
 // The checkpoint's blocks aren't moved, so they don't count, however large they are.
 fn TestHeap.should_compact(self) -> Bool {
   new_bytes = @pages.bytes.size - @pages.saved_size
-  is_wasteful(@garbage, new_bytes - @garbage, @blocks.size - @saved.block_count)
+  is_wasteful(@slack.garbage, new_bytes - @slack.garbage, @blocks.size - @saved.block_count)
 }
 
 // Dropping freed bytes looks at every block and may move every live byte, so it waits until there
@@ -78,15 +99,13 @@ fn TestHeap.compact(edit self) {
   claim @pages.bytes.size <= @pages.saved_size + @used
 
   // Sliding the blocks that are out of order could overwrite one, so they're set aside meanwhile.
-  ordered = @first_reused else @spans.size
+  ordered = @slack.first_reused else @spans.size
   aside = packed(@pages.bytes, edit @spans[ordered..])
   slide_down(edit @pages, edit @spans[..ordered], @saved.block_count)
   end = u32(@pages.bytes.size)
   for edit span in @spans[ordered..] { span.start += end }
   @pages.extend(aside.bytes)
-  @spare.clear()
-  @first_reused = none
-  @garbage = 0
+  @slack.clear()
 }
 
 // Moves the spans from `first` on, so that they follow the saved bytes with no gaps.
@@ -142,12 +161,9 @@ fn TestHeap.packed_copy(self) -> TestHeap {
     ..copy self,
     pages,
     spans,
-    spare: SpareRoom.new(),
-    first_reused: none,
+    slack: Slack {},
     saved: Checkpoint {},
-    has_new_layouts: true,
-    remarked: [],
-    garbage: 0,
+    changes: Changes { has_new_layouts: true },
     no_copy: none,
   }
 }

@@ -20,8 +20,8 @@ fn TestHeap.follow_pointers(self) -> Walk {
 
   // Retracing a page's blocks takes about as long as following 16 pointers.
   if @saved.route is some(route)
-      and not @has_new_layouts
-      and @pages.touched.size + @remarked.size <= 8 + route.links.size / 16 {
+      and not @changes.has_new_layouts
+      and @pages.touched.size + @changes.remarked.size <= 8 + route.links.size / 16 {
     changed = @changed_blocks(route)
     proof route.still_fits(@saved_graph(), @graph(), changed)
     return route.retrace(@graph(), @roots, changed)
@@ -35,7 +35,7 @@ fn TestHeap.changed_blocks(self, route: Route) -> List<Size> {
   proved require route.is_of(@saved_graph())
   claim route.lists_changes(@saved_graph(), @graph(), result)
 
-  var changed = @remarked.filter(index => @marks[index] is :freed)
+  var changed = @changes.remarked.filter(index => @marks[index] is :freed)
 
   // A bad pointer has to be judged again, since a new block may have its address.
   for field in route.bad_fields { changed.push((field >> 32) - 1) }

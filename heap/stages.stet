@@ -2,8 +2,38 @@
 
 part of heap
 
+// An allocation that an operation asked for. It needn't fit, so its size may be past a u32's.
+internal data Request { size: Size, label: u32 }
+
+// A resize, by the indexes of the old block and the new one.
+type Move { from: u32, to: u32 }
+
+// What the latest run has done, for comparing it with another.
+internal type RunLog {
+  // How many allocations the operation has asked for, granted or not, and a list of them. The list
+  // stops at the first that's made to fail, or else a loop that retries would fill real memory.
+  request_count: Int = 0,
+  internal readonly requests: List<Request> = [],
+
+  // How many blocks there were when the run's fault first refused an allocation, once it has.
+  blocks_at_failure: Size? = none,
+
+  // The run's resizes, in order. They're only noted if its losses may be compared with another's.
+  moves: List<Move> = [],
+  notes_moves: Bool = false,
+}
+
+// The lists keep their memory, so that the next run seldom has to grow them.
+inline fn RunLog.restart(edit self, notes_moves: Bool) {
+  @request_count = 0
+  @requests.clear()
+  @blocks_at_failure = none
+  @moves.clear()
+  @notes_moves = notes_moves
+}
+
 internal fn TestHeap.begin_operation(edit self, fault: Fault, notes_moves: Bool) {
-  claim @fault == fault and @stage is :operation and @request_count == 0
+  claim @fault == fault and @stage is :operation and @log.request_count == 0
 
   // The setup's problems stay. An earlier run's have been reported already, and none is left.
   claim every key: (Kind, Text?, Stage) {
@@ -14,11 +44,7 @@ internal fn TestHeap.begin_operation(edit self, fault: Fault, notes_moves: Bool)
 
   @tally.retain(problem => problem.stage is :setup)
   @fault = fault
-  @request_count = 0
-  @requests.clear()
-  @blocks_at_failure = none
-  @moves.clear()
-  @notes_moves = notes_moves
+  @log.restart(notes_moves)
   @stage = :operation
 }
 
@@ -50,12 +76,12 @@ internal fn TestHeap.end_run(edit self, fault: Fault, with_origins: Bool) -> Los
 
 // The label of the first allocation that the fault refused, if the operation got that far.
 internal fn TestHeap.failed_label(self) -> Text? {
-  claim if @fault.number() is some(number) and number <= @request_count {
-    result == @labels.texts[@requests[number - 1].label]
+  claim if @fault.number() is some(number) and number <= @log.request_count {
+    result == @labels.texts[@log.requests[number - 1].label]
   } else {
     result is none
   }
 
-  request = try @requests.get(try @fault.number() - 1)
+  request = try @log.requests.get(try @fault.number() - 1)
   @labels.texts[request.label]
 }

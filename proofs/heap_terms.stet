@@ -65,15 +65,15 @@ spec fn TestHeap.was_granted(self, before: TestHeap, size: Int) -> Bool {
 }
 
 spec fn TestHeap.was_refused(self) -> Bool {
-  @stage is :operation and @fault.refuses(@request_count)
+  @stage is :operation and @fault.refuses(@log.request_count)
 }
 
 // A request takes the next number if it's the operation's, and any that's listed has its size and
 // its label.
 spec fn TestHeap.has_counted_request(self, before: TestHeap, size: Int, label: Str) -> Bool {
-  @request_count == before.request_count + (if @stage is :operation { 1 } else { 0 })
-    and before.requests.is_prefix_of(@requests)
-    and every request in @requests[before.requests.size..] {
+  @log.request_count == before.log.request_count + (if @stage is :operation { 1 } else { 0 })
+    and before.log.requests.is_prefix_of(@log.requests)
+    and every request in @log.requests[before.log.requests.size..] {
       request.size == size and @labels.texts[request.label] == label
     }
 }

@@ -41,7 +41,7 @@ spec fn TestHeap.has_reported_losses(self, kind: Kind, label: Text) -> Bool {
 spec fn TestHeap.lost_origins_before(self, kind: Kind, label: Str, end: Int) -> [Size] {
   range_list(0, end)
     .filter(index => @is_lost(index, kind, label))
-    .map(index => origin_of(index, @moves))
+    .map(index => origin_of(index, @log.moves))
 }
 
 // The origins of all the blocks that were lost in this way, and how many bytes those have.
