@@ -28,13 +28,23 @@ fn TestHeap.add_block(edit self, size: Size, label_index: u32) -> Address fails 
   proved require label_index < @labels.texts.size
 
   @request(size, label_index)
-  if @should_compact() or @pages.bytes.size + size > @max_position { @compact() }
-  @blocks.push(Block { size: u32(size), label: label_index })
-  @spans.push(Span { start: u32(@pages.bytes.size), size: u32(size) })
-  @marks.push(if @stage is :operation { :must_be_freed } else { :kept })
-  @pages.grow_by(size, junk)
-  @used += size
-  address_of(@blocks.size - 1)
+  start = @take_room(size)
+  mark: Mark = if @stage is :operation { :must_be_freed } else { :kept }
+  @record_block(start, Block { size: u32(size), label: label_index }, mark)
+}
+
+// Gives the next address to a block whose bytes are in place already.
+inline fn TestHeap.record_block(edit self, start: u32, block: Block, mark: Mark) -> Address {
+  proved require block.label < @labels.texts.size and mark is not :freed
+  proved require block.size <= @capacity - @used and @is_vacant(start, start + block.size)
+
+  index = @blocks.size
+  @blocks.push(block)
+  @spans.push(Span { start, size: block.size })
+  @marks.push(mark)
+  if mark is :root { @roots.push(index) }
+  @used += block.size
+  address_of(index)
 }
 
 // Counts an allocation, and fails if it's refused or doesn't fit.
@@ -79,9 +89,10 @@ pub fn TestHeap.free(edit self, address: Address) {
   if @index_at(address) is some(index) { @release(index) } else { _ = @report_bad_free(address) }
 }
 
-// Moves a block's contents to a new block of another size, and frees the old one. This counts as an
-// allocation, so both have to fit, and if it fails the old block stays as it was. The address
-// always changes, to expose code that keeps the old one. With null, this is `allocate`.
+// Gives a block another size and label, and a new address, to expose code that keeps the old one.
+// It keeps as much of its contents as fits, and any new bytes are junk. This counts as an
+// allocation, so both sizes have to fit, and if it fails the block stays as it was. With null, this
+// is `allocate`.
 pub fn TestHeap.resize(edit self, address: Address, size: Size, label: Str) -> Address
     fails OutOfMemory | BadAccess {
   claim if address == null or (old self).index_at(address) is not none {
@@ -128,6 +139,11 @@ pub fn TestHeap.resize(edit self, address: Address, size: Size, label: Str) -> A
   if address == null { return @allocate(size, label) }
   index = @index_at(address) else fail BadAccess { kind: @report_bad_free(address) }
   label_index = @labels.number(label)
+  @request(size, label_index)
+  block = Block { size: u32(size), label: label_index }
+
+  // It's still the same block to its owner, so the new one takes over the old one's mark. A resize
+  // then neither makes a leak nor excuses one.
   mark = @marks[index]
 
   // The checkpoint's blocks have to stay as they are for a restore. The setup's resizes always
@@ -135,61 +151,65 @@ pub fn TestHeap.resize(edit self, address: Address, size: Size, label: Str) -> A
   may_reuse = @stage is not :setup and index >= @saved.block_count
 
   // A block stays in its room while it fits there, and fills at least half of it.
-  var moved = null
+  var resized = null
   if may_reuse and size <= @room_of(index) <= 2 * size {
-    @request(size, label_index)
-    moved = @resize_in_place(index, size, label_index)
+    resized = @resize_in_place(index, block, mark)
   } else {
     old_size = Int(@blocks[index].size)
-    moved = @add_block(size, label_index)
+    start = @take_room(size)
+    resized = @record_block(start, block, mark)
 
     // With room for half as much again, a block that grows in small steps is seldom copied.
     if may_reuse and size > old_size { @widen_last_room(old_size + old_size / 2) }
-    @move_bytes(address, moved, min(size, old_size))
+    @move_bytes(address, resized, min(size, old_size))
     @release(index)
   }
 
-  // It's still the same block to its owner, so moving it neither makes a leak nor excuses one.
-  @marks[@marks.size - 1] = mark
-  if mark is :root { @roots.push(@marks.size - 1) }
   if @log.notes_moves {
     @log.moves.push(Move { from: u32(index), to: u32(@marks.size - 1) })
   }
 
-  moved
+  resized
 }
 
 // Frees a block, and adds one that takes over its room and the bytes that are there.
-fn TestHeap.resize_in_place(edit self, index: Size, size: Size, label_index: u32) -> Address {
+inline fn TestHeap.resize_in_place(edit self, index: Size, block: Block, mark: Mark) -> Address {
   proved require @saved.block_count <= index < @marks.size and @marks[index] is not :freed
-  proved require size <= @room_of(index) and size <= @capacity - @used
-  proved require label_index < @labels.texts.size
+  proved require block.size <= @room_of(index) and block.size <= @capacity - @used
+  proved require block.label < @labels.texts.size and mark is not :freed
 
   (span, room) = (@spans[index], @room_of(index))
-  if size > span.size {
-    @pages.write(Int(span.start) + span.size, size - span.size, (edit bytes) => bytes.fill(junk))
+  if block.size > span.size {
+    added = block.size - span.size
+    @pages.write(Int(span.start) + span.size, added, (edit bytes) => bytes.fill(junk))
   }
 
+  @mark_freed(index)
   @slack.spare.take_back(index)
-  @spans[index].size = 0
-  @marks[index] = :freed
   @slack.first_reused = min(index, @slack.first_reused else index)
-
-  @slack.spare.give(@spans.size, u32(room - size))
-  @blocks.push(Block { size: u32(size), label: label_index })
-  @spans.push(Span { start: span.start, size: u32(size) })
-  @marks.push(:kept)
-  @used += size - span.size
-  address_of(@blocks.size - 1)
+  address = @record_block(span.start, block, mark)
+  @slack.spare.give(@spans.size - 1, u32(room - block.size))
+  address
 }
 
+// Frees a block, and leaves its room for `compact`, unless that belongs to the checkpoint.
 fn TestHeap.release(edit self, index: Size) {
   proved require index < @marks.size and @marks[index] is not :freed
 
-  size = @blocks[index].size
-  room = @room_of(index)
-  @marks[index] = :freed
+  if index < @saved.block_count {
+    @changes.remarked.push(index)
+  } else {
+    @slack.garbage += @room_of(index)
+  }
+
+  @mark_freed(index)
+}
+
+inline fn TestHeap.mark_freed(edit self, index: Size) {
+  proved require index < @marks.size and @marks[index] is not :freed
+  proved require index >= @saved.block_count or @changes.remarked.has(index)
+
+  @used -= @spans[index].size
   @spans[index].size = 0
-  @used -= size
-  if index < @saved.block_count { @changes.remarked.push(index) } else { @slack.garbage += room }
+  @marks[index] = :freed
 }

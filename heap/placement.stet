@@ -46,6 +46,14 @@ spec fn TestHeap.has_rooms_apart(self) -> Bool {
   }
 }
 
+// A new block could lie at these positions, and the rooms would still be apart.
+spec fn TestHeap.is_vacant(self, start: Int, end: Int) -> Bool {
+  @pages.saved_size <= start and end <= @pages.bytes.size and every earlier in 0..@spans.size {
+    @room_end(earlier) <= start
+      or (@slack.first_reused is some(first) and earlier >= first and end <= @spans[earlier].start)
+  }
+}
+
 spec fn TestHeap.room_end(self, index: Int) -> Int {
   @spans[index].start + @spans[index].size + @slack.spare.at(index)
 }
@@ -62,6 +70,16 @@ spec fn have_same_bytes(spans: [Span], bytes: [u8], old_spans: [Span], old_bytes
 // How many positions a live block has taken.
 inline fn TestHeap.room_of(self, index: Size) -> Size {
   Int(@spans[index].size) + @slack.spare.of(index)
+}
+
+// Adds this many bytes of junk after all the blocks, and returns where they start.
+inline fn TestHeap.take_room(edit self, size: Size) -> u32 {
+  proved require size <= @capacity - @used
+
+  if @should_compact() or @pages.bytes.size + size > @max_position { @compact() }
+  start = u32(@pages.bytes.size)
+  @pages.grow_by(size, junk)
+  start
 }
 
 // Gives this much room to the block that has just been added, unless it has that already or the
