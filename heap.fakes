@@ -7,4 +7,4 @@ pub fn cramped_heap(capacity: Capacity) -> TestHeap {
 pub fn positions_taken(heap: TestHeap) -> Size { heap.pages.bytes.size }
 
 // Where a block's bytes are now.
-pub fn position_of(heap: TestHeap, block: Address) -> Size { heap.spans[(block >> 32) - 1].start }
+pub fn position_of(heap: TestHeap, block: Address) -> Size { heap.spans[index_of(block)].start }

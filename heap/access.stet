@@ -159,7 +159,7 @@ inline fn TestHeap.locate(edit self, address: Address, count: Int, access: Acces
     result == @spans[block_index(address)].start + address % addresses_per_block
   }
 
-  index = (address >> 32) - 1
+  index = index_of(address)
   if 0 <= index < @spans.size {
     span = @spans[index]
     offset = offset_of(address)

@@ -55,7 +55,7 @@ pub inline fn TestHeap.declare_result(edit self, address: Address) {
   }
 
   // A check may come here for each block, so the usual case takes just one look at its mark.
-  index = (address >> 32) - 1
+  index = index_of(address)
   if 0 <= index < @marks.size
       and offset_of(address) == 0
       and @marks[index] is :must_be_freed | :kept {

@@ -38,7 +38,7 @@ fn TestHeap.changed_blocks(self, route: Route) -> List<Size> {
   var changed = @changes.remarked.filter(index => @marks[index] is :freed)
 
   // A bad pointer has to be judged again, since a new block may have its address.
-  for field in route.bad_fields { changed.push((field >> 32) - 1) }
+  for field in route.bad_fields { changed.push(index_of(field)) }
 
   spans = @spans[..@saved.block_count]
   spec listed = changed
@@ -139,7 +139,7 @@ fn TestHeap.bad_fields_by_label(self, walk: Walk) -> Map<(Kind, u32), BadFields>
     invariant every earlier in fields[..done] { @has_group_of(groups, earlier) }
 
     prove @graph().is_bad_field(field)
-    key = (@bad_pointer_kind(@pointer_in(field)), @blocks[(field >> 32) - 1].label)
+    key = (@bad_pointer_kind(@pointer_in(field)), @blocks[index_of(field)].label)
     prove @has_bad_pointer(field, key.0, @labels.texts[key.1])
     groups.get_or_insert(key, BadFields { first: field }).count += 1
   }
@@ -162,7 +162,7 @@ spec fn TestHeap.has_group_of(self, groups: Map<(Kind, u32), BadFields>, field: 
 }
 
 fn TestHeap.pointer_in(self, field: Address) -> Address {
-  Int.wrap(@pages.bytes.load_le64(@spans[(field >> 32) - 1].start + offset_of(field)))
+  Int.wrap(@pages.bytes.load_le64(@spans[index_of(field)].start + offset_of(field)))
 }
 
 fn TestHeap.bad_pointer_kind(self, pointer: Address) -> Kind {

@@ -198,7 +198,7 @@ inline fn Walk.follow(edit self, graph: Graph, holder: Size, offset: Size, point
   claim pointer == null or @has_followed(graph, holder, offset)
 
   if pointer == null { return }
-  index = (pointer >> 32) - 1
+  index = index_of(pointer)
   if 0 <= index < @statuses.size
       and @statuses[index] is not :freed
       and (offset_of(pointer) == 0 or offset_of(pointer) <= graph.spans[index].size) {
