@@ -112,9 +112,14 @@ fn TestHeap.lost_indexes(self, walk: Walk) -> List<u32> {
   proved require @is_walked(walk)
   claim @lists_lost(result, @blocks.size)
 
+  start = if walk.has_doubts { 0 } else { @saved.block_count }
+
+  // A search skips ahead to the first block that isn't reached, but passes over the freed blocks'
+  // statuses too. If nearly all of the checkpoint's are freed, it's quicker to look at each live
+  // one.
   live = @saved.live
   is_mostly_freed = @saved.block_count > statuses_per_look * live.size
-  first = if is_mostly_freed { walk.sure_count } else { walk.first_unreached() }
+  first = if is_mostly_freed { start } else { walk.first_unreached(start) }
 
   var lost = List<u32>()
   rest = live[live.partition_point(each => each < first)..]

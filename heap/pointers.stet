@@ -15,7 +15,7 @@ fn TestHeap.follow_pointers(self) -> Walk {
 
   if @roots.is_empty() {
     proof @graph().reaches_nothing()
-    return Walk { sure_count: @saved.block_count }
+    return Walk { has_doubts: false }
   }
 
   // Retracing a page's blocks takes about as long as following 16 pointers.
@@ -27,7 +27,7 @@ fn TestHeap.follow_pointers(self) -> Walk {
     return route.retrace(@graph(), @roots, changed)
   }
 
-  Walk.of_all(@graph(), @roots, @saved.live, @saved.block_count)
+  Walk.of_all(@graph(), @roots, @graph().first_statuses_since(@saved), keeps_links: false)
 }
 
 // Lists the checkpoint's blocks that have been freed since, or that lie on a page that was written.

@@ -28,7 +28,7 @@ fn Route.of(graph: Graph, roots: [Size]) -> Route {
   claim result.is_of(graph)
 
   Walk { statuses, links, bad_fields, .. } =
-    Walk.of_all(graph, roots, live: [], listed_count: 0, keeps_links: true)
+    Walk.of_all(graph, roots, graph.first_statuses(), keeps_links: true)
   var ranges =
     List.filled(statuses.size, LinkRange { first: u32(links.size), end: u32(links.size) })
   for at, link in links {
@@ -53,8 +53,8 @@ fn Route.of(graph: Graph, roots: [Size]) -> Route {
 fn Route.retrace(self, graph: Graph, roots: [Size], take changed: List<Size>) -> Walk {
   proved require are_roots(roots, graph.marks) and @fits(graph, changed)
   claim result.is_complete(graph)
-  claim result.sure_count <= @statuses.size
-  claim every index in 0..result.sure_count { not @has(index) or result.has_reached(index) }
+  claim result.has_doubts
+    or every index in 0..@statuses.size { not @has(index) or result.has_reached(index) }
 
   // In the route's order, a block comes after those that first led to it. So if it's still presumed
   // at its turn, it really is reached.
@@ -84,7 +84,7 @@ fn Route.retrace(self, graph: Graph, roots: [Size], take changed: List<Size>) ->
     @presumes_rightly(walk, graph, [], index)
   }
 
-  if walk.sure_count == 0 { @reread_holders(edit walk, graph) }
+  if walk.has_doubts { @reread_holders(edit walk, graph) }
   proof @is_retraced(walk, graph)
   walk
 }
@@ -94,31 +94,30 @@ fn Route.presume(self, graph: Graph, changed: [Size]) -> Walk {
   proved require @fits(graph, changed)
   claim @is_tracked(result, graph) and @is_supported(result, graph, changed)
 
-  var walk = Walk { sure_count: @statuses.size }
+  var walk = Walk { has_doubts: false }
   walk.statuses.reserve(graph.marks.size)
   walk.statuses.extend(@statuses)
   for done, index in changed {
     invariant walk.statuses.size == @statuses.size
-      and (walk.sure_count == 0 or walk.sure_count == @statuses.size)
     invariant every other, status in @statuses {
       if not changed[..done].has(other) {
         walk.statuses[other] == status
       } else if graph.is_live(other) {
         walk.statuses[other] == if status is :presumed { Status.presumed_changed } else { status }
       } else {
-        walk.statuses[other] is :freed and (status is not :presumed or walk.sure_count == 0)
+        walk.statuses[other] is :freed and (status is not :presumed or walk.has_doubts)
       }
     }
 
     if graph.marks[index] is :freed {
-      if @statuses[index] is :presumed { walk.sure_count = 0 }
+      if @statuses[index] is :presumed { walk.has_doubts = true }
       walk.statuses[index] = :freed
     } else if walk.statuses[index] is :presumed {
       walk.statuses[index] = :presumed_changed
     }
   }
 
-  walk.add_new_blocks(graph)
+  graph.add_first_statuses(edit walk.statuses)
   walk
 }
 
@@ -151,7 +150,7 @@ fn Route.doubt_targets(self, edit walk: Walk, changed: Size) {
       // A block whose own links come first was reached some other way.
       if walk.statuses[target] is :presumed | :presumed_changed and at < @ranges[target].first {
         walk.statuses[target] = :unseen
-        walk.sure_count = 0
+        walk.has_doubts = true
         doubted.push(target)
       }
     }

@@ -38,32 +38,28 @@ type Walk {
   links: List<Link> = [],
   keeps_links: Bool = false,
 
-  // None of the blocks before this index is lost.
-  sure_count: Size = 0,
+  // Whether a block that the roots reached at the start may have been freed or cut off. A walk has
+  // no doubts only if it kept to the whole of a route, or there are no roots.
+  has_doubts: Bool,
 }
 
-// Of the first `listed_count` blocks, only those in `live` are looked at.
+// Reads every block that the roots reach, starting from each block's first status.
 fn Walk.of_all(
   graph: Graph,
   roots: [Size],
-  live: [u32],
-  listed_count: Size,
-  keeps_links: Bool = false,
+  take statuses: List<Status>,
+  keeps_links: Bool,
 ) -> Walk {
-  proved require are_roots(roots, graph.marks) and lists_live(live, listed_count, graph.marks)
-  claim result.is_complete(graph) and result.sure_count == 0
+  proved require are_roots(roots, graph.marks) and graph.may_start_with(statuses)
+  claim result.is_complete(graph) and result.has_doubts
   claim result.is_sound(graph) and result.has_found_all(graph) and result.keeps_links == keeps_links
   claim every index, status in result.statuses {
     status is not :presumed | :presumed_changed
       and (status is not :reached or result.has_read(graph, index))
   }
 
-  var walk = Walk { keeps_links }
+  var walk = Walk { statuses, keeps_links, has_doubts: true }
   if keeps_links { walk.links.reserve(graph.marks.size) }
-  walk.statuses.reserve(graph.marks.size)
-  walk.statuses.grow_to(listed_count, :freed)
-  for index in live { walk.statuses[index] = graph.first_status(index) }
-  walk.add_new_blocks(graph)
   walk.reach_roots(graph, roots)
   prove every index, status in walk.statuses {
     status is not :reached or walk.has_read(graph, index)
@@ -82,17 +78,34 @@ fn Walk.reach_roots(edit self, graph: Graph, roots: [Size]) {
   @spread(graph)
 }
 
-// Gives a status to each block that has none yet.
-fn Walk.add_new_blocks(edit self, graph: Graph) {
-  proved require @statuses.size <= graph.marks.size
-  claim @statuses.size == graph.marks.size and (old @statuses).is_prefix_of(@statuses)
-  claim every index in (old @statuses).size..@statuses.size {
-    graph.may_start_as(index, @statuses[index])
-  }
+fn Graph.first_statuses(self) -> List<Status> {
+  claim @may_start_with(result)
 
-  first = @statuses.size
-  @statuses.grow_to(graph.marks.size, :freed)
-  for index in first..graph.marks.size { @statuses[index] = graph.first_status(index) }
+  List.filled_by(@marks.size, index => @first_status(index))
+}
+
+// The same for the end of a run. Of the checkpoint's blocks, it looks at only those that were live.
+fn Graph.first_statuses_since(self, saved: Checkpoint) -> List<Status> {
+  proved require lists_live(saved.live, saved.block_count, @marks)
+  claim @may_start_with(result)
+
+  var statuses = List<Status>()
+  statuses.reserve(@marks.size)
+  statuses.grow_to(saved.block_count, :freed)
+  for index in saved.live { statuses[index] = @first_status(index) }
+  @add_first_statuses(edit statuses)
+  statuses
+}
+
+// Gives a status to each block that has none yet.
+fn Graph.add_first_statuses(self, edit statuses: List<Status>) {
+  proved require statuses.size <= @marks.size
+  claim statuses.size == @marks.size and (old statuses).is_prefix_of(statuses)
+  claim every index in (old statuses).size..statuses.size { @may_start_as(index, statuses[index]) }
+
+  first = statuses.size
+  statuses.grow_to(@marks.size, :freed)
+  for index in first..@marks.size { statuses[index] = @first_status(index) }
 }
 
 inline fn Graph.first_status(self, index: Size) -> Status {
@@ -104,10 +117,11 @@ fn Walk.has_reached(self, index: Size) -> Bool {
   @statuses.get(index) is some(:presumed | :reached)
 }
 
-// Nearly every block is reached as a rule, and a search passes over those faster than a loop can.
-fn Walk.first_unreached(self) -> Size {
-  rest = @statuses.last_items(max(0, @statuses.size - @sure_count))
-  @sure_count + min(rest.find(:unseen) else rest.size, rest.find(:unseen_leaf) else rest.size)
+// Returns the first block from `start` on that may be live and not reached. Nearly every block is
+// reached as a rule, and a search passes over those faster than a loop can.
+fn Walk.first_unreached(self, start: Size) -> Size {
+  rest = @statuses.last_items(max(0, @statuses.size - start))
+  start + min(rest.find(:unseen) else rest.size, rest.find(:unseen_leaf) else rest.size)
 }
 
 inline fn Walk.reach(edit self, index: Size) {

@@ -117,11 +117,11 @@ internal spec fn TestHeap.has_reported_bad_pointers(self) -> Bool {
   }
 }
 
-// The walk is complete, and none of the blocks that it's sure of has been lost.
+// The walk is complete, and unless it has doubts, none of the checkpoint's blocks has been lost.
 spec fn TestHeap.is_walked(self, walk: Walk) -> Bool {
-  walk.is_complete(@graph()) and walk.sure_count <= @marks.size and every index, mark in @marks {
+  walk.is_complete(@graph()) and every index, mark in @marks {
     if mark is :must_be_freed | :must_be_reached and not walk.has_reached(index) {
-      index >= walk.sure_count
+      walk.has_doubts or index >= @saved.block_count
     }
   }
 }

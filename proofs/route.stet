@@ -43,7 +43,6 @@ spec fn Route.is_tracked(self, walk: Walk, graph: Graph) -> Bool {
   walk.is_ready(graph)
     and not walk.keeps_links
     and @statuses.size <= walk.statuses.size
-    and (walk.sure_count == 0 or walk.sure_count == @statuses.size)
     and (every index, status in walk.statuses {
       match status {
         :presumed => @has(index) and @describes(graph, index)
@@ -52,7 +51,7 @@ spec fn Route.is_tracked(self, walk: Walk, graph: Graph) -> Bool {
           or graph.layout_of(index).is_empty()
           or (@has(index) and @describes(graph, index))
         :unseen_leaf => not @has(index)
-        :unseen | :freed => walk.sure_count == 0 or not @has(index)
+        :unseen | :freed => walk.has_doubts or not @has(index)
       }
     })
     and every index, status in walk.statuses {
@@ -142,14 +141,12 @@ proof fn Route.is_retraced(self, walk: Walk, graph: Graph) {
 
 // Since `earlier`, all that's happened is that some presumed blocks have been doubted.
 spec fn Walk.has_only_doubted(self, earlier: Walk) -> Bool {
-  identical(self, Walk { ..earlier, statuses: @statuses, sure_count: @sure_count })
-    and (@sure_count == 0 or @sure_count == earlier.sure_count)
+  identical(self, Walk { ..earlier, statuses: @statuses, has_doubts: @has_doubts })
+    and (@has_doubts or not earlier.has_doubts)
     and @statuses.size == earlier.statuses.size
     and every index, status in earlier.statuses {
       @statuses[index] == status
-        or (status is :presumed | :presumed_changed
-          and @statuses[index] is :unseen
-          and @sure_count == 0)
+        or (status is :presumed | :presumed_changed and @statuses[index] is :unseen and @has_doubts)
     }
 }
 

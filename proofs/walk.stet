@@ -74,7 +74,7 @@ spec fn Walk.extends(self, earlier: Walk) -> Bool {
     and earlier.bad_fields.is_prefix_of(@bad_fields)
     and earlier.links.is_prefix_of(@links)
     and @keeps_links == earlier.keeps_links
-    and @sure_count == earlier.sure_count
+    and @has_doubts == earlier.has_doubts
 }
 
 spec fn Walk.has_queued(self, index: Int) -> Bool {
@@ -93,6 +93,10 @@ spec fn Graph.may_start_as(self, index: Int, status: Status) -> Bool {
     :unseen_leaf => @is_live(index) and @layout_of(index).is_empty()
     else => false
   }
+}
+
+spec fn Graph.may_start_with(self, statuses: [Status]) -> Bool {
+  statuses.size == @marks.size and every index, status in statuses { @may_start_as(index, status) }
 }
 
 proof fn lies_between_steps(stop: Int, between: Int, step: Int) {
