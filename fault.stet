@@ -59,7 +59,7 @@ internal fn schedule(allocations: Size, options: Options) -> List<Fault> {
   claim result.size == if options.modes is :both { 2 * last } else { last }
 
   var faults = List<Fault>()
-  for earlier in 0..options.reach(allocations) {
+  for earlier in 0..options.drilled_count(allocations) {
     invariant faults.size == if options.modes is :both { 2 * earlier } else { earlier }
 
     if options.modes is not :permanent { faults.push(:once(earlier + 1)) }
@@ -70,6 +70,6 @@ internal fn schedule(allocations: Size, options: Options) -> List<Fault> {
 }
 
 // How many of these allocations are to be failed.
-internal fn Options.reach(self, allocations: Size) -> Size {
+internal fn Options.drilled_count(self, allocations: Size) -> Size {
   min(allocations, @limit else allocations)
 }

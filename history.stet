@@ -237,7 +237,7 @@ internal fn History.into_report(take self, take clean: CleanRun, options: Option
   allocations = clean.requests.size
   Report {
     allocations,
-    drilled: options.reach(allocations),
+    drilled: options.drilled_count(allocations),
     runs: @run_count,
     pages_restored: @pages_restored,
     findings: take @findings,

@@ -29,16 +29,17 @@ pub data Problem { kind: Kind, label: Text?, stage: Stage, count: Int, detail: T
 
 internal fn Problem.describe(self) -> Text {
   // The detail of a leak, or of blocks that were cut off, has its count already.
-  repeats = if @count > 1 and @kind is not :leak | :cut_off {
+  times = if @count > 1 and @kind is not :leak | :cut_off {
     " (first of {@count.with_commas()} times)"
   } else {
     ""
   }
 
-  if @stage is :operation { "{@detail}{repeats}" } else { "in the {@stage}: {@detail}{repeats}" }
+  if @stage is :operation { "{@detail}{times}" } else { "in the {@stage}: {@detail}{times}" }
 }
 
-// Collects problems, and counts the repeats, so that a bug in a loop is still one problem.
+// Collects problems, and counts how often each happens, so that a bug in a loop is still one
+// problem.
 internal type Tally { problems: Map<(Kind, Text?, Stage), Problem> = Map() }
   claim every key, problem in @problems {
     key == (problem.kind, problem.label, problem.stage) and problem.count > 0

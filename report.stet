@@ -94,14 +94,14 @@ spec fn are_alike(a: Finding, b: Finding) -> Bool {
 pub Report is Shown {
   fn text(self) -> Text {
     groups = @groups()
-    reach = "{@drilled.with_commas()} of {@allocations.with_noun("allocation", "allocations")}"
+    drilled = "{@drilled.with_commas()} of {@allocations.with_noun("allocation", "allocations")}"
     verdict = if groups.is_empty() {
       "no problems"
     } else {
       groups.size.with_noun("problem", "problems")
     }
 
-    var text = "Drilled {reach} in {@runs.with_noun("run", "runs")}: {verdict}."
+    var text = "Drilled {drilled} in {@runs.with_noun("run", "runs")}: {verdict}."
     if @clean_failure is some(failure) {
       text.add("\nThe operation failed in the clean run: {failure}")
     }
