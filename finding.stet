@@ -19,6 +19,7 @@ internal spec fn findings_in(heap: TestHeap) -> [Finding] {
 internal fn findings_of(heap: TestHeap) -> List<Finding> {
   claim result == findings_in(heap)
 
+  if heap.tally.is_empty() { return [] }
   failed_label = heap.failed_label()
   problems = if heap.fault is :clean { heap.problems() } else { heap.tally.list_after_setup() }
   problems.map(problem => Finding { fault: heap.fault, failed_label, problem })

@@ -100,7 +100,7 @@ internal fn Tally.new() -> Tally { Tally {} }
 
 internal fn Tally.is_empty(self) -> Bool { @problems.is_empty() }
 
-internal fn Tally.add(edit self, problem: Problem) {
+internal fn Tally.add(edit self, take problem: Problem) {
   proved require problem.count > 0
   claim if (old self).find(problem.kind, problem.label, problem.stage) is none {
     @find(problem.kind, problem.label, problem.stage) == problem
@@ -118,7 +118,8 @@ internal fn Tally.add(edit self, problem: Problem) {
   }
 
   key = (problem.kind, problem.label, problem.stage)
-  @problems.get_or_insert(key, Problem { ..problem, count: 0 }).count += problem.count
+  count = problem.count
+  @problems.get_or_insert(key, Problem { ..take problem, count: 0 }).count += count
 }
 
 internal fn Tally.retain(edit self, keep: fn(Problem) -> Bool) {
