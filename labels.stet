@@ -27,7 +27,7 @@ internal inline fn Labels.number(edit self, label: Str) -> u32 {
   slot = slot_of(label)
   guess = @guesses[slot]
   if guess < @texts.size and @texts[guess] == label { return guess }
-  number = @look_up(label)
+  number = @find(label) else @add(label)
   @guesses[slot] = number
   number
 }
@@ -43,8 +43,9 @@ internal fn Labels.find(self, label: Str) -> u32? {
   @numbers.get(label)
 }
 
-fn Labels.look_up(edit self, label: Str) -> u32 {
-  if @find(label) is some(number) { return number }
+fn Labels.add(edit self, label: Str) -> u32 {
+  proved require not @numbers.has(label)
+
   number = u32(@texts.size)
   @texts.push(label)
   @numbers[label] = number
