@@ -31,7 +31,7 @@ internal type History {
 internal spec fn History.faults(self) -> [Fault] { @runs.map(each => each.after.fault) }
 
 // No operation or check swapped its heap for that of another run. No call on a heap does that, and
-// most swaps panic (NOTES.md).
+// most swaps panic (README.md).
 internal spec fn History.has_no_swaps(self) -> Bool {
   every each in @runs { each.after.has_checkpoint_of(each.before) }
 }
