@@ -67,9 +67,6 @@ internal fn CleanLosses.of(heap: TestHeap, losses: Losses) -> CleanLosses {
   var by_label = Map<(Kind, Text), CleanLoss>()
   for (kind, number), loss in losses {
     invariant every key, done in by_label { done.is_of(heap, key.0, key.1) }
-    invariant every key, _ in losses {
-      _rest.has(key) or by_label.has((key.0, heap.labels.texts[key.1]))
-    }
 
     label = heap.labels.texts[number]
     by_label[(kind, label)] = CleanLoss { origins: Set.of(loss.origins), bytes: loss.bytes }

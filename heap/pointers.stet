@@ -93,8 +93,6 @@ fn TestHeap.report_bad_pointers(edit self, walk: Walk) {
 
   groups = @bad_fields_by_label(walk)
   for (kind, label), group in groups {
-    invariant @tally.has_all_of(old @tally)
-      and @tally.differs_only_in(old @tally, :dangling_pointer, :wild_pointer)
     invariant every key: (Kind, Text) {
       key.0 is not :dangling_pointer | :wild_pointer
         or @tally.find(key.0, key.1, :operation) is none

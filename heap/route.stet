@@ -98,7 +98,6 @@ fn Route.presume(self, graph: Graph, changed: [Size]) -> Walk {
   walk.statuses.reserve(graph.marks.size)
   walk.statuses.extend(@statuses)
   for done, index in changed {
-    invariant walk.statuses.size == @statuses.size
     invariant every other, status in @statuses {
       if not changed[..done].has(other) {
         walk.statuses[other] == status

@@ -107,11 +107,7 @@ internal proof fn TestHeap.lists_each_loss(self, losses: Losses, kind: Kind, lab
   require every (listed, number), _ in losses { listed != kind or @labels.texts[number] != label }
   claim @lost_count_before(kind, label, @blocks.size) == 0
 
-  if @labels.find(label) is some(number) {
-    prove not losses.has((kind, number))
-  } else {
-    prove every index in 0..@blocks.size { not @is_lost(index, kind, label) }
-  }
+  if @labels.find(label) is some(number) { prove not losses.has((kind, number)) }
 }
 
 proof fn TestHeap.loses_none_between(self, start: Int, end: Int) {

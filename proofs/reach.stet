@@ -95,6 +95,7 @@ proof fn Graph.reaches_like(self, other: Graph) {
   require @is_like(other)
   claim every index: Int { other.reaches(index) or not @reaches(index) }
 
+  // The other heap reaches this one's roots.
   prove every index in 0..@marks.size {
     if @is_root(index) { other.reaches(index) }
   }
