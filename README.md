@@ -239,7 +239,7 @@ The work grows with the square of the number of allocations. A drill of 1,000 sm
 
 - The size of the setup's blocks hardly matters, because only the 256-byte pages that a run wrote are copied back. But a new block is filled with junk, so it costs time for each of its bytes in each run, even if you never touch them.
 - A resize in a run usually costs time for just the bytes that it adds or drops. It copies the block if that's from the starting heap, or outgrows its spare room, or shrinks to under half of its room. The setup's resizes always copy. With its spare room, a block may take up to twice its size in real memory.
-- With roots, the starting heap is walked once, and each run rereads the blocks that it changed. That's usually faster than a check that walks your data, but can be up to three times slower if a run changes a layout or cuts off most of the data. So give layouts in the setup if you can. Each run also takes 0.05 to 0.1 ms for each million blocks that were ever allocated.
+- With roots, the starting heap is walked once, and each run rereads the blocks that it changed. That's usually faster than a check that walks your data, but can be up to three times slower if a run changes a layout or cuts off most of the data. So give layouts in the setup if you can. Each run also takes about 0.05 ms for each million blocks that were ever allocated, or several times that where memory is slow.
 - If the clean run loses blocks, each run's lost blocks are looked up among those, so mending that leak also speeds the drill up.
 - A drill keeps one more copy of the starting heap, and about 80 bytes for each allocation of a run. A parallel drill keeps those for each core, so if the heap is large and the runs are short, `drill` is the faster one.
 
